@@ -1,0 +1,85 @@
+// Reads numbers as spreadsheets write them. A value stays a string of digits from start to finish,
+// so it can have any length and is never rounded.
+
+pub table Mark | symbol: Ascii | group_symbol: Str {
+  point        | '.'           | ","
+  comma        | ','           | "."
+}
+
+// These separate thousands under either mark: a space, a no-break space, a narrow one, and the
+// Swiss apostrophe.
+const neutral_group_symbols: List<Text> = [" ", "\u{a0}", "\u{202f}", "'"]
+
+pub fn is_digits(text: Str) -> Bool { not text.is_empty() and text.bytes.all(c => c.is_digit()) }
+
+// Whether this is a code such as 007, which would lose its zeros as a number.
+pub fn is_zero_padded(text: Str) -> Bool { is_digits(text) and text.size > 1 and text[0] == '0' }
+
+// Whether this is a whole number that's already written as it would be loaded.
+pub fn is_integer(cell: Str) -> Bool {
+  digits = cell.trim_prefix("-")
+  is_digits(digits) and not is_zero_padded(digits)
+}
+
+spec fn digits_of(text: [u8]) -> [u8] { text.filter(c => c.is_digit()) }
+
+// Returns the number with no grouping and a point for its mark, as in -1234.50, or none if the cell
+// isn't a number under this mark.
+pub fn read(cell: Str, mark: Mark) -> Text? {
+  // **Exact amounts.** The value has the cell's sign, the digits before its mark, and everything
+  // after it. The only digit that's ever added is the zero of 0.5.
+  claim if result is some(value) {
+    at = cell.bytes.find_or_end(mark.symbol)
+    whole = digits_of(cell.bytes[..at])
+    value.bytes
+      == (if cell.starts_with("-") { "-".bytes } else { "".bytes })
+        + (if whole.size == 0 { "0".bytes } else { whole })
+        + (if at == cell.size { "".bytes } else { ".".bytes + cell.bytes[at + 1..] })
+  }
+
+  // A cell of digits is a number unless it's zero-padded, and then it keeps every digit.
+  claim if is_digits(cell) { (result is none) == is_zero_padded(cell) }
+  claim if is_digits(cell) and result is some(value) { value == cell }
+
+  (before, after) = cell.cut(mark.symbol)
+  whole = before.strip_prefix("-") else before.trim_prefix("+")
+  if not (is_whole_part(whole, mark) or (whole.is_empty() and after is not none)) { return none }
+  if after is some(fraction) and not is_digits(fraction) { return none }
+
+  digits = keep_digits(before)
+  var value: Text = if cell.starts_with("-") { "-" } else { "" }
+  value.add(if digits.is_empty() { "0" } else { digits })
+  if after is some(fraction) {
+    value.add(".")
+    value.add(fraction)
+  }
+
+  value
+}
+
+fn keep_digits(text: Str) -> Text {
+  claim result.bytes == digits_of(text.bytes)
+
+  var digits = ""
+  for c in text.bytes {
+    if c.is_digit() { digits.push(c) }
+  }
+
+  digits
+}
+
+fn is_whole_part(text: Str, mark: Mark) -> Bool {
+  if is_digits(text) { return not is_zero_padded(text) }
+  is_grouped(text, mark.group_symbol)
+    or neutral_group_symbols.any(symbol => is_grouped(text, symbol))
+}
+
+// Whether this is written as 12,345,678 is, with `symbol` in place of the commas.
+fn is_grouped(text: Str, symbol: Str) -> Bool {
+  (first, after_first) = text.cut_text(symbol)
+  rest = after_first else return false
+  is_digits(first)
+    and first.size <= 3
+    and first[0] != '0'
+    and rest.split_text(symbol).all(group => group.size == 3 and is_digits(group))
+}

@@ -1,0 +1,68 @@
+test "each cell has these values under a decimal point and a decimal comma" {
+  for (cell, as_point, as_comma) in [
+    ("0", "0", "0"),
+    ("-12", "-12", "-12"),
+    ("+12", "12", "12"),
+    ("12.50", "12.50", "none"),
+    ("12,50", "none", "12.50"),
+    ("1,234", "1234", "1.234"),
+    ("-1.234", "-1.234", "-1234"),
+    ("0,125", "none", "0.125"),
+    ("1234,567", "none", "1234.567"),
+    ("-.5", "-0.5", "none"),
+    ("1,234,567.80", "1234567.80", "none"),
+    ("1.234.567,80", "none", "1234567.80"),
+    ("1 234,5", "none", "1234.5"),
+    ("1\u{a0}234\u{a0}567", "1234567", "1234567"),
+    ("1'234.50", "1234.50", "none"),
+    (
+      "99999999999999999999999.000000000000000000001",
+      "99999999999999999999999.000000000000000000001",
+      "none",
+    ),
+  ] {
+    expect (read(cell, :point) else "none") == as_point
+    expect (read(cell, :comma) else "none") == as_comma
+  }
+}
+
+test "these aren't numbers under either mark" {
+  cell = each(
+    "",
+    "-",
+    "+",
+    ".",
+    "1.",
+    "1,",
+    "007",
+    "-007",
+    "00.5",
+    "01,234",
+    "--1",
+    "-+1",
+    "1-",
+    "1e5",
+    "1.2.3",
+    "1,23,456",
+    "1,234 567.5",
+    "1.234,5,6",
+    "$5",
+    "(5)",
+    "5%",
+    "١٢",
+    "1.-5",
+  )
+  expect read(cell, each(Mark.all)) is none
+}
+
+test "an amount reads back however it's written" (units: u32, cents: u8, is_negative: Bool) {
+  sign = if is_negative { "-" } else { "" }
+  exact = "{sign}{units}.{cents.zero_pad(3)}"
+  grouped = "{sign}{Int(units).with_commas()}.{cents.zero_pad(3)}"
+  expect read(exact, :point) == exact
+  expect read(grouped, :point) == exact
+  expect read(grouped.replace(".", ";").replace(",", ".").replace(";", ","), :comma) == exact
+}
+
+expect is_integer("-12") and is_integer("0")
+expect not is_integer("+12") and not is_integer("012") and not is_integer("1,234")
