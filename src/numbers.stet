@@ -57,6 +57,20 @@ pub fn read(cell: Str, mark: Mark) -> Text? {
   value
 }
 
+// Reads a number whose mark isn't known. It's none if the mark would change its value, as in 1,234.
+pub fn read_with_either_mark(cell: Str) -> Text? {
+  claim if result is not none {
+    every mark: Mark { read(cell, mark) is none or read(cell, mark) == result }
+  }
+  claim result is none or result == read(cell, :point) or result == read(cell, :comma)
+
+  match (read(cell, :point), read(cell, :comma)) {
+    (some(as_point), some(as_comma)) => if as_point == as_comma { as_point } else { none }
+    (some(value), none) | (none, some(value)) => value
+    (none, none) => none
+  }
+}
+
 fn keep_digits(text: Str) -> Text {
   claim result.bytes == digits_of(text.bytes)
 

@@ -1,0 +1,80 @@
+// The supported ways to read a column. Callers name a reading by its case, and recipes save it.
+import ./dates
+import ./numbers
+
+pub type Kind = number | date | text
+
+// Where several readings give a column the same values, the earliest here is the one that's
+// offered.
+pub table Reading | kind: Kind | meaning: Str {
+  integer         | :number    | "a whole number in plain digits"
+  decimal_point   | :number    | "a number with a decimal point, as in 1,234.50"
+  decimal_comma   | :number    | "a number with a decimal comma, as in 1.234,50"
+  decimal         | :number    | "a number with either mark, if it can only mean one amount"
+  dmy             | :date      | "a date with the day first"
+  mdy             | :date      | "a date with the month first"
+  date            | :date      | "a date in either order, if it can only mean one day"
+  dmy_20xx        | :date      | "day first, and a two-digit year is 20xx"
+  mdy_20xx        | :date      | "month first, and a two-digit year is 20xx"
+  date_20xx       | :date      | "either order if it can only mean one day, and a two-digit year is 20xx"
+  dmy_19xx        | :date      | "day first, and a two-digit year is 19xx"
+  mdy_19xx        | :date      | "month first, and a two-digit year is 19xx"
+  date_19xx       | :date      | "either order if it can only mean one day, and a two-digit year is 19xx"
+  text            | :text      | "text, kept as it's written"
+}
+
+// The reading that has the other date order or the other decimal mark.
+pub table Reading.opposite(self) -> Reading? {
+  :decimal_point => :decimal_comma
+  :decimal_comma => :decimal_point
+  :dmy           => :mdy
+  :mdy           => :dmy
+  :dmy_20xx      => :mdy_20xx
+  :mdy_20xx      => :dmy_20xx
+  :dmy_19xx      => :mdy_19xx
+  :mdy_19xx      => :dmy_19xx
+  :integer or :decimal or :date or :date_20xx or :date_19xx or :text => none
+}
+
+pub fn Reading.assumes_century(self) -> Bool {
+  self is :dmy_20xx | :mdy_20xx | :date_20xx | :dmy_19xx | :mdy_19xx | :date_19xx
+}
+
+// Returns the value that's loaded for a cell, or none if the cell doesn't fit. An empty cell fits
+// every reading, and stays empty.
+pub fn Reading.read(self, cell: Str) -> Text? {
+  // **Identifiers.** No reading changes a cell of digits: it's loaded as it is, or not at all.
+  claim if numbers.is_digits(cell) and result is some(value) { value == cell }
+  claim if self is :text { result is some(value) and value == cell }
+
+  if cell.is_empty() { return "" }
+  match self {
+    :integer => if numbers.is_integer(cell) { cell } else { none }
+    :decimal_point => numbers.read(cell, :point)
+    :decimal_comma => numbers.read(cell, :comma)
+    :decimal => numbers.read_with_either_mark(cell)
+    :dmy => read_date(cell, :day_first, none)
+    :mdy => read_date(cell, :month_first, none)
+    :date => read_date(cell, none, none)
+    :dmy_20xx => read_date(cell, :day_first, 2000)
+    :mdy_20xx => read_date(cell, :month_first, 2000)
+    :date_20xx => read_date(cell, none, 2000)
+    :dmy_19xx => read_date(cell, :day_first, 1900)
+    :mdy_19xx => read_date(cell, :month_first, 1900)
+    :date_19xx => read_date(cell, none, 1900)
+    :text => cell
+  }
+}
+
+fn read_date(cell: Str, order: dates.Order?, century: dates.Century?) -> Text? {
+  "{try dates.read(cell, order, century)}"
+}
+
+pub fn Reading.can_read(self, cell: Str) -> Bool { @read(cell) is not none }
+
+pub fn Reading.fits(self, cells: [Str]) -> Bool { cells.all(cell => @can_read(cell)) }
+
+// Whether both readings load the same values from these cells, and reject the same ones.
+pub fn Reading.agrees_with(self, other: Reading, cells: [Str]) -> Bool {
+  cells.all(cell => @read(cell) == other.read(cell))
+}
