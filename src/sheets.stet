@@ -1,0 +1,140 @@
+// Splits a table's lines into a header and records. Lines are numbered from 1.
+import csv
+
+// These limits bound the memory of one import.
+pub const max_columns = 1_000
+pub const max_cells = 2_000_000
+pub const max_name_bytes = 256
+
+pub type Line = List<u8>
+
+pub table Separator | symbol: csv.Separator {
+  comma             | ','
+  semicolon         | ';'
+  tab               | '\t'
+  bar               | '|'
+}
+
+// Why a record has no cells to load.
+pub type Flaw = empty | not_utf8 | bad_csv(csv.ErrorKind) | cell_count(found: Size, expected: Size)
+
+// Cells have no spaces around them.
+pub type Content = cells(List<Text>) | flawed(Flaw)
+
+// A record has several lines if a quoted cell has a line break in it.
+pub data Record { line: Int, last_line: Int, content: Content }
+
+pub type Sheet {
+  pub readonly separator: Separator,
+  pub readonly names: List<Text>,
+  pub readonly header_last_line: Int,
+  pub readonly records: List<Record>,
+}
+
+// Why a whole table is refused.
+pub type TableError = no_header | bad_header(line: Int, flaw: Flaw) | long_name | too_many_cells
+
+// Whether the records cover the lines after `start` up to `end`, in order, with no gap or overlap.
+pub spec fn cover(records: [Record], start: Int, end: Int) -> Bool {
+  if records.size == 0 { return start == end }
+  records[0].line == start + 1
+    and records[records.size - 1].last_line == end
+    and (every i in 0..records.size { records[i].line <= records[i].last_line })
+    and (every i in 1..records.size { records[i].line == records[i - 1].last_line + 1 })
+}
+
+pub fn Sheet.new(lines: [Line], separator: Separator) -> Sheet fails TableError {
+  // **No line is lost.** Each line after the header is in exactly one record.
+  claim if succeeds { cover(result.records, result.header_last_line, lines.size) }
+
+  header = read_header(lines, separator)
+  names = match header.content {
+    :cells(cells) => column_names(cells)
+    :flawed(flaw) => fail TableError.bad_header(header.line, flaw)
+  }
+
+  if names.size * (lines.size - header.last_line) > max_cells { fail TableError.too_many_cells }
+
+  var records = List<Record>(), done = header.last_line
+  while done < lines.size {
+    invariant done <= lines.size and cover(records, header.last_line, done)
+
+    var record = read_record(lines, done, separator)
+    if record.content is :cells(cells) and cells.size != names.size {
+      record.content = :flawed(:cell_count(cells.size, names.size))
+    }
+
+    done = record.last_line
+    records.push(record)
+  }
+
+  Sheet { separator, names, header_last_line: header.last_line, records }
+}
+
+// The header is the first record that isn't an empty line.
+pub fn read_header(lines: [Line], separator: Separator) -> Record fails TableError {
+  start = lines.find_where(line => not line.is_empty()) else fail TableError.no_header
+  read_record(lines, start, separator)
+}
+
+// Reads the record that begins at `lines[start]`. If a quote isn't properly closed, the record is
+// only that line, so that one stray quote doesn't take the records after it.
+fn read_record(lines: [Line], start: Int, separator: Separator) -> Record {
+  require 0 <= start < lines.size
+  claim result.line == start + 1 and result.line <= result.last_line <= lines.size
+
+  line = start + 1
+  if has_odd_quotes(lines[start]) and lines[line..].find_where(has_odd_quotes) is some(offset) {
+    last_line = line + offset + 1
+    content = split_cells(lines[start..last_line].join("\n"), separator)
+    if content is :cells(_) | :flawed(:not_utf8) { return Record { line, last_line, content } }
+  }
+
+  Record { line, last_line: line, content: split_cells(lines[start], separator) }
+}
+
+fn has_odd_quotes(line: Line) -> Bool { line.count(c => c == '"') % 2 == 1 }
+
+// The quoting is checked before the encoding, since it decides where the record ends.
+fn split_cells(bytes: [u8], separator: Separator) -> Content {
+  text = bytes.utf8_lossy()
+  var reader = csv.reader(text, separator.symbol)
+  reader.max_cells = max_columns
+  has_row = reader.next() catch e { return :flawed(:bad_csv(e.kind)) }
+  if not has_row { return :flawed(:empty) }
+  if text.bytes != bytes { return :flawed(:not_utf8) }
+  :cells(reader.row.map(cell => copy cell.trim()))
+}
+
+// A blank or repeated name gets its column's number, so that no value hides another in a record.
+fn column_names(cells: [Text]) -> List<Text> fails TableError {
+  if cells.any(cell => cell.size > max_name_bytes) { fail TableError.long_name }
+
+  var names = List<Text>(), taken = Set.of(cells)
+  for index, cell in cells {
+    var name = copy cell
+    if name.is_empty() or names.has(name) {
+      while taken.has(name) { name.add("#{index + 1}") }
+      taken.add(name)
+    }
+
+    names.push(name)
+  }
+
+  names
+}
+
+// One column of the records that have cells. `lines[i]` is the line of the record with `cells[i]`.
+pub data Column { cells: List<Str>, lines: List<Int> }
+
+pub fn Sheet.column(self, index: Int) -> Column {
+  var column = Column { cells: [], lines: [] }
+  for record in @records {
+    if record.content is :cells(cells) {
+      column.cells.push(cells[index])
+      column.lines.push(record.line)
+    }
+  }
+
+  column
+}

@@ -1,0 +1,59 @@
+import ./samples { lines_of }
+
+fn shown(record: Record) -> Text {
+  content: Text = match record.content {
+    :cells(cells) => cells.join("|")
+    :flawed(flaw) => "{flaw}"
+  }
+
+  "{record.line}-{record.last_line} {content}"
+}
+
+fn records_of(text: Str) -> List<Text> { Sheet(lines_of(text), :comma).records.map(shown) }
+
+test "records keep their line numbers past empty lines and quoted line breaks" {
+  expect records_of("\nid,note\n007, a \n\n2,\"x,\n\n\"\"y\"\"\"\n3,")
+    == ["3-3 007|a", "4-4 empty", "5-7 2|x,\n\n\"y\"", "8-8 3|"]
+}
+
+test "a stray quote or a wrong number of cells costs only its own record" {
+  expect records_of("id,note\n1,\"open\n2,b\n3,\"c\"d\"\n4\n5,e,f\n6,g") == [
+    "2-2 bad_csv(unclosed_quote)",
+    "3-3 2|b",
+    "4-4 bad_csv(text_after_quote)",
+    "5-5 cell_count(1, 2)",
+    "6-6 cell_count(3, 2)",
+    "7-7 6|g",
+  ]
+}
+
+test "a record that isn't UTF-8 is flawed as a whole" {
+  var lines = lines_of("id,note\n1,\"caf\n2,b\n\"\n3,c")
+  lines[1].push(0xe9)
+  expect Sheet(lines, :comma).records.map(shown) == ["2-4 not_utf8", "5-5 3|c"]
+}
+
+test "a byte-order mark is dropped, and every column gets a name of its own" {
+  expect Sheet(lines_of("\u{feff}a;;a;a#3;"), :semicolon).names == ["a", "#2", "a#3#3", "a#3", "#5"]
+}
+
+test "a table needs a header, and has to be within the limits" {
+  expect Sheet(lines_of("\n\n"), :comma) fails :no_header
+  expect Sheet(lines_of("\na,\"b"), :comma) fails :bad_header(2, _)
+  expect Sheet(lines_of("x".repeat(257)), :comma) fails :long_name
+  expect Sheet(lines_of(",".repeat(1_000)), :comma) fails :bad_header(1, :bad_csv(:too_many_cells))
+
+  widest = ",".repeat(999)
+  expect Sheet(lines_of(widest + "\nx".repeat(2_000)), :comma).records.size == 2_000
+  expect Sheet(lines_of(widest + "\nx".repeat(2_001)), :comma) fails :too_many_cells
+}
+
+test "what a CSV writer wrote reads back" (rows: List<(Text, Text)>, separator: Separator) {
+  // The protocol drops a CR at the end of a line, so this splits at LF alone.
+  var text: Text = "a{Char(separator.symbol)}b\n"
+  for (a, b) in rows { csv.add_exact_row(edit text, [a, b], separator.symbol, :lf) }
+  lines = text.trim_suffix("\n").split('\n').map(line => copy line.bytes)
+
+  contents = Sheet(lines, separator).records.map(record => record.content)
+  expect contents == rows.map(((a, b)) => Content.cells([copy a.trim(), copy b.trim()]))
+}
