@@ -62,6 +62,7 @@ pub fn read_with_either_mark(cell: Str) -> Text? {
   claim if result is not none {
     every mark: Mark { read(cell, mark) is none or read(cell, mark) == result }
   }
+
   claim result is none or result == read(cell, :point) or result == read(cell, :comma)
 
   match (read(cell, :point), read(cell, :comma)) {

@@ -72,9 +72,15 @@ fn read_date(cell: Str, order: dates.Order?, century: dates.Century?) -> Text? {
 
 pub fn Reading.can_read(self, cell: Str) -> Bool { @read(cell) is not none }
 
-pub fn Reading.fits(self, cells: [Str]) -> Bool { cells.all(cell => @can_read(cell)) }
+pub fn Reading.fits(self, cells: [Str]) -> Bool {
+  claim result == every cell in cells { @read(cell) is not none }
+
+  cells.all(cell => @can_read(cell))
+}
 
 // Whether both readings load the same values from these cells, and reject the same ones.
 pub fn Reading.agrees_with(self, other: Reading, cells: [Str]) -> Bool {
+  claim result == every cell in cells { @read(cell) == other.read(cell) }
+
   cells.all(cell => @read(cell) == other.read(cell))
 }

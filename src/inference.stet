@@ -1,0 +1,122 @@
+// Decides from its cells whether a column has one reading, or needs a question.
+import ./numbers
+import ./readings { Kind, Reading }
+
+pub type Verdict = settled(Reading) | open(choices: List<Reading>)
+
+// Whether any two of these readings would load something different from the cells.
+spec fn all_differ(choices: [Reading], cells: [Str]) -> Bool {
+  every i in 0..choices.size {
+    every j in 0..i { not choices[j].agrees_with(choices[i], cells) }
+  }
+}
+
+pub fn infer(cells: [Str]) -> Verdict {
+  // **No silent guess.** Without a question, no cell is rejected and no century is assumed, and
+  // every reading as a date or a number that fits the column would have loaded the same values.
+  claim if result is :settled(chosen) {
+    not chosen.assumes_century() and (chosen == :text or chosen.fits(cells))
+  }
+
+  claim if result is :settled(chosen) {
+    every other: Reading {
+      if other != :text and other.fits(cells) {
+        every cell in cells { other.read(cell) == chosen.read(cell) }
+      }
+    }
+  }
+
+  // **No idle question.** Each choice loads something different.
+  claim if result is :open(choices) { all_differ(choices, cells) }
+  tested claim if result is :open(choices) { choices.size >= 2 }
+
+  if cells.all(cell => cell.is_empty()) { return :settled(:text) }
+
+  fitting = fitting_readings(cells)
+  if fitting.is_empty() {
+    partial = partial_readings(cells)
+    return if partial.is_empty() {
+      :settled(:text)
+    } else {
+      :open(distinct_choices(partial, cells))
+    }
+  }
+
+  if weakest_assumption(fitting) is some(chosen)
+      and not chosen.assumes_century()
+      and fitting.all(other => other == chosen or other.agrees_with(chosen, cells))
+      and not might_rewrite_identifiers(chosen, cells) {
+    return :settled(chosen)
+  }
+
+  :open(distinct_choices(fitting, cells))
+}
+
+// The readings as a date or a number that can read every cell.
+fn fitting_readings(cells: [Str]) -> List<Reading> {
+  claim every reading: Reading {
+    result.has(reading) == (reading != :text and reading.fits(cells))
+  }
+
+  Reading.all.filter(reading => reading != :text and reading.fits(cells))
+}
+
+// Picks a reading that names an order or a mark only if the column rules out the opposite one.
+// Otherwise a recipe would remember a choice that nobody made.
+fn weakest_assumption(fitting: [Reading]) -> Reading? {
+  fitting.first_where(reading => not (reading.opposite() is some(other) and fitting.has(other)))
+}
+
+// Whole numbers such as +4915112345678 and 12.345.678 may be phone or tax numbers, whose
+// punctuation would be lost. A comma, a minus sign or a fraction shows that they're amounts.
+fn might_rewrite_identifiers(reading: Reading, cells: [Str]) -> Bool {
+  reading.kind is :number
+    and not cells.any(cell => cell.has(','))
+    and cells.all(cell => cell.is_empty() or numbers.is_digits(reading.read(cell) else ""))
+    and not reading.agrees_with(:text, cells)
+}
+
+// The readings that are worth asking about when none fits the whole column.
+fn partial_readings(cells: [Str]) -> List<Reading> {
+  var kinds = List<Kind>()
+  if is_mostly(:number, cells) and not are_padded_identifiers(cells) { kinds.push(:number) }
+  if is_mostly(:date, cells) { kinds.push(:date) }
+  Reading.all.filter(reading => {
+    kinds.has(reading.kind) and cells.any(cell => not cell.is_empty() and reading.can_read(cell))
+  })
+}
+
+// Whether at least half of the cells that aren't empty are of this kind.
+fn is_mostly(kind: Kind, cells: [Str]) -> Bool {
+  filled = cells.count(cell => not cell.is_empty())
+  2 * cells.count(cell => not cell.is_empty() and is_of_kind(kind, cell)) >= filled
+}
+
+fn is_of_kind(kind: Kind, cell: Str) -> Bool {
+  Reading.all.any(reading => reading.kind == kind and reading.can_read(cell))
+}
+
+// In a column such as 007, 120 and A12, the cells that look like numbers are identifiers too.
+fn are_padded_identifiers(cells: [Str]) -> Bool {
+  cells.any(numbers.is_zero_padded)
+    and cells.all(
+      cell => cell.is_empty() or numbers.is_digits(cell) or not is_of_kind(:number, cell)
+    )
+}
+
+// Returns one choice for each outcome that the candidates or text would have. An order or a mark
+// that makes no difference here isn't offered, since choosing it would say nothing true of later
+// files. The reading that leaves it open is among the candidates, and has the same outcome.
+fn distinct_choices(candidates: [Reading], cells: [Str]) -> List<Reading> {
+  claim all_differ(result, cells)
+
+  var choices = List<Reading>()
+  for candidate in candidates + [Reading.text] {
+    invariant all_differ(choices, cells)
+
+    if candidate.opposite() is some(other) and other.agrees_with(candidate, cells) { continue }
+    if not choices.any(choice => choice.agrees_with(candidate, cells)) { choices.push(candidate) }
+  }
+
+  choices
+}

@@ -1,0 +1,89 @@
+import ./samples { Cell }
+
+// The cells are separated by bars.
+fn verdict_on(column: Str) -> Text {
+  match infer(column.split('|').list()) {
+    :settled(reading) => reading.name
+    :open(choices) => "ask " + choices.map(choice => choice.name).join(" ")
+  }
+}
+
+test "dates" {
+  for (column, verdict) in [
+    ("03/04/2026|05/06/2026", "ask dmy mdy text"),
+    ("03/04/2026|13/04/2026|", "dmy"),
+    ("04/13/2026|03/04/2026", "mdy"),
+    ("2026-03-04|05/05/2026", "date"),
+    ("13/04/2026|04/14/2026", "date"),
+    ("13/04/2026|04/14/2026|03/04/2026", "ask dmy mdy date text"),
+    ("2026-03-04|n/a", "ask date text"),
+    ("13/04/2026|31/02/2026", "ask dmy text"),
+    ("13/04/26", "ask dmy_20xx dmy_19xx text"),
+    ("03/04/26", "ask dmy_20xx mdy_20xx dmy_19xx mdy_19xx text"),
+    ("29/02/00|15/06/85", "ask dmy_20xx text"),
+    ("03/04/2026|soon|later", "text"),
+  ] {
+    expect verdict_on(column) == verdict
+  }
+}
+
+test "amounts" {
+  for (column, verdict) in [
+    ("1|-20|", "integer"),
+    ("1,234|12", "ask decimal_point decimal_comma text"),
+    ("1.234", "ask decimal_point decimal_comma"),
+    ("1,234|12,5", "decimal_comma"),
+    ("1,234|12.50", "decimal_point"),
+    ("1,234,567|12", "decimal_point"),
+    ("+5.00|-3.10", "decimal_point"),
+    ("1,50|2.50", "decimal"),
+    ("1,50|2.50|1,234", "ask decimal_point decimal_comma decimal text"),
+    ("1|2|n/a", "ask integer text"),
+  ] {
+    expect verdict_on(column) == verdict
+  }
+}
+
+test "identifiers" {
+  for (column, verdict) in [
+    ("|", "text"),
+    ("120|121|007", "text"),
+    ("120|121|007|A12", "text"),
+    ("123456789012345678901234567890", "integer"),
+    ("+4915112345678|+351912345678", "ask decimal text"),
+    ("12.345.678|23.456.789", "ask decimal_comma text"),
+    ("12,50|13,00|007", "ask decimal_comma text"),
+  ] {
+    expect verdict_on(column) == verdict
+  }
+}
+
+test "the order of the rows doesn't matter" (column: List<Cell>) {
+  cells = column.map(cell => cell.written)
+  expect infer(cells) == infer(cells.reversed())
+}
+
+test "a question offers the outcome of every reading that fits" (column: List<Cell>) {
+  cells = column.first_items(4).map(cell => cell.written)
+  if infer(cells) is :open(choices) {
+    expect choices.size >= 2
+    for reading in Reading.all {
+      if reading.fits(cells) {
+        expect choices.any(choice => choice.agrees_with(reading, cells))
+      }
+    }
+  }
+}
+
+test "what's inferred from one file doesn't decide an ambiguous cell unless that file had proof" {
+  cells = [each(Cell.all).written, each(Cell.all).written, each(Cell.all).written]
+  if infer(cells) is :settled(reading) {
+    if reading.kind is :date and reading.can_read("01/02/2030") {
+      expect cells.has("13/04/2026") or cells.has("04/13/2026")
+    }
+
+    if reading.kind is :number and reading.can_read("9,999") {
+      expect cells.has("12,50") or cells.has("12.50")
+    }
+  }
+}
