@@ -18,6 +18,44 @@ test "a new server has no recipes" {
   })
 }
 
+const orders = "id;ordered;amount\n007;03/04/2026;1.234,50\n012;05/05/2026;9,90\n13;01/02/2026\n"
+
+test "a table gets a reading for each column, and a question where one is in doubt" {
+  with_server(() => {
+    expected = """
+      TABLE 3 records, separated by semicolon
+      COLUMN 1 "id" text (inferred: "007" on line 2 can't be integer)
+      COLUMN 2 "ordered" open (dmy or mdy or text)
+      COLUMN 3 "amount" decimal_comma (inferred: "1.234,50" on line 2 can't be decimal_point)
+      QUESTION How should column 2 "ordered" be read?
+      CHOICE dmy: a date with the day first; rejects 0
+      CHOICE mdy: a date with the month first; rejects 0
+      CHOICE text: text, kept as it's written; rejects 0
+      ROW 2 "007;03/04/2026;1.234,50" dmy="2026-04-03" mdy="2026-03-04" text="03/04/2026"
+      ASK 2 dmy mdy text
+
+      """
+    expect send("ann", "IMPORT orders\n{orders}.\n") == expected
+    expect send("ann", "STATUS\n") == expected
+    expect send("bo", "IMPORT orders\n{orders}.\n".replace("\n", "\r\n")) == expected
+  })
+}
+
+test "a table that has a lone dot in it can end with another marker" {
+  with_server(() => {
+    expect send("ann", "IMPORT marks UNTIL end\nmark\n.\nQUIT\nend\n")
+      .starts_with("TABLE 2 records")
+  })
+}
+
+test "a table that's refused leaves no import open" {
+  with_server(() => {
+    expect send("ann", "IMPORT orders\n{orders}.\n").starts_with("TABLE ")
+    expect send("ann", "IMPORT orders\n.\n") == "ERR header The table is empty.\n"
+    expect send("ann", "STATUS\n").starts_with("ERR no-import ")
+  })
+}
+
 test "a line that isn't a command closes the connection, and the lines after it aren't run" {
   with_server(() => {
     reply = write_bytes("ann", "007,12.50\nRECIPES\n", 1s)

@@ -1,19 +1,31 @@
 // Handles one connection: it reads each command, carries it out and sends the reply.
+import cores
 import net
+import tasks
 import server/listener
+import ./dialogue { Dialogue }
 import ./protocol
+import ./recipes { RecipeName }
+import ./replies
+import ./sheets { Line }
 import ./state { database }
 
 const max_command_bytes = 1_024
+const max_table_bytes = 16 << 20
+const max_table_lines = 200_000
+
+const no_import = "ERR no-import Send a table with IMPORT first.\n"
 
 pub const options: listener.Options = listener.Options {
   idle_timeout: 30m,  // A person may have to look something up before they answer.
   read_timeout: 2m,
   request_read_timeout: 10m,
   shutdown_timeout: 4s,
+  limits: tasks.Limits { cpu: :per_slice(60s) },
 }
 
 pub fn handle_connection(edit connection: listener.Connection) {
+  var current: Dialogue? = none
   loop {
     connection.mark_idle()
     line = connection.read_line(max_command_bytes)
@@ -22,10 +34,47 @@ pub fn handle_connection(edit connection: listener.Connection) {
     // What follows a bad line may be the rest of a table, which mustn't be run as commands.
     command = protocol.parse(line) else return connection.send("ERR syntax That isn't a command.\n")
     match command {
+      :import_table(name, end_marker) => {
+        current = none  // If this table is refused, the last one mustn't be confirmed in its place.
+        lines = Frozen.of(read_table(edit connection, end_marker))
+        reply = begin(edit current, name, lines)
+        connection.send(reply)
+      }
+      :status => connection.send(status(current))
       :list_recipes => connection.send(list_recipes())
       :quit => return connection.send("OK bye\n")
     }
   }
+}
+
+// Lines are taken as they are. Doubling a leading dot, as mail does, would turn a pasted .5 into 5.
+fn read_table(edit connection: listener.Connection, end_marker: Str) -> List<Line> {
+  var lines = List<Line>(), bytes = 0
+  loop {
+    line = connection.read_line(max_table_bytes)
+    if line == end_marker { return lines }
+    bytes += line.size + 1
+    if bytes > max_table_bytes or lines.size == max_table_lines { fail listener.EndReason.too_long }
+    lines.push(line)
+  }
+}
+
+fn begin(edit current: Dialogue?, name: RecipeName, lines: Frozen<List<Line>>) -> Text {
+  current = compute(() => Dialogue(name, lines)) catch sheets.TableError(e) {
+    return replies.table_error(e)
+  }
+
+  status(current)
+}
+
+fn status(current: Dialogue?) -> Text {
+  dialogue = current else return no_import
+  compute(() => replies.status(dialogue))
+}
+
+// A large table takes seconds, so it's worked on in another thread while other callers are served.
+fn compute<R: Copy + Owned, E: Copy>(work: pure fn() -> R fails E) -> R {
+  cores.compute(work) else fail listener.EndReason.aborted
 }
 
 fn list_recipes() -> Text {

@@ -1,0 +1,119 @@
+// Words the replies. Each ends with one line that starts with OK, ASK or ERR. Whatever came from a
+// table is written as a JSON string, so it can't pass for a line of the protocol.
+import json { quote }
+import ./columns { Basis, Decision, Example }
+import ./dialogue { Dialogue }
+import ./separators
+import ./sheets { Flaw, Line, Sheet, TableError }
+
+// A question shows this much of a row or a value. Records are never cut.
+const preview_bytes = 120
+
+// Describes the table and its columns, and then asks the next question.
+pub fn status(dialogue: Dialogue) -> Text {
+  match dialogue.stage {
+    :choosing_separator(question) => separator_question(question, dialogue.lines.value)
+    :reading_columns(sheet, decisions) => {
+      question = next_question(sheet.value, decisions, dialogue.lines.value)
+      overview(sheet.value, decisions) + (question else "OK ready\n")
+    }
+  }
+}
+
+fn overview(sheet: Sheet, decisions: [Decision]) -> Text {
+  var out = "TABLE {sheet.records.size.with_noun("record", "records")}, "
+    + "separated by {sheet.separator.name}\n"
+  for index, decision in decisions {
+    out.add("COLUMN {index + 1} {quote(sheet.names[index])} ")
+    match decision {
+      :decided(reading, basis) => out.add("{reading.name} ({explain(basis)})\n")
+      :asking(question) => {
+        out.add("open ({question.choices.map(choice => choice.reading.name).join(" or ")})\n")
+      }
+    }
+  }
+
+  out
+}
+
+fn explain(basis: Basis) -> Text {
+  match basis {
+    :inferred(none) => "inferred"
+    :inferred(some(evidence)) => "inferred: {preview(evidence.cell)} on line {evidence.line} can't be {evidence.rules_out.name}"
+    :answered => "your answer"
+  }
+}
+
+// ## Questions
+
+fn next_question(sheet: Sheet, decisions: [Decision], lines: [Line]) -> Text? {
+  for index, decision in decisions {
+    if decision is :asking(question) {
+      return column_question(index + 1, sheet.names[index], question, lines)
+    }
+  }
+
+  none
+}
+
+fn column_question(number: Int, name: Str, question: columns.Question, lines: [Line]) -> Text {
+  var out = "QUESTION How should column {number} {quote(name)} be read?\n"
+  for choice in question.choices {
+    out.add("CHOICE {choice.reading.name}: {choice.reading.meaning}; rejects {choice.rejects}\n")
+  }
+
+  names = question.choices.map(choice => choice.reading.name)
+  out + rows(question.examples, names, lines) + "ASK {number} {names.join(" ")}\n"
+}
+
+fn separator_question(question: separators.Question, lines: [Line]) -> Text {
+  var out = "QUESTION Which character separates the cells?\n"
+  for choice in question.choices {
+    out.add("CHOICE {choice.separator.name}: {choice.columns} columns; rejects {choice.rejects}\n")
+  }
+
+  names = question.choices.map(choice => choice.separator.name)
+  out + rows(question.examples, names, lines) + "ASK separator {names.join(" ")}\n"
+}
+
+fn rows(examples: [Example], choice_names: [Str], lines: [Line]) -> Text {
+  var out = ""
+  for example in examples {
+    out.add("ROW {example.line} {preview(lines[example.line - 1].utf8_lossy())}")
+    for index, value in example.values {
+      out.add(
+        " {choice_names[index]}={if value is some(text) { preview(text) } else { "rejected" }}"
+      )
+    }
+
+    out.add("\n")
+  }
+
+  out
+}
+
+fn preview(text: Str) -> Text {
+  if text.size <= preview_bytes { quote(text) } else { quote("{text.first_bytes(preview_bytes)}…") }
+}
+
+// ## Errors
+
+pub fn table_error(error: TableError) -> Text {
+  match error {
+    :no_header => "ERR header The table is empty.\n"
+    :bad_header(line, flaw) => "ERR header Line {line} can't be the header: {describe(flaw)}.\n"
+    :long_name => "ERR header A column's name is over {sheets.max_name_bytes} bytes.\n"
+    :too_many_cells => "ERR too-large The table has over {sheets.max_cells.with_commas()} cells.\n"
+  }
+}
+
+fn describe(flaw: Flaw) -> Text {
+  match flaw {
+    :empty => "the line is empty"
+    :not_utf8 => "it isn't UTF-8"
+    :bad_csv(:too_many_cells) => "it has over {sheets.max_columns.with_commas()} cells"
+    :bad_csv(kind) => "{kind.message()}"
+    :cell_count(found, expected) =>
+      "it has {found.with_noun("cell", "cells")}, and the header has {expected}"
+  }
+}
