@@ -1,5 +1,6 @@
 // One import, from its table to the point where it can be confirmed. Nothing here waits.
 import ./columns { Decision }
+import ./readings { Reading }
 import ./recipes { RecipeName }
 import ./separators
 import ./sheets { Line, Separator, Sheet, TableError }
@@ -22,6 +23,27 @@ pub fn Dialogue.new(name: RecipeName, lines: Frozen<List<Line>>) -> Dialogue fai
   }
 
   Dialogue { name, lines, stage }
+}
+
+// Columns are numbered from 1.
+pub type Answer = separator(Separator) | column(number: Int, reading: Reading)
+
+pub data NoSuchTopic {}
+
+// Returns the dialogue after an answer, which may also overrule something that wasn't asked.
+// Another separator makes other columns, so it starts the questions again.
+pub fn Dialogue.after(self, answer: Answer) -> Dialogue fails TableError | NoSuchTopic {
+  var next = copy self
+  match answer {
+    :separator(separator) => next.stage = split_with(separator, @lines.value)
+    :column(number, reading) => {
+      :reading_columns(_, decisions) = edit next.stage else fail NoSuchTopic {}
+      if not (1 <= number <= decisions.size) { fail NoSuchTopic {} }
+      decisions[number - 1] = :decided(reading, :answered)
+    }
+  }
+
+  next
 }
 
 fn split_with(separator: Separator, lines: [Line]) -> Stage fails TableError {

@@ -41,6 +41,54 @@ test "a table gets a reading for each column, and a question where one is in dou
   })
 }
 
+fn last_line(reply: Str) -> Text { reply.lines().last() else "" }
+
+test "questions come one at a time, and can be answered in any order or overruled" {
+  with_server(() => {
+    table = "a;b;c\n1/2/2026;1,234;1200\n"
+    expect last_line(send("ann", "IMPORT t\n{table}.\n")) == "ASK 1 dmy mdy text"
+    expect send("ann", "ANSWER 3 text\n").starts_with(`QUESTION How should column 1 "a"`)
+    expect last_line(send("ann", "answer 1 MDY\n")) == "ASK 2 decimal_point decimal_comma text"
+    reply = send("ann", "ANSWER 2 decimal_comma\n")
+    expect reply.lines()[1..4] == [
+      `COLUMN 1 "a" mdy (your answer)`,
+      `COLUMN 2 "b" decimal_comma (your answer)`,
+      `COLUMN 3 "c" text (your answer)`,
+    ]
+    expect last_line(reply).starts_with("OK ready")
+  })
+}
+
+test "the separator is asked about before any column" {
+  with_server(() => {
+    expect last_line(send("ann", "IMPORT t\nname;fee, EUR\nAnn;1,50\n.\n"))
+      == "ASK separator comma semicolon"
+    expect send("ann", "ANSWER 1 text\n").starts_with("ERR topic ")
+    expect send("ann", "ANSWER separator semicolon\n").contains(`COLUMN 2 "fee, EUR" decimal_comma`)
+  })
+}
+
+test "a bad answer changes nothing, and the dialogue goes on" {
+  with_server(() => {
+    before = send("ann", "IMPORT t\n\"a\",b\n1/2/2026,x\n.\n")
+    for (answer, error) in [
+      ("ANSWER 0 dmy", "topic"),
+      ("ANSWER 3 dmy", "topic"),
+      ("ANSWER 99999999999999999999 dmy", "usage"),
+      ("ANSWER 1 ymd", "usage"),
+      ("ANSWER 1", "usage"),
+      ("ANSWER separator colon", "usage"),
+      ("ANSWER separator tab", "header"),
+    ] {
+      expect send("ann", "{answer}\n").starts_with("ERR {error} ")
+    }
+
+    expect last_line(send("ann", "HELP\n")) == "OK help"
+    expect send("ann", "STATUS\n") == before
+    expect send("bo", "ANSWER 1 dmy\n").starts_with("ERR no-import ")
+  })
+}
+
 test "a table that has a lone dot in it can end with another marker" {
   with_server(() => {
     expect send("ann", "IMPORT marks UNTIL end\nmark\n.\nQUIT\nend\n")

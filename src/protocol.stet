@@ -1,19 +1,47 @@
 // Parses a line into a command. README.md lists the commands.
+import ./dialogue { Answer }
+import ./readings { Reading }
 import ./recipes { RecipeName }
+import ./sheets { Separator }
 
-pub type Command = import_table(name: RecipeName, end_marker: Text) | status | list_recipes | quit
+pub type Command =
+  | import_table(name: RecipeName, end_marker: Text)
+  | answer(Answer)
+  | status
+  | list_recipes
+  | help
+  | quit
 
-// Returns none if the line isn't a command.
-pub fn parse(line: [u8]) -> Command? {
-  words = (try line.utf8()).words().list()
-  verb = (try words.first()).upper_ascii()
+// After `syntax`, the next line may be part of a table, so the connection can't go on.
+pub type BadLine = syntax | usage
+
+pub fn parse(line: [u8]) -> Command fails BadLine {
+  text = line.utf8() else fail BadLine.syntax
+  words = text.words().list()
+  verb = (words.first() else fail BadLine.syntax).upper_ascii()
   match (verb[..], words[1..]) {
-    ("IMPORT", [name]) => :import_table(try RecipeName.of(name), ".")
-    ("IMPORT", [name, until, marker]) if until.equals_no_case_ascii("UNTIL") =>
-      :import_table(try RecipeName.of(name), marker)
+    ("IMPORT", rest) => parse_import(rest) else fail BadLine.syntax
+    ("ANSWER", [topic, choice]) => :answer(parse_answer(topic, choice) else fail BadLine.usage)
     ("STATUS", []) => :status
     ("RECIPES", []) => :list_recipes
+    ("HELP", []) => :help
     ("QUIT", []) => :quit
+    ("ANSWER" | "STATUS" | "RECIPES" | "HELP" | "QUIT", _) => fail BadLine.usage
+    else => fail BadLine.syntax
+  }
+}
+
+fn parse_import(words: [Str]) -> Command? {
+  match words {
+    [name] => :import_table(try RecipeName.of(name), ".")
+    [name, until, marker] if until.equals_no_case_ascii("UNTIL") =>
+      :import_table(try RecipeName.of(name), marker)
     else => none
   }
+}
+
+fn parse_answer(topic: Str, choice: Str) -> Answer? {
+  name = choice.lower_ascii()
+  if topic.equals_no_case_ascii("separator") { return :separator(try Separator.from_name(name)) }
+  :column(try topic.parse_digits(10), try Reading.from_name(name))
 }

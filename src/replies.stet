@@ -2,7 +2,8 @@
 // table is written as a JSON string, so it can't pass for a line of the protocol.
 import json { quote }
 import ./columns { Basis, Decision, Example }
-import ./dialogue { Dialogue }
+import ./dialogue { Answer, Dialogue }
+import ./readings { Reading }
 import ./separators
 import ./sheets { Flaw, Line, Sheet, TableError }
 
@@ -18,6 +19,17 @@ pub fn status(dialogue: Dialogue) -> Text {
       overview(sheet.value, decisions) + (question else "OK ready\n")
     }
   }
+}
+
+// Asks the next question. The columns are only listed again if they're new, or are all decided.
+pub fn after_answer(answer: Answer, dialogue: Dialogue) -> Text {
+  if answer is :column(_, _)
+      and dialogue.stage is :reading_columns(sheet, decisions)
+      and next_question(sheet.value, decisions, dialogue.lines.value) is some(question) {
+    return question
+  }
+
+  status(dialogue)
 }
 
 fn overview(sheet: Sheet, decisions: [Decision]) -> Text {
@@ -96,7 +108,21 @@ fn preview(text: Str) -> Text {
   if text.size <= preview_bytes { quote(text) } else { quote("{text.first_bytes(preview_bytes)}…") }
 }
 
-// ## Errors
+// ## Help and errors
+
+pub fn help() -> Text {
+  commands = """
+    HELP IMPORT name [UNTIL marker]: then the table, then a line with only . or the marker
+    HELP ANSWER column-number reading
+    HELP ANSWER separator comma|semicolon|tab|bar
+    HELP STATUS: lists the columns, and repeats the question
+    HELP RECIPES: lists the saved recipes
+    HELP QUIT
+
+    """
+  readings = Reading.all.map(reading => "READING {reading.name}: {reading.meaning}\n")
+  commands + readings.join("") + "OK help\n"
+}
 
 pub fn table_error(error: TableError) -> Text {
   match error {

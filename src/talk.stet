@@ -3,7 +3,7 @@ import cores
 import net
 import tasks
 import server/listener
-import ./dialogue { Dialogue }
+import ./dialogue { Answer, Dialogue }
 import ./protocol
 import ./recipes { RecipeName }
 import ./replies
@@ -31,17 +31,25 @@ pub fn handle_connection(edit connection: listener.Connection) {
     line = connection.read_line(max_command_bytes)
     if line.trim().is_empty() { continue }
 
-    // What follows a bad line may be the rest of a table, which mustn't be run as commands.
-    command = protocol.parse(line) else return connection.send("ERR syntax That isn't a command.\n")
+    command = protocol.parse(line) catch reason {
+      if reason is :syntax {
+        return connection.send("ERR syntax Connect again, and try HELP.\n")
+      }
+
+      connection.send("ERR usage Those arguments don't fit that command. Try HELP.\n")
+      continue
+    }
+
     match command {
       :import_table(name, end_marker) => {
         current = none  // If this table is refused, the last one mustn't be confirmed in its place.
         lines = Frozen.of(read_table(edit connection, end_marker))
-        reply = begin(edit current, name, lines)
-        connection.send(reply)
+        connection.send(begin(edit current, name, lines))
       }
+      :answer(answer) => connection.send(take_answer(edit current, answer))
       :status => connection.send(status(current))
       :list_recipes => connection.send(list_recipes())
+      :help => connection.send(replies.help())
       :quit => return connection.send("OK bye\n")
     }
   }
@@ -67,9 +75,23 @@ fn begin(edit current: Dialogue?, name: RecipeName, lines: Frozen<List<Line>>) -
   status(current)
 }
 
+fn take_answer(edit current: Dialogue?, answer: Answer) -> Text {
+  edit open = current else return no_import
+  open = compute(() => open.after(answer)) catch e {
+    match e {
+      sheets.TableError(error) => return replies.table_error(error)
+      dialogue.NoSuchTopic(_) =>
+        return "ERR topic There's no such thing to answer now. Try STATUS.\n"
+      listener.EndReason(reason) => fail reason
+    }
+  }
+
+  compute(() => replies.after_answer(answer, open))
+}
+
 fn status(current: Dialogue?) -> Text {
-  dialogue = current else return no_import
-  compute(() => replies.status(dialogue))
+  open = current else return no_import
+  compute(() => replies.status(open))
 }
 
 // A large table takes seconds, so it's worked on in another thread while other callers are served.
