@@ -1,5 +1,6 @@
 // One import, from its table to the point where it can be confirmed. Nothing here waits.
 import ./columns { Decision }
+import ./loading
 import ./readings { Reading }
 import ./recipes { RecipeName }
 import ./separators
@@ -45,6 +46,32 @@ pub fn Dialogue.after(self, answer: Answer) -> Dialogue fails TableError | NoSuc
 
   next
 }
+
+// All that's needed to load a table. `readings` has one for each column.
+pub data Plan { sheet: Frozen<Sheet>, readings: List<Reading> }
+
+pub fn Dialogue.plan(self) -> Plan? {
+  // **Nothing is loaded while a question is open,** and then it's read as was decided.
+  claim (result is not none)
+    == (@stage is :reading_columns(_, decisions)
+      and decisions.all(decision => decision is :decided(_, _)))
+  claim if result is some(plan) and @stage is :reading_columns(sheet, decisions) {
+    plan.sheet == sheet and plan.readings.size == decisions.size and every i in 0..decisions.size {
+      decisions[i] is :decided(reading, _) and plan.readings[i] == reading
+    }
+  }
+
+  :reading_columns(sheet, decisions) = @stage else return none
+  var readings = List<Reading>()
+  for decision in decisions {
+    :decided(reading, _) = decision else return none
+    readings.push(reading)
+  }
+
+  Plan { sheet, readings }
+}
+
+pub fn Plan.load(self) -> List<loading.Entry> { loading.load(@sheet.value, @readings) }
 
 fn split_with(separator: Separator, lines: [Line]) -> Stage fails TableError {
   sheet = Frozen.of(Sheet(lines, separator))

@@ -59,6 +59,33 @@ test "questions come one at a time, and can be answered in any order or overrule
   })
 }
 
+test "nothing is loaded until every question is answered, and then every record is accounted for" {
+  with_server(() => {
+    _ = send("ann", "IMPORT orders\n{orders}\n\"0\n14\";;-,5\n15;31/02/2026;1\n.\n")
+    expect send("ann", "CONFIRM\n").starts_with("ERR unanswered ")
+    expect last_line(send("ann", "ANSWER 2 dmy\n")) == "OK ready: CONFIRM will load 3 and reject 3"
+
+    reply = send("ann", "CONFIRM\n")
+    expect reply.lines().first_items(6) == [
+      `RECORD 2 {"id":"007","ordered":"2026-04-03","amount":"1234.50"}`,
+      `RECORD 3 {"id":"012","ordered":"2026-05-05","amount":"9.90"}`,
+      `REJECT 4 {"reason":"it has 2 cells, and the header has 3","text":"13;01/02/2026"}`,
+      `REJECT 5 {"reason":"the line is empty","text":""}`,
+      `RECORD 6 {"id":"0\n14","ordered":null,"amount":"-0.5"}`,
+      `REJECT 8 {"reason":"column 2 (ordered) can't be read as dmy","text":"15;31/02/2026;1"}`,
+    ]
+    expect last_line(reply).starts_with("OK loaded 3, rejected 3")
+    expect send("ann", "CONFIRM\n").starts_with("ERR no-import ")
+  })
+}
+
+test "a table that's cut off by a lone dot can't be confirmed by a caller that doesn't wait" {
+  with_server(() => {
+    reply = write_bytes("ann", "IMPORT marks\nmark\n1\n.\n2\n.\nCONFIRM\n", 10s)
+    expect reply.is_closed() and not reply.bytes().contains("RECORD ")
+  })
+}
+
 test "the separator is asked about before any column" {
   with_server(() => {
     expect last_line(send("ann", "IMPORT t\nname;fee, EUR\nAnn;1,50\n.\n"))

@@ -8,6 +8,7 @@ pub type Command =
   | import_table(name: RecipeName, end_marker: Text)
   | answer(Answer)
   | status
+  | confirm
   | list_recipes
   | help
   | quit
@@ -23,10 +24,11 @@ pub fn parse(line: [u8]) -> Command fails BadLine {
     ("IMPORT", rest) => parse_import(rest) else fail BadLine.syntax
     ("ANSWER", [topic, choice]) => :answer(parse_answer(topic, choice) else fail BadLine.usage)
     ("STATUS", []) => :status
+    ("CONFIRM", []) => :confirm
     ("RECIPES", []) => :list_recipes
     ("HELP", []) => :help
     ("QUIT", []) => :quit
-    ("ANSWER" | "STATUS" | "RECIPES" | "HELP" | "QUIT", _) => fail BadLine.usage
+    ("ANSWER" | "STATUS" | "CONFIRM" | "RECIPES" | "HELP" | "QUIT", _) => fail BadLine.usage
     else => fail BadLine.syntax
   }
 }

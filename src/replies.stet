@@ -2,7 +2,8 @@
 // table is written as a JSON string, so it can't pass for a line of the protocol.
 import json { quote }
 import ./columns { Basis, Decision, Example }
-import ./dialogue { Answer, Dialogue }
+import ./dialogue { Answer, Dialogue, Plan }
+import ./loading { Entry }
 import ./readings { Reading }
 import ./separators
 import ./sheets { Flaw, Line, Sheet, TableError }
@@ -16,7 +17,7 @@ pub fn status(dialogue: Dialogue) -> Text {
     :choosing_separator(question) => separator_question(question, dialogue.lines.value)
     :reading_columns(sheet, decisions) => {
       question = next_question(sheet.value, decisions, dialogue.lines.value)
-      overview(sheet.value, decisions) + (question else "OK ready\n")
+      overview(sheet.value, decisions) + (question else ready(dialogue))
     }
   }
 }
@@ -46,6 +47,12 @@ fn overview(sheet: Sheet, decisions: [Decision]) -> Text {
   }
 
   out
+}
+
+fn ready(dialogue: Dialogue) -> Text {
+  entries = (dialogue.plan() else panic("no question is open")).load()
+  loaded = loading.count_loaded(entries)
+  "OK ready: CONFIRM will load {loaded} and reject {entries.size - loaded}\n"
 }
 
 fn explain(basis: Basis) -> Text {
@@ -108,6 +115,42 @@ fn preview(text: Str) -> Text {
   if text.size <= preview_bytes { quote(text) } else { quote("{text.first_bytes(preview_bytes)}…") }
 }
 
+// ## Records
+
+// Every value is a string, so that no reader of JSON rounds an amount or drops an identifier's
+// zeros.
+pub fn entry(entry: Entry, plan: Plan, lines: [Line]) -> Text {
+  names = plan.sheet.names
+  match entry.outcome {
+    :loaded(values) => {
+      var out = "RECORD {entry.line} \{"
+      for index, value in values {
+        if index > 0 { out.add(",") }
+        json.quote_into(edit out, names[index])
+        out.add(":")
+        if value.is_empty() { out.add("null") } else { json.quote_into(edit out, value) }
+      }
+
+      out + "}\n"
+    }
+    :flawed(flaw) => rejection(entry, describe(flaw), lines)
+    :unreadable(index) => {
+      reason = "column {index + 1} ({names[index]}) can't be read as {plan.readings[index].name}"
+      rejection(entry, reason, lines)
+    }
+  }
+}
+
+fn rejection(entry: Entry, reason: Str, lines: [Line]) -> Text {
+  written = lines[entry.line - 1..entry.last_line].join("\n").utf8_lossy()
+  "REJECT {entry.line} {json.object().put("reason", reason).put("text", written).finish()}\n"
+}
+
+pub fn confirmed(entries: [Entry]) -> Text {
+  loaded = loading.count_loaded(entries)
+  "OK loaded {loaded}, rejected {entries.size - loaded}\n"
+}
+
 // ## Help and errors
 
 pub fn help() -> Text {
@@ -116,6 +159,7 @@ pub fn help() -> Text {
     HELP ANSWER column-number reading
     HELP ANSWER separator comma|semicolon|tab|bar
     HELP STATUS: lists the columns, and repeats the question
+    HELP CONFIRM: returns the records and the rejected rows
     HELP RECIPES: lists the saved recipes
     HELP QUIT
 

@@ -13,6 +13,7 @@ import ./state { database }
 const max_command_bytes = 1_024
 const max_table_bytes = 16 << 20
 const max_table_lines = 200_000
+const reply_chunk_bytes = 64 << 10
 
 const no_import = "ERR no-import Send a table with IMPORT first.\n"
 
@@ -48,6 +49,7 @@ pub fn handle_connection(edit connection: listener.Connection) {
       }
       :answer(answer) => connection.send(take_answer(edit current, answer))
       :status => connection.send(status(current))
+      :confirm => confirm(edit connection, edit current)
       :list_recipes => connection.send(list_recipes())
       :help => connection.send(replies.help())
       :quit => return connection.send("OK bye\n")
@@ -92,6 +94,24 @@ fn take_answer(edit current: Dialogue?, answer: Answer) -> Text {
 fn status(current: Dialogue?) -> Text {
   open = current else return no_import
   compute(() => replies.status(open))
+}
+
+fn confirm(edit connection: listener.Connection, edit current: Dialogue?) {
+  open = current else return connection.send(no_import)
+  plan = open.plan() else return connection.send("ERR unanswered A question is open. Try STATUS.\n")
+  entries = compute(() => Frozen.of(plan.load()))
+
+  var chunk = ""
+  for entry in entries.value {
+    chunk.add(replies.entry(entry, plan, open.lines.value))
+    if chunk.size >= reply_chunk_bytes {
+      connection.send(chunk)
+      chunk.clear()
+    }
+  }
+
+  connection.send(chunk + replies.confirmed(entries.value))
+  current = none
 }
 
 // A large table takes seconds, so it's worked on in another thread while other callers are served.
