@@ -50,9 +50,16 @@ fn question_among(readings: [Reading], column: Column) -> Question {
   Question { choices, examples: examples_among(readings, column) }
 }
 
-// Picks rows on which the readings disagree, including one for each pair of them.
+// Picks rows on which the readings disagree. They include one that each reading would reject, and
+// one for each pair of readings.
 fn examples_among(readings: [Reading], column: Column) -> List<Example> {
   var rows = List<Int>()
+  for reading in readings {
+    if column.cells.find_where(cell => not reading.can_read(cell)) is some(row) {
+      rows.push_unique(row)
+    }
+  }
+
   for i, first in readings {
     for second in readings[i + 1..] {
       if rows.any(row => not first.agrees_with(second, [column.cells[row]])) { continue }

@@ -49,3 +49,8 @@ test "the rows that are shown tell every two choices apart, and none is idle" (c
 
   for row in question.examples { expect row.values.any(value => value != row.values[0]) }
 }
+
+test "a question about one bad cell shows that cell, however far down it is" {
+  question = question_on(["13/4/2026", "14/4/2026", "15/4/2026", "16/4/2026", "31/2/2026"])
+  expect question.examples.map(example => example.line) == [2, 3, 6]
+}
