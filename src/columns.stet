@@ -10,7 +10,7 @@ const usual_examples = 3
 pub type Decision = decided(reading: Reading, basis: Basis) | asking(Question)
 
 // `evidence` is a cell that rules out another reading.
-pub type Basis = inferred(evidence: Evidence?) | answered
+pub type Basis = inferred(evidence: Evidence?) | all_empty | answered
 pub data Evidence { line: Int, cell: Text, rules_out: Reading }
 
 pub data Question { choices: List<Choice>, examples: List<Example> }
@@ -22,11 +22,12 @@ pub data Example { line: Int, values: List<Text?> }
 pub fn decide(column: Column) -> Decision {
   claim match result {
     :decided(reading, basis) =>
-      basis is :inferred(_) and inference.infer(column.cells) == :settled(reading)
+      basis is :inferred(_) | :all_empty and inference.infer(column.cells) == :settled(reading)
     :asking(_) => inference.infer(column.cells) is :open(_)
   }
 
   match inference.infer(column.cells) {
+    :settled(reading) if column.cells.all(cell => cell.is_empty()) => :decided(reading, :all_empty)
     :settled(reading) => :decided(reading, :inferred(evidence_for(reading, column)))
     :open(readings) => :asking(question_among(readings, column))
   }

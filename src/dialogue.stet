@@ -2,7 +2,7 @@
 import ./columns { Decision }
 import ./loading
 import ./readings { Reading }
-import ./recipes { RecipeName }
+import ./recipes { Recipe, RecipeColumn, RecipeName }
 import ./separators
 import ./sheets { Line, Separator, Sheet, TableError }
 
@@ -13,17 +13,19 @@ pub type Stage =
 // The large parts are frozen, so that a dialogue is cheap to pass to another thread and back.
 pub type Dialogue {
   pub readonly name: RecipeName,
+  pub readonly saved: Recipe?,  // The recipe of that name, as it was when the table arrived.
   pub readonly lines: Frozen<List<Line>>,
   pub readonly stage: Stage,
 }
 
-pub fn Dialogue.new(name: RecipeName, lines: Frozen<List<Line>>) -> Dialogue fails TableError {
+pub fn Dialogue.new(name: RecipeName, saved: Recipe?, lines: Frozen<List<Line>>) -> Dialogue
+    fails TableError {
   stage: Stage = match separators.decide(lines.value) {
     :decided(separator) => split_with(separator, lines.value)
     :asking(question) => :choosing_separator(question)
   }
 
-  Dialogue { name, lines, stage }
+  Dialogue { name, saved, lines, stage }
 }
 
 // Columns are numbered from 1.
@@ -69,6 +71,21 @@ pub fn Dialogue.plan(self) -> Plan? {
   }
 
   Plan { sheet, readings }
+}
+
+// The recipe that confirming this dialogue saves.
+pub fn Dialogue.recipe(self) -> Recipe? {
+  :reading_columns(sheet, decisions) = @stage else return none
+  var remembered = List<RecipeColumn>()
+  for index, decision in decisions {
+    :decided(reading, basis) = decision else return none
+    remembered.push(RecipeColumn {
+      name: sheet.names[index],
+      reading: if basis is :all_empty { none } else { reading },
+    })
+  }
+
+  Recipe { separator: sheet.separator, columns: remembered }
 }
 
 pub fn Plan.load(self) -> List<loading.Entry> { loading.load(@sheet.value, @readings) }

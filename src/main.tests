@@ -1,5 +1,8 @@
 // These tests run the real main on a simulated network, disk and clock.
-import server/scenarios { checkpoint, send_sigterm, wait, write_bytes }
+import tasks
+import server/scenarios {
+  checkpoint, power_loss, send_sigterm, set_disk_fault, start, wait, write_bytes,
+}
 
 with scenarios
 
@@ -128,6 +131,72 @@ test "a table that's refused leaves no import open" {
     expect send("ann", "IMPORT orders\n{orders}.\n").starts_with("TABLE ")
     expect send("ann", "IMPORT orders\n.\n") == "ERR header The table is empty.\n"
     expect send("ann", "STATUS\n").starts_with("ERR no-import ")
+  })
+}
+
+const ambiguous_day = "IMPORT days\nday,note\n03/04/2026,\n.\n"
+
+fn recipe_of_days(order: Str) -> Text {
+  "SEPARATOR comma\nCOLUMN 1 \"day\" {order}\nCOLUMN 2 \"note\" unknown\nOK recipe days\n"
+}
+
+test "a confirmed recipe survives a power failure, until it's deleted" {
+  with_server(() => {
+    _ = send("ann", "{ambiguous_day}ANSWER 1 mdy\n")
+    expect send("bo", "RECIPE days\n").starts_with("ERR no-recipe ")
+    expect last_line(send("ann", "CONFIRM\n")) == "OK loaded 1, rejected 0, saved recipe days"
+
+    power_loss()
+    start([])
+    expect send("cy", "RECIPES\n") == "NAME days\nOK 1 saved\n"
+    expect send("cy", "RECIPE days\n") == recipe_of_days("mdy")
+    expect send("cy", "DELETE days\n") == "OK deleted days\n"
+    expect send("cy", "DELETE days\n").starts_with("ERR no-recipe ")
+  })
+}
+
+test "if the recipe can't be saved, no record is sent, and CONFIRM can be tried again" {
+  with_server(() => {
+    _ = send("ann", "{ambiguous_day}ANSWER 1 dmy\n")
+    set_disk_fault(:full)
+    expect send("ann", "CONFIRM\n").starts_with("ERR storage ")
+    set_disk_fault(:ok)
+    expect send("ann", "CONFIRM\n").starts_with("RECORD 2 ")
+  })
+}
+
+test "whatever fails, a recipe is saved whole or not at all, and is kept if a record was sent" {
+  with_server(() => {
+    _ = send("ann", "{ambiguous_day}ANSWER 1 dmy\n")
+    reply = simulate(() => send("ann", "CONFIRM\n"))
+
+    recipe = send("bo", "RECIPE days\n")
+    was_dropped = recipe.starts_with("ERR no-recipe ")
+    expect recipe == recipe_of_days("dmy") or (was_dropped and not reply.contains("RECORD"))
+  })
+}
+
+test "of two callers who confirm different answers at once, one is saved and the other is told" {
+  with_server(() => {
+    answers: List<Text> = ["dmy", "mdy"]
+    for order in answers { _ = send(order, "{ambiguous_day}ANSWER 1 {order}\n") }
+    replies = simulate(only: [], () => tasks.map(answers, order => send(order, "CONFIRM\n")))
+
+    winner = replies.find_where(reply => reply.starts_with("RECORD ")) else panic("nobody won")
+    expect replies[1 - winner].starts_with("ERR conflict ")
+    expect send("cy", "RECIPE days\n") == recipe_of_days(answers[winner])
+  })
+}
+
+test "callers who confirm the same answers at once all succeed" {
+  with_server(() => {
+    replies = simulate(only: [], () => tasks.map_index(3, i => {
+      send("caller-{i}", "{ambiguous_day}ANSWER 1 dmy\nCONFIRM\n")
+    }))
+
+    for reply in replies {
+      expect last_line(reply) == "OK loaded 1, rejected 0, saved recipe days"
+    }
   })
 }
 

@@ -10,6 +10,8 @@ pub type Command =
   | status
   | confirm
   | list_recipes
+  | show_recipe(RecipeName)
+  | delete_recipe(RecipeName)
   | help
   | quit
 
@@ -26,9 +28,12 @@ pub fn parse(line: [u8]) -> Command fails BadLine {
     ("STATUS", []) => :status
     ("CONFIRM", []) => :confirm
     ("RECIPES", []) => :list_recipes
+    ("RECIPE", [name]) => :show_recipe(RecipeName.of(name) else fail BadLine.usage)
+    ("DELETE", [name]) => :delete_recipe(RecipeName.of(name) else fail BadLine.usage)
     ("HELP", []) => :help
     ("QUIT", []) => :quit
-    ("ANSWER" | "STATUS" | "CONFIRM" | "RECIPES" | "HELP" | "QUIT", _) => fail BadLine.usage
+    ("ANSWER" | "STATUS" | "CONFIRM" | "RECIPES" | "RECIPE" | "DELETE" | "HELP" | "QUIT", _) =>
+      fail BadLine.usage
     else => fail BadLine.syntax
   }
 }

@@ -1,4 +1,6 @@
 // A recipe records how a confirmed table was read, so that the next file can be read the same way.
+import ./readings { Reading }
+import ./sheets { Separator }
 
 pub type RecipeName = Text where is_recipe_name(it)
 
@@ -7,5 +9,6 @@ fn is_recipe_name(text: Str) -> Bool {
     and text.bytes.all(c => c.is_letter() or c.is_digit() or c is '-' | '_' | '.')
 }
 
-pub data RecipeColumn { name: Text }
-pub data Recipe { columns: List<RecipeColumn> }
+// A column that has always been empty has no reading yet.
+pub data RecipeColumn { name: Text, reading: Reading? }
+pub data Recipe { separator: Separator, columns: List<RecipeColumn> }

@@ -5,8 +5,10 @@ import ./columns { Basis, Decision, Example }
 import ./dialogue { Answer, Dialogue, Plan }
 import ./loading { Entry }
 import ./readings { Reading }
+import ./recipes { Recipe, RecipeName }
 import ./separators
 import ./sheets { Flaw, Line, Sheet, TableError }
+import ./state
 
 // A question shows this much of a row or a value. Records are never cut.
 const preview_bytes = 120
@@ -59,6 +61,7 @@ fn explain(basis: Basis) -> Text {
   match basis {
     :inferred(none) => "inferred"
     :inferred(some(evidence)) => "inferred: {preview(evidence.cell)} on line {evidence.line} can't be {evidence.rules_out.name}"
+    :all_empty => "every cell is empty"
     :answered => "your answer"
   }
 }
@@ -146,9 +149,24 @@ fn rejection(entry: Entry, reason: Str, lines: [Line]) -> Text {
   "REJECT {entry.line} {json.object().put("reason", reason).put("text", written).finish()}\n"
 }
 
-pub fn confirmed(entries: [Entry]) -> Text {
+pub fn confirmed(entries: [Entry], name: RecipeName) -> Text {
   loaded = loading.count_loaded(entries)
-  "OK loaded {loaded}, rejected {entries.size - loaded}\n"
+  "OK loaded {loaded}, rejected {entries.size - loaded}, saved recipe {name}\n"
+}
+
+// ## Recipes
+
+pub fn recipe(recipe: Recipe) -> Text {
+  var out = "SEPARATOR {recipe.separator.name}\n"
+  for index, column in recipe.columns {
+    out.add("COLUMN {index + 1} {quote(column.name)} {column.reading?.name else "unknown"}\n")
+  }
+
+  out
+}
+
+pub fn recipe_names(names: [RecipeName]) -> Text {
+  names.map(name => "NAME {name}\n").join("") + "OK {names.size} saved\n"
 }
 
 // ## Help and errors
@@ -159,8 +177,10 @@ pub fn help() -> Text {
     HELP ANSWER column-number reading
     HELP ANSWER separator comma|semicolon|tab|bar
     HELP STATUS: lists the columns, and repeats the question
-    HELP CONFIRM: returns the records and the rejected rows
+    HELP CONFIRM: returns the records and the rejected rows, and saves the recipe
     HELP RECIPES: lists the saved recipes
+    HELP RECIPE name: shows one
+    HELP DELETE name: deletes one
     HELP QUIT
 
     """
@@ -175,6 +195,11 @@ pub fn table_error(error: TableError) -> Text {
     :long_name => "ERR header A column's name is over {sheets.max_name_bytes} bytes.\n"
     :too_many_cells => "ERR too-large The table has over {sheets.max_cells.with_commas()} cells.\n"
   }
+}
+
+pub table save_error(error: state.SaveError) -> Str {
+  :changed_meanwhile => "ERR conflict Somebody has changed this recipe. Send the table again.\n"
+  :too_many_recipes  => "ERR quota There's no room for another recipe. DELETE one first.\n"
 }
 
 fn describe(flaw: Flaw) -> Text {

@@ -16,3 +16,24 @@ pub State is saved_state.Stored {
 pub const database = saved_state.Database<State>.new()
 
 pub fn State.recipe_names(self) -> List<RecipeName> { @recipes.all().keys() }
+
+pub fn State.recipe(self, name: RecipeName) -> Recipe? { @recipes.get(name) }
+
+pub type SaveError = changed_meanwhile | too_many_recipes
+
+// `seen` is what was saved under this name when the caller's import began. If somebody has saved
+// other answers since, they aren't overwritten.
+pub fn State.save(edit self, name: RecipeName, seen: Recipe?, recipe: Recipe) fails SaveError {
+  current = @recipes.get(name)
+  if current == recipe { return }
+  if current != seen { fail SaveError.changed_meanwhile }
+  if current is none and @recipes.size() >= max_recipes { fail SaveError.too_many_recipes }
+  @recipes.put(name, recipe)
+}
+
+// Returns false if there's no such recipe.
+pub fn State.delete(edit self, name: RecipeName) -> Bool {
+  if not @recipes.has(name) { return false }
+  @recipes.remove(name)
+  true
+}

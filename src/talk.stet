@@ -1,14 +1,16 @@
 // Handles one connection: it reads each command, carries it out and sends the reply.
 import cores
+import error
 import net
 import tasks
 import server/listener
+import server/rules
 import ./dialogue { Answer, Dialogue }
 import ./protocol
 import ./recipes { RecipeName }
 import ./replies
 import ./sheets { Line }
-import ./state { database }
+import ./state { database, SaveError }
 
 const max_command_bytes = 1_024
 const max_table_bytes = 16 << 20
@@ -16,6 +18,7 @@ const max_table_lines = 200_000
 const reply_chunk_bytes = 64 << 10
 
 const no_import = "ERR no-import Send a table with IMPORT first.\n"
+const no_recipe = "ERR no-recipe No recipe has that name.\n"
 
 pub const options: listener.Options = listener.Options {
   idle_timeout: 30m,  // A person may have to look something up before they answer.
@@ -50,7 +53,9 @@ pub fn handle_connection(edit connection: listener.Connection) {
       :answer(answer) => connection.send(take_answer(edit current, answer))
       :status => connection.send(status(current))
       :confirm => confirm(edit connection, edit current)
-      :list_recipes => connection.send(list_recipes())
+      :list_recipes => connection.send(replies.recipe_names(database.state().recipe_names()))
+      :show_recipe(name) => connection.send(show_recipe(name))
+      :delete_recipe(name) => connection.send(delete_recipe(name))
       :help => connection.send(replies.help())
       :quit => return connection.send("OK bye\n")
     }
@@ -70,7 +75,8 @@ fn read_table(edit connection: listener.Connection, end_marker: Str) -> List<Lin
 }
 
 fn begin(edit current: Dialogue?, name: RecipeName, lines: Frozen<List<Line>>) -> Text {
-  current = compute(() => Dialogue(name, lines)) catch sheets.TableError(e) {
+  saved = database.state().recipe(name)
+  current = compute(() => Dialogue(name, saved, lines)) catch sheets.TableError(e) {
     return replies.table_error(e)
   }
 
@@ -81,7 +87,7 @@ fn take_answer(edit current: Dialogue?, answer: Answer) -> Text {
   edit open = current else return no_import
   open = compute(() => open.after(answer)) catch e {
     match e {
-      sheets.TableError(error) => return replies.table_error(error)
+      sheets.TableError(reason) => return replies.table_error(reason)
       dialogue.NoSuchTopic(_) =>
         return "ERR topic There's no such thing to answer now. Try STATUS.\n"
       listener.EndReason(reason) => fail reason
@@ -101,6 +107,18 @@ fn confirm(edit connection: listener.Connection, edit current: Dialogue?) {
   plan = open.plan() else return connection.send("ERR unanswered A question is open. Try STATUS.\n")
   entries = compute(() => Frozen.of(plan.load()))
 
+  // The recipe is on disk before any record is sent. If it can't be saved, the import stays open.
+  recipe = open.recipe() else panic("no question is open")
+  database.change(
+    rules.no_caller(),
+    (state, _) => state.save(open.name, open.saved, recipe),
+  ) catch e {
+    return connection.send(match e {
+      SaveError(reason) => replies.save_error(reason)
+      error.Error(failure) => storage_failed(failure)
+    })
+  }
+
   var chunk = ""
   for entry in entries.value {
     chunk.add(replies.entry(entry, plan, open.lines.value))
@@ -110,7 +128,7 @@ fn confirm(edit connection: listener.Connection, edit current: Dialogue?) {
     }
   }
 
-  connection.send(chunk + replies.confirmed(entries.value))
+  connection.send(chunk + replies.confirmed(entries.value, open.name))
   current = none
 }
 
@@ -119,9 +137,22 @@ fn compute<R: Copy + Owned, E: Copy>(work: pure fn() -> R fails E) -> R {
   cores.compute(work) else fail listener.EndReason.aborted
 }
 
-fn list_recipes() -> Text {
-  names = database.state().recipe_names()
-  names.map(name => "NAME {name}\n").join("") + "OK {names.size} saved\n"
+fn show_recipe(name: RecipeName) -> Text {
+  recipe = database.state().recipe(name) else return no_recipe
+  replies.recipe(recipe) + "OK recipe {name}\n"
+}
+
+fn delete_recipe(name: RecipeName) -> Text {
+  existed = database.change(rules.no_caller(), (state, _) => state.delete(name)) catch e {
+    return storage_failed(e)
+  }
+
+  if existed { "OK deleted {name}\n" } else { no_recipe }
+}
+
+fn storage_failed(failure: error.Error) -> Text {
+  Log.line("can't save a change: {failure}")
+  "ERR storage The change may not have been saved. Send the command again.\n"
 }
 
 pub fn send_goodbye(socket: net.Conn, reason: listener.EndReason) {
