@@ -10,26 +10,44 @@ const usual_examples = 3
 pub type Decision = decided(reading: Reading, basis: Basis) | asking(Question)
 
 // `evidence` is a cell that rules out another reading.
-pub type Basis = inferred(evidence: Evidence?) | all_empty | answered
+pub type Basis = inferred(evidence: Evidence?) | all_empty | recipe | answered
 pub data Evidence { line: Int, cell: Text, rules_out: Reading }
 
-pub data Question { choices: List<Choice>, examples: List<Example> }
+// `outgrown` is the recipe's reading, if the question is asked because that stopped fitting.
+pub data Question { choices: List<Choice>, examples: List<Example>, outgrown: Reading? }
 pub data Choice { reading: Reading, rejects: Size }
 
 // `values` has what each choice would load, or none where it would reject the record.
 pub data Example { line: Int, values: List<Text?> }
 
-pub fn decide(column: Column) -> Decision {
-  claim match result {
-    :decided(reading, basis) =>
-      basis is :inferred(_) | :all_empty and inference.infer(column.cells) == :settled(reading)
-    :asking(_) => inference.infer(column.cells) is :open(_)
+// `saved` is the reading that a recipe has for this column.
+pub fn decide(column: Column, saved: Reading?) -> Decision {
+  // **A saved reading** is kept exactly when it fits every cell, and is otherwise questioned.
+  claim if saved is some(reading) {
+    if reading.fits(column.cells) {
+      result == :decided(reading, :recipe)
+    } else {
+      result is :asking(_)
+    }
+  }
+
+  // Without one, a question is asked exactly when inference leaves the column open.
+  claim if saved is none {
+    match result {
+      :decided(reading, _) => inference.infer(column.cells) == :settled(reading)
+      :asking(_) => inference.infer(column.cells) is :open(_)
+    }
+  }
+
+  if saved is some(reading) {
+    if reading.fits(column.cells) { return :decided(reading, :recipe) }
+    return :asking(question_among(inference.choices_against(reading, column.cells), column, saved))
   }
 
   match inference.infer(column.cells) {
     :settled(reading) if column.cells.all(cell => cell.is_empty()) => :decided(reading, :all_empty)
     :settled(reading) => :decided(reading, :inferred(evidence_for(reading, column)))
-    :open(readings) => :asking(question_among(readings, column))
+    :open(readings) => :asking(question_among(readings, column, none))
   }
 }
 
@@ -42,13 +60,13 @@ fn evidence_for(reading: Reading, column: Column) -> Evidence? {
   Evidence { line: column.lines[at], cell: column.cells[at], rules_out }
 }
 
-fn question_among(readings: [Reading], column: Column) -> Question {
+fn question_among(readings: [Reading], column: Column, outgrown: Reading?) -> Question {
   choices = readings.map(reading => Choice {
     reading,
     rejects: column.cells.count(cell => not reading.can_read(cell)),
   })
 
-  Question { choices, examples: examples_among(readings, column) }
+  Question { choices, examples: examples_among(readings, column), outgrown }
 }
 
 // Picks rows on which the readings disagree. They include one that each reading would reject, and

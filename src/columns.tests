@@ -7,22 +7,22 @@ fn column_of(take cells: List<Str>) -> Column {
 }
 
 fn question_on(cells: List<Str>) -> Question {
-  :asking(question) = decide(column_of(cells)) else panic("nothing was asked")
+  :asking(question) = decide(column_of(cells), none) else panic("nothing was asked")
   question
 }
 
 test "an inferred order, mark or identifier comes with the cell that shows it" {
-  expect decide(column_of(["03/04/2026", "13/04/2026"]))
+  expect decide(column_of(["03/04/2026", "13/04/2026"]), none)
     == :decided(:dmy, :inferred(Evidence { line: 3, cell: "13/04/2026", rules_out: :mdy }))
-  expect decide(column_of(["1,234", "1.5"])) == :decided(:decimal_point, :inferred(Evidence {
+  expect decide(column_of(["1,234", "1.5"]), none) == :decided(:decimal_point, :inferred(Evidence {
     line: 3,
     cell: "1.5",
     rules_out: :decimal_comma,
   }))
 
-  expect decide(column_of(["12", "007"]))
+  expect decide(column_of(["12", "007"]), none)
     == :decided(:text, :inferred(Evidence { line: 3, cell: "007", rules_out: :integer }))
-  expect decide(column_of(["12", "7"])) == :decided(:integer, :inferred(none))
+  expect decide(column_of(["12", "7"]), none) == :decided(:integer, :inferred(none))
 }
 
 test "a question shows three different rows that are in doubt" {
@@ -39,8 +39,12 @@ test "each choice says how many records it would reject" {
     == ["dmy 1", "mdy 2", "date 1", "text 0"]
 }
 
-test "the rows that are shown tell every two choices apart, and none is idle" (cells: List<Cell>) {
-  :asking(question) = decide(column_of(cells.map(cell => cell.written))) else return
+test "the rows that are shown tell every two choices apart, and none is idle" (
+  cells: List<Cell>,
+  saved: Reading?,
+) {
+  :asking(question) = decide(column_of(cells.map(cell => cell.written)), saved) else return
+  expect question.choices.size >= 2
   for i in 0..question.choices.size {
     for j in 0..i {
       expect question.examples.any(row => row.values[i] != row.values[j])

@@ -20,8 +20,8 @@ pub type Dialogue {
 
 pub fn Dialogue.new(name: RecipeName, saved: Recipe?, lines: Frozen<List<Line>>) -> Dialogue
     fails TableError {
-  stage: Stage = match separators.decide(lines.value) {
-    :decided(separator) => split_with(separator, lines.value)
+  stage: Stage = match separators.decide(lines.value, saved) {
+    :decided(separator) => split_with(separator, lines.value, saved)
     :asking(question) => :choosing_separator(question)
   }
 
@@ -38,7 +38,7 @@ pub data NoSuchTopic {}
 pub fn Dialogue.after(self, answer: Answer) -> Dialogue fails TableError | NoSuchTopic {
   var next = copy self
   match answer {
-    :separator(separator) => next.stage = split_with(separator, @lines.value)
+    :separator(separator) => next.stage = split_with(separator, @lines.value, @saved)
     :column(number, reading) => {
       :reading_columns(_, decisions) = edit next.stage else fail NoSuchTopic {}
       if not (1 <= number <= decisions.size) { fail NoSuchTopic {} }
@@ -90,8 +90,11 @@ pub fn Dialogue.recipe(self) -> Recipe? {
 
 pub fn Plan.load(self) -> List<loading.Entry> { loading.load(@sheet.value, @readings) }
 
-fn split_with(separator: Separator, lines: [Line]) -> Stage fails TableError {
+fn split_with(separator: Separator, lines: [Line], saved: Recipe?) -> Stage fails TableError {
   sheet = Frozen.of(Sheet(lines, separator))
-  decisions = List.filled_by(sheet.names.size, index => columns.decide(sheet.column(index)))
+  decisions = List.filled_by(sheet.names.size, index => {
+    columns.decide(sheet.column(index), saved?.reading_of(sheet.names[index]))
+  })
+
   :reading_columns(sheet, decisions)
 }

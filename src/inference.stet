@@ -38,7 +38,7 @@ pub fn infer(cells: [Str]) -> Verdict {
     return if partial.is_empty() {
       :settled(:text)
     } else {
-      :open(distinct_choices(partial, cells))
+      :open(distinct_choices(none, partial, cells))
     }
   }
 
@@ -49,7 +49,15 @@ pub fn infer(cells: [Str]) -> Verdict {
     return :settled(chosen)
   }
 
-  :open(distinct_choices(fitting, cells))
+  :open(distinct_choices(none, fitting, cells))
+}
+
+// The choices for a column that its saved reading no longer fits. Keeping that one comes first.
+pub fn choices_against(saved: Reading, cells: [Str]) -> List<Reading> {
+  claim all_differ(result, cells)
+
+  fitting = fitting_readings(cells)
+  distinct_choices(saved, if fitting.is_empty() { partial_readings(cells) } else { fitting }, cells)
 }
 
 // The readings as a date or a number that can read every cell.
@@ -107,10 +115,11 @@ fn are_padded_identifiers(cells: [Str]) -> Bool {
 // Returns one choice for each outcome that the candidates or text would have. An order or a mark
 // that makes no difference here isn't offered, since choosing it would say nothing true of later
 // files. The reading that leaves it open is among the candidates, and has the same outcome.
-fn distinct_choices(candidates: [Reading], cells: [Str]) -> List<Reading> {
+fn distinct_choices(first: Reading?, candidates: [Reading], cells: [Str]) -> List<Reading> {
   claim all_differ(result, cells)
 
   var choices = List<Reading>()
+  if first is some(reading) { choices.push(reading) }
   for candidate in candidates + [Reading.text] {
     invariant all_differ(choices, cells)
 

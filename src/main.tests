@@ -150,6 +150,8 @@ test "a confirmed recipe survives a power failure, until it's deleted" {
     start([])
     expect send("cy", "RECIPES\n") == "NAME days\nOK 1 saved\n"
     expect send("cy", "RECIPE days\n") == recipe_of_days("mdy")
+    expect send("cy", "{ambiguous_day}CONFIRM\n")
+      .contains(`RECORD 2 {"day":"2026-03-04","note":null}`)
     expect send("cy", "DELETE days\n") == "OK deleted days\n"
     expect send("cy", "DELETE days\n").starts_with("ERR no-recipe ")
   })

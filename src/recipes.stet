@@ -12,3 +12,12 @@ fn is_recipe_name(text: Str) -> Bool {
 // A column that has always been empty has no reading yet.
 pub data RecipeColumn { name: Text, reading: Reading? }
 pub data Recipe { separator: Separator, columns: List<RecipeColumn> }
+
+// Columns are matched by name, so they can move.
+pub fn Recipe.reading_of(self, name: Str) -> Reading? {
+  (try @columns.first_where(column => column.name == name)).reading
+}
+
+pub fn Recipe.has_columns(self, names: [Text]) -> Bool {
+  @columns.map(column => column.name).sorted() == names.sorted()
+}

@@ -62,6 +62,7 @@ fn explain(basis: Basis) -> Text {
     :inferred(none) => "inferred"
     :inferred(some(evidence)) => "inferred: {preview(evidence.cell)} on line {evidence.line} can't be {evidence.rules_out.name}"
     :all_empty => "every cell is empty"
+    :recipe => "from the recipe"
     :answered => "your answer"
   }
 }
@@ -79,7 +80,9 @@ fn next_question(sheet: Sheet, decisions: [Decision], lines: [Line]) -> Text? {
 }
 
 fn column_question(number: Int, name: Str, question: columns.Question, lines: [Line]) -> Text {
-  var out = "QUESTION How should column {number} {quote(name)} be read?\n"
+  var out = "QUESTION How should column {number} {quote(name)} be read?"
+  if question.outgrown is some(saved) { out.add(" The recipe's {saved.name} no longer fits.") }
+  out.add("\n")
   for choice in question.choices {
     out.add("CHOICE {choice.reading.name}: {choice.reading.meaning}; rejects {choice.rejects}\n")
   }

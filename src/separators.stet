@@ -1,5 +1,6 @@
 // Finds the character that separates a table's cells. A decimal comma can make that ambiguous too.
 import ./columns { Example }
+import ./recipes { Recipe }
 import ./sheets { Line, Record, Separator, Sheet }
 
 pub type Decision = decided(Separator) | asking(Question)
@@ -10,7 +11,9 @@ pub data Choice { separator: Separator, columns: Size, rejects: Size }
 // How a table would look under one separator.
 data Trial { choice: Choice, reads_most: Bool, header: Record, first_record: Record? }
 
-pub fn decide(lines: [Line]) -> Decision fails sheets.TableError {
+pub fn decide(lines: [Line], saved: Recipe? = none) -> Decision fails sheets.TableError {
+  if saved is some(recipe) and has_header_of(recipe, lines) { return :decided(recipe.separator) }
+
   var candidates = List<Separator>()
   for separator in Separator.all {
     if splits(sheets.read_header(lines, separator)) { candidates.push(separator) }
@@ -26,6 +29,12 @@ pub fn decide(lines: [Line]) -> Decision fails sheets.TableError {
     [only] => :decided(only.choice.separator)
     else => :asking(question_among(trials))
   }
+}
+
+fn has_header_of(recipe: Recipe, lines: [Line]) -> Bool fails sheets.TableError {
+  header = sheets.read_header(lines, recipe.separator)
+  names = sheets.column_names(header) catch _ { return false }  // Another separator may suit it.
+  recipe.has_columns(names)
 }
 
 fn splits(header: Record) -> Bool {

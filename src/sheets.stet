@@ -48,11 +48,7 @@ pub fn Sheet.new(lines: [Line], separator: Separator) -> Sheet fails TableError 
   claim if succeeds { cover(result.records, result.header_last_line, lines.size) }
 
   header = read_header(lines, separator)
-  names = match header.content {
-    :cells(cells) => column_names(cells)
-    :flawed(flaw) => fail TableError.bad_header(header.line, flaw)
-  }
-
+  names = column_names(header)
   if names.size * (lines.size - header.last_line) > max_cells { fail TableError.too_many_cells }
 
   var records = List<Record>(), done = header.last_line
@@ -107,7 +103,12 @@ fn split_cells(bytes: [u8], separator: Separator) -> Content {
 }
 
 // A blank or repeated name gets its column's number, so that no value hides another in a record.
-fn column_names(cells: [Text]) -> List<Text> fails TableError {
+pub fn column_names(header: Record) -> List<Text> fails TableError {
+  cells = match header.content {
+    :cells(found) => found
+    :flawed(flaw) => fail TableError.bad_header(header.line, flaw)
+  }
+
   if cells.any(cell => cell.size > max_name_bytes) { fail TableError.long_name }
 
   var names = List<Text>(), taken = Set.of(cells)

@@ -1,0 +1,65 @@
+import ./replies
+import ./samples { lines_of }
+
+fn begin(table: Str, saved: Recipe? = none) -> Dialogue {
+  Dialogue("test", saved, Frozen.of(lines_of(table)))
+}
+
+fn recipe_from(table: Str, answers: [Answer] = []) -> Recipe {
+  var dialogue = begin(table)
+  for answer in answers { dialogue = dialogue.after(answer) }
+  dialogue.recipe() else panic("a question is open")
+}
+
+fn Dialogue.last_line(self) -> Text { replies.status(self).lines().last() else "" }
+
+fn Dialogue.first_record(self) -> Text {
+  plan = @plan() else panic("a question is open")
+  :loaded(values) = plan.load()[0].outcome else panic("it was rejected")
+  values.join("|")
+}
+
+fn orders() -> Recipe {
+  recipe_from("id;day;fee\n007;03/04/2026;1,234", [
+    Answer.column(2, :dmy),
+    :column(3, :decimal_comma),
+  ])
+}
+
+test "a later file that fits the recipe needs no question, even if its columns have moved" {
+  expect begin("id;day;fee\n120;01/02/2027;9.999", orders()).first_record() == "120|2027-02-01|9999"
+  moved = begin("fee;id;day\n9,999;120;01/02/2027", orders())
+  expect moved.first_record() == "9.999|120|2027-02-01"
+  expect replies.status(moved).contains(`COLUMN 2 "id" text (from the recipe)`)
+}
+
+test "a column that stops fitting is questioned, though it could be inferred" {
+  recipe = recipe_from("day\n13/04/2026")
+  later = begin("day\n01/02/2027\n04/25/2027", recipe)
+  expect replies.status(later).contains("The recipe's dmy no longer fits.")
+  expect replies.status(later).contains(`ROW 3 "04/25/2027" dmy=rejected mdy="2027-04-25"`)
+  expect later.last_line() == "ASK 1 dmy mdy text"
+  expect later.after(:column(1, :mdy)).recipe()?.reading_of("day") == :mdy
+}
+
+test "a recipe doesn't remember an order or a mark that its first file left open" {
+  for (first, later, question) in [
+    ("2026-03-04", "03/04/2026", "ASK 1 date dmy mdy text"),
+    ("05/05/2026", "03/04/2026", "ASK 1 date dmy mdy text"),
+    ("", "03/04/2026", "ASK 1 dmy mdy text"),
+    ("13/04/2026", "13/04/26", "ASK 1 dmy dmy_20xx dmy_19xx text"),
+    ("12", "1,234", "ASK 1 integer decimal_point decimal_comma text"),
+    ("1200", "0042", "ASK 1 integer text"),
+  ] {
+    expect begin("a;b\n{later};x", recipe_from("a;b\n{first};x")).last_line() == question
+  }
+}
+
+test "a column that's empty in one file keeps its reading for the next" {
+  expect begin("id;day;fee\n1;;", orders()).recipe() == orders()
+}
+
+test "a recipe remembers the answer about the separator" {
+  recipe = recipe_from("fee, EUR\n1,50", [Answer.separator(:tab)])
+  expect begin("fee, EUR\n2,75", recipe).first_record() == "2.75"
+}
