@@ -1,5 +1,6 @@
 // One import, from its table to the point where it can be confirmed. Nothing here waits.
 import ./columns { Decision }
+import ./drift
 import ./loading
 import ./readings { Reading }
 import ./recipes { Recipe, RecipeColumn, RecipeName }
@@ -8,6 +9,7 @@ import ./sheets { Line, Separator, Sheet, TableError }
 
 pub type Stage =
   | choosing_separator(separators.Question)
+  | doubting_recipe(sheet: Frozen<Sheet>, changes: List<drift.Change>)
   | reading_columns(sheet: Frozen<Sheet>, decisions: List<Decision>)
 
 // The large parts are frozen, so that a dialogue is cheap to pass to another thread and back.
@@ -29,16 +31,30 @@ pub fn Dialogue.new(name: RecipeName, saved: Recipe?, lines: Frozen<List<Line>>)
 }
 
 // Columns are numbered from 1.
-pub type Answer = separator(Separator) | column(number: Int, reading: Reading)
+pub type Answer =
+  | separator(Separator)
+  | recipe(RecipeChoice)
+  | column(number: Int, reading: Reading)
+
+pub type RecipeChoice = keep | forget
 
 pub data NoSuchTopic {}
 
 // Returns the dialogue after an answer, which may also overrule something that wasn't asked.
-// Another separator makes other columns, so it starts the questions again.
+// An answer about the separator or the recipe starts the columns' questions again.
 pub fn Dialogue.after(self, answer: Answer) -> Dialogue fails TableError | NoSuchTopic {
   var next = copy self
   match answer {
     :separator(separator) => next.stage = split_with(separator, @lines.value, @saved)
+    :recipe(choice) => {
+      if @saved is none { fail NoSuchTopic {} }
+      sheet = match @stage {
+        :choosing_separator(_) => fail NoSuchTopic {}
+        :doubting_recipe(split, _) | :reading_columns(split, _) => split
+      }
+
+      next.stage = decide_columns(sheet, if choice is :keep { @saved } else { none })
+    }
     :column(number, reading) => {
       :reading_columns(_, decisions) = edit next.stage else fail NoSuchTopic {}
       if not (1 <= number <= decisions.size) { fail NoSuchTopic {} }
@@ -92,8 +108,18 @@ pub fn Plan.load(self) -> List<loading.Entry> { loading.load(@sheet.value, @read
 
 fn split_with(separator: Separator, lines: [Line], saved: Recipe?) -> Stage fails TableError {
   sheet = Frozen.of(Sheet(lines, separator))
+  changes: List<drift.Change> = if saved is some(recipe) {
+    drift.changes(recipe, sheet.value)
+  } else {
+    []
+  }
+
+  if changes.is_empty() { decide_columns(sheet, saved) } else { :doubting_recipe(sheet, changes) }
+}
+
+fn decide_columns(sheet: Frozen<Sheet>, recipe: Recipe?) -> Stage {
   decisions = List.filled_by(sheet.names.size, index => {
-    columns.decide(sheet.column(index), saved?.reading_of(sheet.names[index]))
+    columns.decide(sheet.column(index), recipe?.reading_of(sheet.names[index]))
   })
 
   :reading_columns(sheet, decisions)

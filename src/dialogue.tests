@@ -63,3 +63,40 @@ test "a recipe remembers the answer about the separator" {
   recipe = recipe_from("fee, EUR\n1,50", [Answer.separator(:tab)])
   expect begin("fee, EUR\n2,75", recipe).first_record() == "2.75"
 }
+
+fn Dialogue.changes(self) -> List<Text> {
+  replies.status(self).lines().filter_map(line => copy try line.strip_prefix("CHANGE "))
+}
+
+test "a table with another layout puts the whole recipe in question" {
+  later = begin("id,day,total\n120,01/02/2027,5", orders())
+  expect later.changes() == [
+    "the separator was semicolon, and is now comma",
+    `column "fee" is missing`,
+    `column "total" is new`,
+  ]
+  expect later.last_line() == "ASK recipe keep forget"
+  expect later.plan() is none
+  expect later.after(:column(1, :text)) fails NoSuchTopic {}
+  expect later.after(:recipe(:keep)).first_record() == "120|2027-02-01|5"
+  expect later.after(:recipe(:forget)).last_line() == "ASK 2 dmy mdy text"
+}
+
+test "if one column changes its convention, an ambiguous one beside it isn't read the old way unasked" {
+  later = begin("id;day;fee\n120;01/02/2027;12.50", orders())
+  expect later.changes()
+    == [`column "fee" was decimal_comma, but "12.50" on line 2 is decimal_point`]
+  expect later.after(:recipe(:forget)).last_line() == "ASK 2 dmy mdy text"
+  expect later.after(:recipe(:keep)).last_line() == "ASK 3 decimal_comma decimal_point"
+}
+
+test "a stray word only puts its own column in question" {
+  expect begin("id;day;fee\n1;01/02/2027;1,5\n2;;n/a", orders()).last_line()
+    == "ASK 3 decimal_comma text"
+}
+
+test "a recipe that fits can still be forgotten, if there is one" {
+  table = "id;day;fee\n120;01/02/2027;1,5"
+  expect begin(table, orders()).after(:recipe(:forget)).last_line() == "ASK 2 dmy mdy text"
+  expect begin(table).after(:recipe(:forget)) fails NoSuchTopic {}
+}

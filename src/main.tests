@@ -157,6 +157,20 @@ test "a confirmed recipe survives a power failure, until it's deleted" {
   })
 }
 
+test "a recipe that's questioned only changes once the new answers are confirmed" {
+  with_server(() => {
+    _ = send("ann", "{ambiguous_day}ANSWER 1 mdy\nCONFIRM\n")
+    expect last_line(send("ann", "IMPORT days\nday;note\n13/04/2026;\n.\n"))
+      == "ASK recipe keep forget"
+    expect send("ann", "CONFIRM\n").starts_with("ERR unanswered ")
+    expect last_line(send("ann", "ANSWER recipe forget\n")).starts_with("OK ready")
+    expect send("bo", "RECIPE days\n") == recipe_of_days("mdy")
+
+    expect send("ann", "CONFIRM\n").starts_with("RECORD 2 ")
+    expect send("bo", "RECIPE days\n") == recipe_of_days("dmy").replace("comma", "semicolon")
+  })
+}
+
 test "if the recipe can't be saved, no record is sent, and CONFIRM can be tried again" {
   with_server(() => {
     _ = send("ann", "{ambiguous_day}ANSWER 1 dmy\n")

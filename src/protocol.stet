@@ -1,5 +1,5 @@
 // Parses a line into a command. README.md lists the commands.
-import ./dialogue { Answer }
+import ./dialogue { Answer, RecipeChoice }
 import ./readings { Reading }
 import ./recipes { RecipeName }
 import ./sheets { Separator }
@@ -50,5 +50,6 @@ fn parse_import(words: [Str]) -> Command? {
 fn parse_answer(topic: Str, choice: Str) -> Answer? {
   name = choice.lower_ascii()
   if topic.equals_no_case_ascii("separator") { return :separator(try Separator.from_name(name)) }
+  if topic.equals_no_case_ascii("recipe") { return :recipe(try RecipeChoice.from_name(name)) }
   :column(try topic.parse_digits(10), try Reading.from_name(name))
 }

@@ -3,6 +3,7 @@
 import json { quote }
 import ./columns { Basis, Decision, Example }
 import ./dialogue { Answer, Dialogue, Plan }
+import ./drift { Change }
 import ./loading { Entry }
 import ./readings { Reading }
 import ./recipes { Recipe, RecipeName }
@@ -17,6 +18,7 @@ const preview_bytes = 120
 pub fn status(dialogue: Dialogue) -> Text {
   match dialogue.stage {
     :choosing_separator(question) => separator_question(question, dialogue.lines.value)
+    :doubting_recipe(_, changes) => recipe_question(changes)
     :reading_columns(sheet, decisions) => {
       question = next_question(sheet.value, decisions, dialogue.lines.value)
       overview(sheet.value, decisions) + (question else ready(dialogue))
@@ -101,6 +103,24 @@ fn separator_question(question: separators.Question, lines: [Line]) -> Text {
   out + rows(question.examples, names, lines) + "ASK separator {names.join(" ")}\n"
 }
 
+fn recipe_question(changes: [Change]) -> Text {
+  "QUESTION This table no longer fits its recipe. Should the recipe still be used?\n"
+    + changes.map(change => "CHANGE {describe_change(change)}\n").join("")
+    + "CHOICE keep: use its readings where they fit, and ask about the rest\n"
+    + "CHOICE forget: infer every column again\n"
+    + "ASK recipe keep forget\n"
+}
+
+fn describe_change(change: Change) -> Text {
+  match change {
+    :separator(was, now) => "the separator was {was.name}, and is now {now.name}"
+    :missing_column(name) => "column {quote(name)} is missing"
+    :new_column(name) => "column {quote(name)} is new"
+    :reversed(name, line, cell, was, now) =>
+      "column {quote(name)} was {was.name}, but {preview(cell)} on line {line} is {now.name}"
+  }
+}
+
 fn rows(examples: [Example], choice_names: [Str], lines: [Line]) -> Text {
   var out = ""
   for example in examples {
@@ -179,6 +199,7 @@ pub fn help() -> Text {
     HELP IMPORT name [UNTIL marker]: then the table, then a line with only . or the marker
     HELP ANSWER column-number reading
     HELP ANSWER separator comma|semicolon|tab|bar
+    HELP ANSWER recipe keep|forget
     HELP STATUS: lists the columns, and repeats the question
     HELP CONFIRM: returns the records and the rejected rows, and saves the recipe
     HELP RECIPES: lists the saved recipes
