@@ -5,6 +5,7 @@ import ./columns { Basis, Decision, Example }
 import ./dialogue { Answer, Dialogue, Plan }
 import ./drift { Change }
 import ./loading { Entry }
+import ./protocol
 import ./readings { Reading }
 import ./recipes { Recipe, RecipeName }
 import ./separators
@@ -210,6 +211,11 @@ pub fn help() -> Text {
     """
   readings = Reading.all.map(reading => "READING {reading.name}: {reading.meaning}\n")
   commands + readings.join("") + "OK help\n"
+}
+
+pub table bad_line(reason: protocol.BadLine) -> Str {
+  :syntax => "ERR syntax Connect again, and try HELP.\n"
+  :usage  => "ERR usage Those arguments don't fit that command. Try HELP.\n"
 }
 
 pub fn table_error(error: TableError) -> Text {

@@ -1,10 +1,10 @@
 // Handles one connection: it reads each command, carries it out and sends the reply.
-import cores
 import error
 import net
 import tasks
 import server/listener
 import server/rules
+import ./capacity { Footprint, max_table_bytes, max_table_lines }
 import ./dialogue { Answer, Dialogue }
 import ./protocol
 import ./recipes { RecipeName }
@@ -13,8 +13,6 @@ import ./sheets { Line }
 import ./state { database, SaveError }
 
 const max_command_bytes = 1_024
-const max_table_bytes = 16 << 20
-const max_table_lines = 200_000
 const reply_chunk_bytes = 64 << 10
 
 const no_import = "ERR no-import Send a table with IMPORT first.\n"
@@ -26,40 +24,82 @@ pub const options: listener.Options = listener.Options {
   request_read_timeout: 10m,
   shutdown_timeout: 4s,
   limits: tasks.Limits { cpu: :per_slice(60s) },
+  memory_per_connection: capacity.memory_per_connection,
 }
 
+// An import that has begun and hasn't been confirmed.
+type OpenImport { dialogue: Dialogue, footprint: Footprint }
+
+// What a connection does next. Each of these ends the import that was open, which frees its memory.
+type Next = take_commands | take_table(name: RecipeName, end_marker: Text) | close
+
 pub fn handle_connection(edit connection: listener.Connection) {
-  var current: Dialogue? = none
+  var next = Next.take_commands
+  loop {
+    next = match next {
+      :take_commands => take_commands(edit connection, none)
+      :take_table(name, end_marker) => take_table(edit connection, name, end_marker)
+      :close => return
+    }
+  }
+}
+
+fn take_commands(edit connection: listener.Connection, take current: OpenImport?) -> Next {
   loop {
     connection.mark_idle()
     line = connection.read_line(max_command_bytes)
     if line.trim().is_empty() { continue }
 
     command = protocol.parse(line) catch reason {
-      if reason is :syntax {
-        return connection.send("ERR syntax Connect again, and try HELP.\n")
-      }
-
-      connection.send("ERR usage Those arguments don't fit that command. Try HELP.\n")
+      connection.send(replies.bad_line(reason))
+      if reason is :syntax { return :close }
       continue
     }
 
-    match command {
-      :import_table(name, end_marker) => {
-        current = none  // If this table is refused, the last one mustn't be confirmed in its place.
-        lines = Frozen.of(read_table(edit connection, end_marker))
-        connection.send(begin(edit current, name, lines))
+    reply: Text = match command {
+      :import_table(name, end_marker) => return :take_table(name, end_marker)
+      :answer(answer) => if edit current is some(open) {
+        open.take_answer(answer)
+      } else {
+        no_import
       }
-      :answer(answer) => connection.send(take_answer(edit current, answer))
-      :status => connection.send(status(current))
-      :confirm => confirm(edit connection, edit current)
-      :list_recipes => connection.send(replies.recipe_names(database.state().recipe_names()))
-      :show_recipe(name) => connection.send(show_recipe(name))
-      :delete_recipe(name) => connection.send(delete_recipe(name))
-      :help => connection.send(replies.help())
-      :quit => return connection.send("OK bye\n")
+      :status => if current is some(open) { open.status() } else { no_import }
+      :confirm => if current is some(open) {
+        open.confirm(edit connection) else return :take_commands
+      } else {
+        no_import
+      }
+      :list_recipes => replies.recipe_names(database.state().recipe_names())
+      :show_recipe(name) => show_recipe(name)
+      :delete_recipe(name) => delete_recipe(name)
+      :help => replies.help()
+      :quit => {
+        connection.send("OK bye\n")
+        return :close
+      }
     }
+
+    connection.send(reply)
   }
+}
+
+fn take_table(edit connection: listener.Connection, name: RecipeName, end_marker: Str) -> Next {
+  lines = Frozen.of(read_table(edit connection, end_marker))
+  footprint = Footprint(lines.value)
+  connection.flush()
+  next = footprint.with_room(() => {
+    saved = database.state().recipe(name)
+    begun = footprint.compute(() => Dialogue(name, saved, lines)) catch sheets.TableError(e) {
+      connection.send(replies.table_error(e))
+      return Next.take_commands
+    }
+
+    open = OpenImport { dialogue: begun, footprint }
+    connection.send(open.status())
+    take_commands(edit connection, open)
+  })
+
+  next else fail listener.EndReason.full
 }
 
 // Lines are taken as they are. Doubling a leading dot, as mail does, would turn a pasted .5 into 5.
@@ -74,18 +114,10 @@ fn read_table(edit connection: listener.Connection, end_marker: Str) -> List<Lin
   }
 }
 
-fn begin(edit current: Dialogue?, name: RecipeName, lines: Frozen<List<Line>>) -> Text {
-  saved = database.state().recipe(name)
-  current = compute(() => Dialogue(name, saved, lines)) catch sheets.TableError(e) {
-    return replies.table_error(e)
-  }
+fn OpenImport.status(self) -> Text { @footprint.compute(() => replies.status(@dialogue)) }
 
-  status(current)
-}
-
-fn take_answer(edit current: Dialogue?, answer: Answer) -> Text {
-  edit open = current else return no_import
-  open = compute(() => open.after(answer)) catch e {
+fn OpenImport.take_answer(edit self, answer: Answer) -> Text {
+  @dialogue = @footprint.compute(() => @dialogue.after(answer)) catch e {
     match e {
       sheets.TableError(reason) => return replies.table_error(reason)
       dialogue.NoSuchTopic(_) =>
@@ -94,47 +126,36 @@ fn take_answer(edit current: Dialogue?, answer: Answer) -> Text {
     }
   }
 
-  compute(() => replies.after_answer(answer, open))
+  @footprint.compute(() => replies.after_answer(answer, @dialogue))
 }
 
-fn status(current: Dialogue?) -> Text {
-  open = current else return no_import
-  compute(() => replies.status(open))
-}
+// Saves the recipe, and then sends the records. If it can't, it returns the reply that says why.
+fn OpenImport.confirm(self, edit connection: listener.Connection) -> Text? {
+  plan = @dialogue.plan() else return "ERR unanswered A question is open. Try STATUS.\n"
+  entries = @footprint.compute(() => Frozen.of(plan.load()))
 
-fn confirm(edit connection: listener.Connection, edit current: Dialogue?) {
-  open = current else return connection.send(no_import)
-  plan = open.plan() else return connection.send("ERR unanswered A question is open. Try STATUS.\n")
-  entries = compute(() => Frozen.of(plan.load()))
-
-  // The recipe is on disk before any record is sent. If it can't be saved, the import stays open.
-  recipe = open.recipe() else panic("no question is open")
+  recipe = @dialogue.recipe() else panic("no question is open")
   database.change(
     rules.no_caller(),
-    (state, _) => state.save(open.name, open.saved, recipe),
+    (state, _) => state.save(@dialogue.name, @dialogue.saved, recipe),
   ) catch e {
-    return connection.send(match e {
-      SaveError(reason) => replies.save_error(reason)
-      error.Error(failure) => storage_failed(failure)
-    })
+    match e {
+      SaveError(reason) => return replies.save_error(reason)
+      error.Error(failure) => return storage_failed(failure)
+    }
   }
 
   var chunk = ""
   for entry in entries.value {
-    chunk.add(replies.entry(entry, plan, open.lines.value))
+    chunk.add(replies.entry(entry, plan, @dialogue.lines.value))
     if chunk.size >= reply_chunk_bytes {
       connection.send(chunk)
       chunk.clear()
     }
   }
 
-  connection.send(chunk + replies.confirmed(entries.value, open.name))
-  current = none
-}
-
-// A large table takes seconds, so it's worked on in another thread while other callers are served.
-fn compute<R: Copy + Owned, E: Copy>(work: pure fn() -> R fails E) -> R {
-  cores.compute(work) else fail listener.EndReason.aborted
+  connection.send(chunk + replies.confirmed(entries.value, @dialogue.name))
+  none
 }
 
 fn show_recipe(name: RecipeName) -> Text {

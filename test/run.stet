@@ -1,20 +1,78 @@
-// Runs the built server over real sockets. It starts in an empty folder, with the program's path in
-// PROGRAM and a free port in PORT.
+// Runs the built server over real sockets, with the largest tables and too little memory for all of
+// them at once. It starts in an empty folder, with the program's path in PROGRAM and a free port in
+// PORT.
 import exec
 import net
 import settings
+import streams
+import tasks
+
+const header = "id;day;fee;a;b;c;d;e;f;note\n"
+const record_count = 199_999
+const note = "x".repeat(37)
+
+fn row(number: Int) -> Text {
+  "{number.zero_pad(7)};{number % 12 + 1}/03/2026;1.234,{(number % 100).zero_pad(2)};1;2;3;4;5;6;{note}\n"
+}
+
+fn record(number: Int) -> Text {
+  "RECORD {number + 2} \{\"id\":\"{number.zero_pad(7)}\","
+    + "\"day\":\"2026-03-{(number % 12 + 1).zero_pad(2)}\","
+    + "\"fee\":\"1234.{(number % 100).zero_pad(2)}\","
+    + `"a":"1","b":"2","c":"3","d":"4","e":"5","f":"6",`
+    + "\"note\":\"{note}\"}"
+}
+
+// Sends a request, and returns the last line of its reply. `see` is given the lines before that.
+fn ask(caller: net.Conn, request: Str, see: fn(Str)) -> Text {
+  caller.add(request.bytes)
+  var lines = streams.LineReader.new(1 << 20)
+  while caller.next_line(edit lines) {
+    line = lines.line().utf8_lossy()
+    if line.cut(' ').0 is "OK" | "ASK" | "ERR" { return line }
+    see(line)
+  }
+
+  panic("the server closed the connection")
+}
+
+fn import_largest(port: net.Port, name: Str, table: Str) {
+  caller = net.connect("127.0.0.1", port)
+  if ask(caller, "IMPORT {name}\n{table}.\n", _ => {}) != "ASK 2 dmy mdy text" {
+    panic("wrong question")
+  }
+
+  if not ask(caller, "ANSWER 2 dmy\n", _ => {}).starts_with("OK ready") { panic("not ready") }
+
+  var seen = 0
+  summary = ask(caller, "CONFIRM\n", line => {
+    if line != record(seen) { panic("wrong record") }
+    seen += 1
+  })
+
+  if seen != record_count { panic("records are missing") }
+  if summary != "OK loaded {seen}, rejected 0, saved recipe {name}" { panic("wrong summary") }
+}
+
+fn expect_too_large(port: net.Port, table: Str) {
+  reply = ask(net.connect("127.0.0.1", port), "IMPORT large\n{table}.\n", _ => {})
+  if not reply.starts_with("ERR too-large ") { panic("a table over the limit wasn't refused") }
+}
 
 fn main() {
   program = Env.get("PROGRAM") else panic("PROGRAM isn't set")
   port = settings.port("PORT") else panic("PORT isn't set")
-  command = exec.any_program(program, ["--listen", "127.0.0.1:{port}"])
+  command =
+    exec.any_program("env", ["STET_MEMORY=1G", copy Str(program), "--listen", "127.0.0.1:{port}"])
   :started(server) = exec.start(command, exec.Start { output: :pipe, error: :inherit })
     else panic("the server didn't start")
   if Exec.stream(server, :output)?.next() is none { panic("the server didn't start") }
 
-  caller = net.connect("127.0.0.1", port)
-  caller.add("RECIPES\n".bytes)
-  if (caller.next() else []) != "OK 0 saved\n" { panic("wrong reply") }
+  table = header + List.filled_by(record_count, row).join("")
+  _ = tasks.map_index(5, i => import_largest(port, "caller-{i}", table))
+
+  expect_too_large(port, "a\n".repeat(200_001))
+  expect_too_large(port, "{"a".repeat(1_023)}\n".repeat(16 << 10) + "\n")
 
   if exec.stop(server, :term, 10s) is not :exited(0) { panic("the server didn't stop cleanly") }
 }
