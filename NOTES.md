@@ -16,3 +16,31 @@
 5. I'm only asked about a column when my answer changes what's loaded.
 6. A recipe that stops fitting my file is questioned, and never applied or changed behind my back.
 7. A recipe that was confirmed is still there after a crash.
+
+## Other rules
+- The first line that isn't empty is always the header. A blank or repeated name gets its column's
+  number, as in `amount#5`. A name can have 256 bytes.
+- Spaces around a cell are dropped, even in quotes. A line break inside one is loaded as LF.
+- An empty line after the header is rejected like any other record, so that every line is reported.
+- A record with a stray quote is rejected as one line, and reading goes on with the next.
+- The separator is one that splits the header. If several do, those under which at least half the
+  records have the right number of cells are preferred, and a tie is asked about. A header that none
+  splits is one column, and counts as separated by tabs.
+- A column is judged by every record that has the right number of cells, even one that another
+  column will reject.
+- If no date or number reading fits a column, it's asked about when at least half of its filled cells
+  are dates, or are numbers. Otherwise it's text. So is a column whose numbers are all plain digits,
+  if any has a leading zero.
+- A recipe only learns an order or a mark that its file showed or the caller chose, and learns nothing
+  from an empty column. Its columns are matched by name, so they may move.
+- The whole recipe is questioned if the separator or the column names change, or if a column turns to
+  the opposite order or mark while another would go on using a saved one.
+- An answer about the separator or the recipe discards the answers about columns.
+- `CONFIRM` gets `ERR conflict` if someone else has changed or deleted the recipe since the table
+  arrived, unless they saved the same one. No record is sent before the recipe is on disk.
+- A new `IMPORT` ends the one that was open, even if its table is refused.
+- A recipe's name has 1 to 64 ASCII letters, digits, `-`, `_` or `.`. The server holds 10,000 recipes.
+- Large imports share half of the memory limit. One that finds no room in 60 seconds gets `ERR busy`.
+- A connection is closed after 30 silent minutes between commands, or 2 within a table. A table has
+  10 minutes to arrive.
+- A question cuts each row and value at 120 bytes. Records and rejected rows are never cut.

@@ -1,7 +1,112 @@
 # Questions Before the Import
 
 A TCP server that infers a pasted table's column types, and asks only about the ambiguities that
-would change the values being loaded.
+would change the values being loaded. It returns clean records and rejected rows, and saves a recipe
+for the next file.
 
     stet build
     tmp/main --listen 127.0.0.1:7070 --data data
+
+There's no sign-in and no encryption, so listen only where you trust every caller.
+
+## A dialogue
+Connect with any line client, such as `nc 127.0.0.1 7070`. Lines that you send are marked `>` here.
+
+    > IMPORT orders
+    > id;ordered;amount
+    > 007;03/04/2026;1.234,50
+    > 012;05/05/2026;9,90
+    > 013;01/02/2026
+    > .
+    TABLE 3 records, separated by semicolon
+    COLUMN 1 "id" text (inferred: "007" on line 2 can't be integer)
+    COLUMN 2 "ordered" open (dmy or mdy or text)
+    COLUMN 3 "amount" decimal_comma (inferred: "1.234,50" on line 2 can't be decimal_point)
+    QUESTION How should column 2 "ordered" be read?
+    CHOICE dmy: a date with the day first; rejects 0
+    CHOICE mdy: a date with the month first; rejects 0
+    CHOICE text: text, kept as it's written; rejects 0
+    ROW 2 "007;03/04/2026;1.234,50" dmy="2026-04-03" mdy="2026-03-04" text="03/04/2026"
+    ASK 2 dmy mdy text
+    > ANSWER 2 dmy
+    TABLE 3 records, separated by semicolon
+    COLUMN 1 "id" text (inferred: "007" on line 2 can't be integer)
+    COLUMN 2 "ordered" dmy (your answer)
+    COLUMN 3 "amount" decimal_comma (inferred: "1.234,50" on line 2 can't be decimal_point)
+    OK ready: CONFIRM will load 2 and reject 1
+    > CONFIRM
+    RECORD 2 {"id":"007","ordered":"2026-04-03","amount":"1234.50"}
+    RECORD 3 {"id":"012","ordered":"2026-05-05","amount":"9.90"}
+    REJECT 4 {"reason":"it has 2 cells, and the header has 3","text":"013;01/02/2026"}
+    OK loaded 2, rejected 1, saved recipe orders
+
+The next `IMPORT orders` uses that recipe, and asks nothing while it fits. This file doesn't:
+
+    > IMPORT orders
+    > id;ordered;amount
+    > 120;04/25/2026;5,00
+    > .
+    QUESTION This table no longer fits its recipe. Should the recipe still be used?
+    CHANGE column "ordered" was dmy, but "04/25/2026" on line 2 is mdy
+    CHOICE keep: use its readings where they fit, and ask about the rest
+    CHOICE forget: infer every column again
+    ASK recipe keep forget
+
+## Commands
+| Command | What it does |
+|-|-|
+| `IMPORT name` | Begins an import under the recipe `name`. Send the table, and then a line with only `.` |
+| `IMPORT name UNTIL marker` | The same, but the table ends at `marker`. A program should pick one that isn't a line of its table |
+| `ANSWER 2 dmy` | Gives a column any reading, whether or not it was asked about |
+| `ANSWER separator semicolon` | Or `comma`, `tab` or `bar` |
+| `ANSWER recipe keep` | Or `forget`, to infer every column again |
+| `STATUS` | Lists the columns, and repeats the question |
+| `CONFIRM` | Saves the recipe, returns the records and ends the import |
+| `RECIPES`, `RECIPE name`, `DELETE name` | Lists, shows or deletes saved recipes |
+| `HELP`, `QUIT` | |
+
+Each reply ends with one line: `OK …`, `ASK topic choice choice…` or `ERR word …`. The server closes
+the connection after a line that isn't a command, a malformed `IMPORT`, or a table with too many
+bytes or lines, so that the rest of a table isn't run as commands.
+
+A table is UTF-8 with a header, quoted as CSV is. Its lines are numbered from 1, counting the header.
+Each value comes back as a JSON string, so that nothing rounds it, or as `null` if the cell is empty.
+The server keeps only recipes, and not records. A table can have 16 MiB, 200,000 lines, 1,000 columns
+and 2,000,000 cells. The largest take up to 3 seconds and about 350 MB.
+
+## Readings
+| Reading | Reads | As |
+|-|-|-|
+| `integer` | `-12` | `-12` |
+| `decimal_point`, `decimal_comma` | `1,234.50`, `1.234,50`. Spaces or `'` can group thousands too | `1234.50` |
+| `decimal` | either of those, but not `1,234`, which could be two amounts | |
+| `dmy`, `mdy` | `3/4/2026`, with `/`, `.` or `-`. Every date reading takes `2026-04-03` as year, month, day | `2026-04-03`, `2026-03-04` |
+| `date` | either of those, but not `3/4/2026`, which could be two days | |
+| `dmy_20xx`, `mdy_19xx`, `date_20xx`, … | the same, and `3/4/26` in that century | |
+| `text` | anything, including `007`, `$5`, `3 Apr 2026` and times of day | what was written |
+
+A column is settled without a question if the date or number readings that fit all its cells agree.
+So `13/04/2026` settles its column as day first, and the reply says so. You're asked if they
+disagree, if a year has two digits, if a few cells spoil a column of dates or numbers, or if whole
+numbers such as `+4915112345678` may be identifiers.
+
+## What's proved
+- **Dates.** A column is never settled by inference if a date or number reading that fits all of it
+  would load something else, nor by assuming a century. Where no order or century is known, a date's
+  three numbers are read only if they can't mean another day. Finding those numbers in the cell, and
+  printing the date, are only tested.
+- **Identifiers.** Every reading loads a cell of digits exactly as it is, or rejects it. An inferred
+  reading rejects no cell.
+- **Amounts.** A number keeps its sign, every digit before its mark, and everything after it. Which
+  spellings count as numbers is only tested.
+- **Records.** Each line after the header is in exactly one record. Each record is loaded with its
+  columns' values, or else rejected for a flaw or a cell that doesn't fit, under its own line number.
+  Splitting a record into cells is only tested.
+- **Questions.** Any two choices for a column load something different. No plan for loading exists
+  while a question is open.
+- **Recipes.** A column's saved reading is kept if it fits every cell, and is questioned otherwise.
+
+The rest is only tested. That includes giving each of those rules the right column and recipe, the
+order and mark that each reading's name stands for, that a question has at least two choices and
+shows the right rows, finding the separator, noticing that a table's layout has changed, the text of
+the replies, and saving recipes through crashes and between simultaneous callers.
