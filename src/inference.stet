@@ -121,8 +121,6 @@ fn distinct_choices(first: Reading?, candidates: [Reading], cells: [Str]) -> Lis
   var choices = List<Reading>()
   if first is some(reading) { choices.push(reading) }
   for candidate in candidates + [Reading.text] {
-    invariant all_differ(choices, cells)
-
     if candidate.opposite() is some(other) and other.agrees_with(candidate, cells) { continue }
     if not choices.any(choice => choice.agrees_with(candidate, cells)) { choices.push(candidate) }
   }

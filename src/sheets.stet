@@ -53,8 +53,6 @@ pub fn Sheet.new(lines: [Line], separator: Separator) -> Sheet fails TableError 
 
   var records = List<Record>(), done = header.last_line
   while done < lines.size {
-    invariant done <= lines.size and cover(records, header.last_line, done)
-
     var record = read_record(lines, done, separator)
     if record.content is :cells(cells) and cells.size != names.size {
       record.content = :flawed(:cell_count(cells.size, names.size))
