@@ -100,3 +100,15 @@ test "a recipe that fits can still be forgotten, if there is one" {
   expect begin(table, orders()).after(:recipe(:forget)).last_line() == "ASK 2 dmy mdy text"
   expect begin(table).after(:recipe(:forget)) fails NoSuchTopic {}
 }
+
+test "a column is judged by all of its records, however far down the odd ones are" {
+  table = "day\n" + "13/04/2026\n".repeat(1_500) + "04/25/2026\n03/04/2026"
+  expect begin(table).last_line() == "ASK 1 dmy mdy date text"
+  expect begin(table, recipe_from("day\n13/04/2026")).last_line() == "ASK 1 dmy mdy date text"
+}
+
+test "a column is judged by a record that another column rejects, but not by a flawed one" {
+  expect begin("day;fee\n03/04/2026;1\n13/04/2026;x").after(:column(2, :integer)).first_record()
+    == "2026-04-03|1"
+  expect begin("day;fee\n03/04/2026;1\n13/04/2026").last_line() == "ASK 1 dmy mdy text"
+}

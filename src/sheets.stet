@@ -30,6 +30,10 @@ pub type Sheet {
   pub readonly header_last_line: Int,
   pub readonly records: List<Record>,
 }
+  // A record has one cell for each column, or else a flaw.
+  claim every record in @records {
+    if record.content is :cells(cells) { cells.size == @names.size }
+  }
 
 // Why a whole table is refused.
 pub type TableError = no_header | bad_header(line: Int, flaw: Flaw) | long_name | too_many_cells
@@ -127,6 +131,17 @@ pub fn column_names(header: Record) -> List<Text> fails TableError {
 pub data Column { cells: List<Str>, lines: List<Int> }
 
 pub fn Sheet.column(self, index: Int) -> Column {
+  require 0 <= index < @names.size
+
+  // **A column is whole.** It has its own cell from every record that has cells, and no others.
+  spec rows = @records.filter(record => record.content is :cells(_))
+  claim result.cells.size == rows.size and result.lines.size == rows.size
+  claim every i in 0..rows.size {
+    rows[i].content is :cells(cells)
+      and result.cells[i] == cells[index]
+      and result.lines[i] == rows[i].line
+  }
+
   var column = Column { cells: [], lines: [] }
   for record in @records {
     if record.content is :cells(cells) {
