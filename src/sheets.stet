@@ -47,9 +47,77 @@ pub spec fn cover(records: [Record], start: Int, end: Int) -> Bool {
     and (every i in 1..records.size { records[i].line == records[i - 1].last_line + 1 })
 }
 
+spec fn has_unpaired_quote(line: [u8]) -> Bool { line.count(c => c == '"') % 2 == 1 }
+
+// Whether `line` leaves a quote open, and `last_line` is the next line that could close it.
+spec fn is_quoted_span(lines: [Line], line: Int, last_line: Int) -> Bool {
+  1 <= line < last_line <= lines.size
+    and has_unpaired_quote(lines[line - 1])
+    and has_unpaired_quote(lines[last_line - 1])
+    and every i in line..last_line - 1 { not has_unpaired_quote(lines[i]) }
+}
+
+// What the CSV reader sees of these bytes.
+spec fn csv_text(bytes: [u8]) -> [u8] {
+  csv.skip_to_record(csv.without_bom(bytes.utf8_lossy(), true), false)
+}
+
+spec fn is_csv_row(bytes: [u8], separator: Separator) -> Bool {
+  csv_text(bytes) != "" and csv.is_record(csv_text(bytes), separator.symbol, max_columns)
+}
+
+// Whether `content` has the cells that CSV's rules find in `bytes`, or else a flaw that's there.
+spec fn is_content_of(content: Content, bytes: [u8], separator: Separator) -> Bool {
+  written = csv.cells_of(csv_text(bytes), separator.symbol)
+  match content {
+    :cells(cells) => is_csv_row(bytes, separator)
+      and is_utf8(bytes)
+      and cells.size == written.size
+      and every i in 0..cells.size { cells[i].bytes == written[i].trim() }
+    :flawed(:empty) => csv_text(bytes) == ""
+    :flawed(:bad_csv(_)) => not is_csv_row(bytes, separator)
+    :flawed(:not_utf8) => is_csv_row(bytes, separator) and not is_utf8(bytes)
+    :flawed(:cell_count(found, expected)) =>
+      is_csv_row(bytes, separator) and found == written.size and found != expected
+  }
+}
+
+// Whether a record holds what its own lines say. It has several lines exactly when a quoted span
+// begins on its first line, and is a row of CSV.
+spec fn is_read_from(record: Record, lines: [Line], separator: Separator) -> Bool {
+  Record { line, last_line, content } = record
+  1 <= line <= last_line <= lines.size
+    and is_content_of(content, lines[line - 1..last_line].join("\n"), separator)
+    and every end in line + 1..=lines.size {
+      (end == last_line)
+        == (is_quoted_span(lines, line, end)
+          and is_csv_row(lines[line - 1..end].join("\n"), separator))
+    }
+}
+
 pub fn Sheet.new(lines: [Line], separator: Separator) -> Sheet fails TableError {
   // **No line is lost.** Each line after the header is in exactly one record.
   claim if succeeds { cover(result.records, result.header_last_line, lines.size) }
+
+  // **No record takes another's lines,** or is called flawed when it isn't.
+  claim if succeeds {
+    result.separator == separator and every record in result.records {
+      is_read_from(record, lines, separator)
+        and (if record.content is :flawed(:cell_count(_, expected)) {
+          expected == result.names.size
+        })
+    }
+  }
+
+  // The header takes only its own lines. A table with a good one is only refused for its size.
+  claim if read_header(lines, separator) returns header and column_names(header) returns names {
+    fails == (names.size * (lines.size - header.last_line) > max_cells)
+  }
+
+  claim if succeeds {
+    header = read_header(lines, separator)
+    result.header_last_line == header.last_line and result.names == column_names(header)
+  }
 
   header = read_header(lines, separator)
   names = column_names(header)
@@ -71,6 +139,13 @@ pub fn Sheet.new(lines: [Line], separator: Separator) -> Sheet fails TableError 
 
 // The header is the first record that isn't an empty line.
 pub fn read_header(lines: [Line], separator: Separator) -> Record fails TableError {
+  claim fails == every line in lines { line.is_empty() }
+  claim if succeeds {
+    is_read_from(result, lines, separator)
+      and not lines[result.line - 1].is_empty()
+      and every i in 0..result.line - 1 { lines[i].is_empty() }
+  }
+
   start = lines.find_where(line => not line.is_empty()) else fail TableError.no_header
   read_record(lines, start, separator)
 }
@@ -80,6 +155,7 @@ pub fn read_header(lines: [Line], separator: Separator) -> Record fails TableErr
 fn read_record(lines: [Line], start: Int, separator: Separator) -> Record {
   require 0 <= start < lines.size
   claim result.line == start + 1 and result.line <= result.last_line <= lines.size
+  claim is_read_from(result, lines, separator) and result.content is not :flawed(:cell_count(_, _))
 
   line = start + 1
   if has_odd_quotes(lines[start]) and lines[line..].find_where(has_odd_quotes) is some(offset) {
@@ -95,6 +171,8 @@ fn has_odd_quotes(line: Line) -> Bool { line.count(c => c == '"') % 2 == 1 }
 
 // The quoting is checked before the encoding, since it decides where the record ends.
 fn split_cells(bytes: [u8], separator: Separator) -> Content {
+  claim is_content_of(result, bytes, separator) and result is not :flawed(:cell_count(_, _))
+
   text = bytes.utf8_lossy()
   var reader = csv.reader(text, separator.symbol)
   reader.max_cells = max_columns
@@ -104,8 +182,22 @@ fn split_cells(bytes: [u8], separator: Separator) -> Content {
   :cells(reader.row.map(cell => copy cell.trim()))
 }
 
+// Whether the names all differ, and are the header's cells wherever those can serve.
+spec fn are_names_for(names: [Text], cells: [Text]) -> Bool {
+  names.size == cells.size and every i in 0..cells.size {
+    (every j in 0..i { names[j] != names[i] })
+      and (cells[i].is_empty() or names[i] == cells[i] or any j in 0..i { cells[j] == cells[i] })
+  }
+}
+
 // A blank or repeated name gets its column's number, so that no value hides another in a record.
 pub fn column_names(header: Record) -> List<Text> fails TableError {
+  claim succeeds
+    == (header.content is :cells(cells) and every cell in cells { cell.size <= max_name_bytes })
+  claim if succeeds {
+    header.content is :cells(cells) and are_names_for(result, cells)
+  }
+
   cells = match header.content {
     :cells(found) => found
     :flawed(flaw) => fail TableError.bad_header(header.line, flaw)
@@ -115,6 +207,11 @@ pub fn column_names(header: Record) -> List<Text> fails TableError {
 
   var names = List<Text>(), taken = Set.of(cells)
   for index, cell in cells {
+    invariant are_names_for(names, cells[..index])
+    invariant every name in names { taken.has(name) }
+    invariant every other in cells { taken.has(other) }
+    invariant every i in 0..index { names[i] == cells[i] or not cells.has(names[i]) }
+
     var name = copy cell
     if name.is_empty() or names.has(name) {
       while taken.has(name) { name.add("#{index + 1}") }

@@ -57,3 +57,24 @@ test "what a CSV writer wrote reads back" (rows: List<(Text, Text)>, separator: 
   contents = Sheet(lines, separator).records.map(record => record.content)
   expect contents == rows.map(((a, b)) => Content.cells([copy a.trim(), copy b.trim()]))
 }
+
+table Piece       | written: Str {
+  letter          | "x"
+  comma           | ","
+  quote_mark      | "\""
+  open_quote      | ",\""
+  line_break      | "\n"
+  carriage_return | "\r"
+}
+
+// The claims describe the first row of CSV in a record's lines. This tests that there's no second.
+test "a record that has cells has nothing else on its lines" (pieces: List<Piece>) {
+  text = "a,b\n" + pieces.map(piece => piece.written).join("")
+  lines = text.split('\n').map(line => copy line.bytes)
+  for record in Sheet(lines, :comma).records {
+    if record.content is :cells(cells) {
+      rows = csv.rows(lines[record.line - 1..record.last_line].join("\n").utf8_lossy(), ',')
+      expect rows.map(row => row.map(cell => copy cell.trim())) == [copy cells]
+    }
+  }
+}
