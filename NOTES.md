@@ -34,7 +34,8 @@
 - A recipe only learns an order or a mark that its file showed or the caller chose, and learns nothing
   from an empty column. Its columns are matched by name, so they may move.
 - The whole recipe is questioned if the separator or the column names change, or if a column turns to
-  the opposite order or mark while another would go on using a saved one.
+  the opposite order or mark while another would go on using a saved one. A date such as `04/25/26`
+  shows its order, even to a recipe that expects four-digit years.
 - An answer about the separator or the recipe discards the answers about columns.
 - `CONFIRM` gets `ERR conflict` if someone else has changed or deleted the recipe since the table
   arrived, unless they saved the same one. No record is sent before the recipe is on disk.

@@ -112,3 +112,18 @@ test "a column is judged by a record that another column rejects, but not by a f
     == "2026-04-03|1"
   expect begin("day;fee\n03/04/2026;1\n13/04/2026").last_line() == "ASK 1 dmy mdy text"
 }
+
+test "if one date column turns to the other order, another isn't read the old way unasked" {
+  recipe = recipe_from("sent;paid\n13/04/2026;14/04/2026")
+  cell = each("04/25/2026", "04/25/26")
+  later = begin("sent;paid\n{cell};03/04/2026", recipe)
+  expect later.changes() == ["column \"sent\" was dmy, but \"{cell}\" on line 2 is mdy"]
+  expect later.plan() is none
+  expect later.after(:recipe(:forget)).after(:column(1, :text)).last_line() == "ASK 2 dmy mdy text"
+}
+
+test "a shorter year in the same order only puts its own column in question" {
+  recipe = recipe_from("sent;paid\n13/04/2026;14/04/2026")
+  expect begin("sent;paid\n25/04/26;03/04/2026", recipe).last_line()
+    == "ASK 1 dmy dmy_20xx dmy_19xx text"
+}

@@ -37,11 +37,22 @@ fn reversals(recipe: Recipe, sheet: Sheet) -> List<Change> {
     column = sheet.column(index)
     if saved.fits(column.cells) {
       is_any_unquestioned = true
-    } else if column.cells.find_where(cell => opposite.can_read(cell) and not saved.can_read(cell))
-        is some(row) {
+    } else if column.cells.find_where(cell => contradicts(cell, saved)) is some(row) {
       found.push(:reversed(name, column.lines[row], column.cells[row], saved, opposite))
     }
   }
 
   if is_any_unquestioned { found } else { [] }
+}
+
+// Whether the cell only fits the opposite order or mark. A date shows its order even if its year is
+// too short for the saved reading, as in 04/25/26.
+fn contradicts(cell: Str, saved: Reading) -> Bool {
+  any_year: Reading = match saved {
+    :dmy | :dmy_19xx => :dmy_20xx
+    :mdy | :mdy_19xx => :mdy_20xx
+    else => saved
+  }
+
+  any_year.opposite() is some(other) and other.can_read(cell) and not any_year.can_read(cell)
 }
