@@ -1,4 +1,5 @@
 // The supported ways to read a column. Callers name a reading by its case, and recipes save it.
+import time { Date }
 import ./dates
 import ./numbers
 
@@ -37,7 +38,34 @@ pub table Reading.opposite(self) -> Reading? {
 }
 
 pub fn Reading.assumes_century(self) -> Bool {
+  claim result == (@century() is not none)
+
   self is :dmy_20xx | :mdy_20xx | :date_20xx | :dmy_19xx | :mdy_19xx | :date_19xx
+}
+
+// The order, century and mark that a reading's name promises.
+pub spec fn Reading.order(self) -> dates.Order? {
+  match self {
+    :dmy | :dmy_20xx | :dmy_19xx => :day_first
+    :mdy | :mdy_20xx | :mdy_19xx => :month_first
+    else => none
+  }
+}
+
+pub spec fn Reading.century(self) -> dates.Century? {
+  match self {
+    :dmy_20xx | :mdy_20xx | :date_20xx => 2000
+    :dmy_19xx | :mdy_19xx | :date_19xx => 1900
+    else => none
+  }
+}
+
+pub spec fn Reading.mark(self) -> numbers.Mark? {
+  match self {
+    :decimal_point => :point
+    :decimal_comma => :comma
+    else => none
+  }
 }
 
 // Returns the value that's loaded for a cell, or none if the cell doesn't fit. An empty cell fits
@@ -46,6 +74,23 @@ pub fn Reading.read(self, cell: Str) -> Text? {
   // **Identifiers.** No reading changes a cell of digits: it's loaded as it is, or not at all.
   claim if numbers.is_digits(cell) and result is some(value) { value == cell }
   claim if self is :text { result is some(value) and value == cell }
+
+  // **Dates.** The value is the day that the cell names under the reading's order and century.
+  claim if @kind is :date and not cell.is_empty() {
+    match dates.read(cell, @order(), @century()) {
+      some(date) => result is some(value) and Date.parse(value) == date
+      none => result is none
+    }
+  }
+
+  // **Amounts.** The value is the cell's under the reading's mark. If it has none, no mark gives
+  // another value.
+  claim if @mark() is some(mark) and not cell.is_empty() { result == numbers.read(cell, mark) }
+  claim if self is :decimal and not cell.is_empty() {
+    result == numbers.read_with_either_mark(cell)
+  }
+
+  claim if self is :integer and result is some(value) { value == cell }
 
   if cell.is_empty() { return "" }
   match self {
