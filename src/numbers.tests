@@ -66,3 +66,32 @@ test "an amount reads back however it's written" (units: u32, cents: u8, is_nega
 
 expect is_integer("-12") and is_integer("0")
 expect not is_integer("+12") and not is_integer("012") and not is_integer("1,234")
+
+// A slow model of what counts as a number. It rebuilds the ways to write the cell's own digits.
+fn is_spelled_as_number(cell: Str, mark: Mark) -> Bool {
+  (before, after) = cell.cut(mark.symbol)
+  if after is some(fraction) and fraction.parse_digits(10) is none { return false }
+
+  digits = before.bytes.filter(c => c.is_digit())
+  var wholes = List<Text>()
+  if digits.parse_digits(10) is some(whole) {
+    group = if mark is :point { "," } else { "." }
+    wholes = ["", group, " "].map(symbol => whole.with_commas().replace(",", symbol))
+  } else if after is not none {
+    wholes.push("")
+  }
+
+  wholes.any(whole => ["", "-", "+"].any(sign => before == "{sign}{whole}"))
+}
+
+test "no symbol is dropped from a number unless it separates thousands" {
+  mark = each(Mark.all)
+  var cells: List<Text> = [""]
+  for _ in 0..6 {
+    cells =
+      cells.flat_map(cell => ["0", "1", "234", ".", ",", " ", "-"].map(next => "{cell}{next}"))
+    for cell in cells {
+      expect (read(cell, mark) is not none) == is_spelled_as_number(cell, mark)
+    }
+  }
+}
