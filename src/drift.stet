@@ -10,17 +10,77 @@ pub type Change =
   | new_column(name: Text)
   | reversed(name: Text, line: Int, cell: Text, was: Reading, now: Reading)
 
+spec fn has_same_layout(recipe: Recipe, sheet: Sheet) -> Bool {
+  recipe.separator == sheet.separator
+    and (every column in recipe.columns { sheet.names.has(column.name) })
+    and (every name in sheet.names {
+      any column in recipe.columns { column.name == name }
+    })
+}
+
+spec fn has_order_or_mark(reading: Reading) -> Bool {
+  reading.order() is not none or reading.mark() is not none
+}
+
+// Whether the cell is a date or a number under the other order or mark, and not under the saved
+// one. The reading for 20xx stands for its order, since it takes years of either length.
+spec fn is_turned(cell: Str, saved: Reading) -> Bool {
+  match (saved.order(), saved.mark()) {
+    (some(:day_first), _) => only_first_reads(:mdy_20xx, :dmy_20xx, cell)
+    (some(:month_first), _) => only_first_reads(:dmy_20xx, :mdy_20xx, cell)
+    (none, some(:point)) => only_first_reads(:decimal_comma, :decimal_point, cell)
+    (none, some(:comma)) => only_first_reads(:decimal_point, :decimal_comma, cell)
+    (none, none) => false
+  }
+}
+
+spec fn only_first_reads(first: Reading, second: Reading, cell: Str) -> Bool {
+  first.read(cell) is not none and second.read(cell) is none
+}
+
+// Whether one column has turned, while another would go on using a saved order or mark.
+spec fn has_reversal(recipe: Recipe, sheet: Sheet) -> Bool {
+  (any i in 0..sheet.names.size { has_turned(recipe, sheet, i) })
+    and any i in 0..sheet.names.size { keeps_order_or_mark(recipe, sheet, i) }
+}
+
+spec fn has_turned(recipe: Recipe, sheet: Sheet, index: Int) -> Bool {
+  0 <= index < sheet.names.size
+    and recipe.reading_of(sheet.names[index]) is some(saved)
+    and any cell in sheet.column(index).cells { is_turned(cell, saved) }
+}
+
+spec fn keeps_order_or_mark(recipe: Recipe, sheet: Sheet, index: Int) -> Bool {
+  0 <= index < sheet.names.size
+    and recipe.reading_of(sheet.names[index]) is some(saved)
+    and has_order_or_mark(saved)
+    and saved.fits(sheet.column(index).cells)
+}
+
 pub fn changes(recipe: Recipe, sheet: Sheet) -> List<Change> {
+  // **A recipe is doubted** exactly when the layout has changed, or an order or a mark has.
+  claim result.is_empty() == (has_same_layout(recipe, sheet) and not has_reversal(recipe, sheet))
+
   var found = List<Change>()
   if recipe.separator != sheet.separator {
     found.push(:separator(recipe.separator, sheet.separator))
   }
 
-  for column in recipe.columns {
+  for index, column in recipe.columns {
+    invariant found.is_empty()
+      == (recipe.separator == sheet.separator
+        and every i in 0..index { sheet.names.has(recipe.columns[i].name) })
+
     if not sheet.names.has(column.name) { found.push(:missing_column(column.name)) }
   }
 
-  for name in sheet.names {
+  spec was_same = found.is_empty()
+  for index, name in sheet.names {
+    invariant found.is_empty()
+      == (was_same and every i in 0..index {
+        any column in recipe.columns { column.name == sheet.names[i] }
+      })
+
     if not recipe.columns.any(column => column.name == name) { found.push(:new_column(name)) }
   }
 
@@ -30,8 +90,13 @@ pub fn changes(recipe: Recipe, sheet: Sheet) -> List<Change> {
 // Finds columns with a cell in the opposite date order or decimal mark. Such a column gets its own
 // question anyway, so it's only reported if another would go on using a saved order or mark.
 fn reversals(recipe: Recipe, sheet: Sheet) -> List<Change> {
+  claim result.is_empty() == not has_reversal(recipe, sheet)
+
   var found = List<Change>(), is_any_unquestioned = false
   for index, name in sheet.names {
+    invariant is_any_unquestioned == any i in 0..index { keeps_order_or_mark(recipe, sheet, i) }
+    invariant found.is_empty() == every i in 0..index { not has_turned(recipe, sheet, i) }
+
     saved = recipe.reading_of(name) else continue
     opposite = saved.opposite() else continue
     column = sheet.column(index)
@@ -48,6 +113,9 @@ fn reversals(recipe: Recipe, sheet: Sheet) -> List<Change> {
 // Whether the cell only fits the opposite order or mark. A date shows its order even if its year is
 // too short for the saved reading, as in 04/25/26.
 fn contradicts(cell: Str, saved: Reading) -> Bool {
+  claim result == is_turned(cell, saved)
+  claim if result { saved.read(cell) is none }
+
   any_year: Reading = match saved {
     :dmy | :dmy_19xx => :dmy_20xx
     :mdy | :mdy_19xx => :mdy_20xx

@@ -15,6 +15,11 @@ pub data Recipe { separator: Separator, columns: List<RecipeColumn> }
 
 // Columns are matched by name, so they can move.
 pub fn Recipe.reading_of(self, name: Str) -> Reading? {
+  claim match @columns.find_where(column => column.name == name) {
+    some(at) => result == @columns[at].reading
+    none => result is none
+  }
+
   (try @columns.first_where(column => column.name == name)).reading
 }
 
