@@ -31,6 +31,15 @@ pub fn decide(column: Column, saved: Reading?) -> Decision {
     }
   }
 
+  // A decision says truly where it came from.
+  claim if saved is none and result is :decided(_, basis) {
+    if column.cells.all(cell => cell.is_empty()) {
+      basis is :all_empty
+    } else {
+      basis is :inferred(_)
+    }
+  }
+
   // Without one, a question is asked exactly when inference leaves the column open.
   claim if saved is none {
     match result {

@@ -19,6 +19,7 @@ pub type Dialogue {
   pub readonly lines: Frozen<List<Line>>,
   pub readonly stage: Stage,
 }
+  claim if @stage is :reading_columns(sheet, decisions) { decisions.size == sheet.names.size }
 
 pub fn Dialogue.new(name: RecipeName, saved: Recipe?, lines: Frozen<List<Line>>) -> Dialogue
     fails TableError {
@@ -91,6 +92,19 @@ pub fn Dialogue.plan(self) -> Plan? {
 
 // The recipe that confirming this dialogue saves.
 pub fn Dialogue.recipe(self) -> Recipe? {
+  // **The recipe has every reading that's confirmed,** under its own column's name. It only leaves
+  // out one that was inferred from no cells at all.
+  claim (result is none) == (@plan() is none)
+  claim if result is some(recipe) and @stage is :reading_columns(sheet, decisions) {
+    recipe.separator == sheet.separator
+      and recipe.columns.map(column => column.name) == sheet.names
+      and every i in 0..decisions.size {
+        decisions[i] is :decided(reading, basis)
+          and recipe.reading_of(sheet.names[i])
+            == if basis is :all_empty { none } else { some(reading) }
+      }
+  }
+
   :reading_columns(sheet, decisions) = @stage else return none
   var remembered = List<RecipeColumn>()
   for index, decision in decisions {

@@ -127,3 +127,16 @@ test "a shorter year in the same order only puts its own column in question" {
   expect begin("sent;paid\n25/04/26;03/04/2026", recipe).last_line()
     == "ASK 1 dmy dmy_20xx dmy_19xx text"
 }
+
+test "a recipe keeps every answer, even text for a column that looks like numbers or is empty" {
+  reading = each(Reading.all)
+  cell = each("1200", "")
+  recipe = recipe_from("id;note\n{cell};x", [Answer.column(1, reading)])
+  expect recipe.columns
+    == [RecipeColumn { name: "id", reading }, RecipeColumn { name: "note", reading: :text }]
+}
+
+test "a column that was answered as text stays text in the next file" {
+  recipe = recipe_from("id\n1200", [Answer.column(1, :text)])
+  expect begin("id\n1 200,5", recipe).first_record() == "1 200,5"
+}

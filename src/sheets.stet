@@ -35,6 +35,11 @@ pub type Sheet {
     if record.content is :cells(cells) { cells.size == @names.size }
   }
 
+  // No value hides another in a record, and no reading hides another in a recipe.
+  claim every i in 0..@names.size {
+    every j in 0..i { @names[j] != @names[i] }
+  }
+
 // Why a whole table is refused.
 pub type TableError = no_header | bad_header(line: Int, flaw: Flaw) | long_name | too_many_cells
 
