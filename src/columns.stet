@@ -20,6 +20,22 @@ pub data Choice { reading: Reading, rejects: Size }
 // `values` has what each choice would load, or none where it would reject the record.
 pub data Example { line: Int, values: List<Text?> }
 
+// Whether a column that nobody has answered about may be decided like this.
+pub spec fn is_warranted(decision: Decision, cells: [Str], saved: Reading?) -> Bool {
+  match (decision, saved) {
+    (:decided(reading, basis), some(kept)) =>
+      reading == kept and kept.fits(cells) and basis is :recipe
+    (:asking(_), some(kept)) => not kept.fits(cells)
+    (:decided(reading, basis), none) => inference.infer(cells) == :settled(reading)
+      and if cells.all(cell => cell.is_empty()) {
+        basis is :all_empty
+      } else {
+        basis is :inferred(_)
+      }
+    (:asking(_), none) => inference.infer(cells) is :open(_)
+  }
+}
+
 // `saved` is the reading that a recipe has for this column.
 pub fn decide(column: Column, saved: Reading?) -> Decision {
   // **A saved reading** is kept exactly when it fits every cell, and is otherwise questioned.
@@ -31,15 +47,6 @@ pub fn decide(column: Column, saved: Reading?) -> Decision {
     }
   }
 
-  // A decision says truly where it came from.
-  claim if saved is none and result is :decided(_, basis) {
-    if column.cells.all(cell => cell.is_empty()) {
-      basis is :all_empty
-    } else {
-      basis is :inferred(_)
-    }
-  }
-
   // Without one, a question is asked exactly when inference leaves the column open.
   claim if saved is none {
     match result {
@@ -47,6 +54,8 @@ pub fn decide(column: Column, saved: Reading?) -> Decision {
       :asking(_) => inference.infer(column.cells) is :open(_)
     }
   }
+
+  claim is_warranted(result, column.cells, saved)
 
   if saved is some(reading) {
     if reading.fits(column.cells) { return :decided(reading, :recipe) }

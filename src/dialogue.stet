@@ -18,11 +18,72 @@ pub type Dialogue {
   pub readonly saved: Recipe?,  // The recipe of that name, as it was when the table arrived.
   pub readonly lines: Frozen<List<Line>>,
   pub readonly stage: Stage,
+  pub readonly answers: ProofOnly<List<Answer>> = proof_only([]),  // all that have been accepted
 }
-  claim if @stage is :reading_columns(sheet, decisions) { decisions.size == sheet.names.size }
+  // **The sheet is the table that was sent.**
+  claim if @stage is :doubting_recipe(sheet, _) | :reading_columns(sheet, _) {
+    Sheet(@lines.value, sheet.separator) returns split and split == sheet.value
+  }
+
+  // **Each column is decided by its own answer,** or else by its own cells and saved reading.
+  claim if @stage is :reading_columns(sheet, decisions) {
+    decisions.size == sheet.names.size and every i in 0..decisions.size {
+      match answer_for(@answers, i + 1) {
+        some(reading) => decisions[i] == :decided(reading, :answered)
+        none => columns.is_warranted(
+          decisions[i],
+          sheet.column(i).cells,
+          reading_in_use(@saved, @answers, sheet.names[i]),
+        )
+      }
+    }
+  }
+
+  // **A recipe that's in doubt is never applied** until the caller has answered about it.
+  claim if @stage is :reading_columns(sheet, _) and @saved is some(recipe) {
+    recipe_answer(@answers) is not none or drift.changes(recipe, sheet.value).is_empty()
+  }
+
+// The latest answer about a column, unless one about the separator or the recipe came after it.
+pub spec fn answer_for(answers: [Answer], number: Int) -> Reading? {
+  some(:column(about, reading)) = answers.last() else return none
+  if about == number { reading } else { answer_for(answers[..answers.size - 1], number) }
+}
+
+// The latest answer about the recipe, unless one about the separator came after it.
+pub spec fn recipe_answer(answers: [Answer]) -> RecipeChoice? {
+  match answers.last() {
+    some(:recipe(choice)) => choice
+    some(:column(_, _)) => recipe_answer(answers[..answers.size - 1])
+    some(:separator(_)) | none => none
+  }
+}
+
+// The reading that's saved for a column of this name, unless the caller said to forget the recipe.
+pub spec fn reading_in_use(saved: Recipe?, answers: [Answer], name: Str) -> Reading? {
+  if saved is some(recipe) and recipe_answer(answers) != :forget {
+    recipe.reading_of(name)
+  } else {
+    none
+  }
+}
+
+spec fn Dialogue.separator(self) -> Separator? {
+  match @stage {
+    :choosing_separator(_) => none
+    :doubting_recipe(sheet, _) | :reading_columns(sheet, _) => sheet.separator
+  }
+}
 
 pub fn Dialogue.new(name: RecipeName, saved: Recipe?, lines: Frozen<List<Line>>) -> Dialogue
     fails TableError {
+  claim if succeeds {
+    result.name == name
+      and result.saved == saved
+      and result.lines == lines
+      and result.answers.size == 0
+  }
+
   stage: Stage = match separators.decide(lines.value, saved) {
     :decided(separator) => split_with(separator, lines.value, saved)
     :asking(question) => :choosing_separator(question)
@@ -44,7 +105,24 @@ pub data NoSuchTopic {}
 // Returns the dialogue after an answer, which may also overrule something that wasn't asked.
 // An answer about the separator or the recipe starts the columns' questions again.
 pub fn Dialogue.after(self, answer: Answer) -> Dialogue fails TableError | NoSuchTopic {
+  claim if succeeds {
+    result.name == @name
+      and result.saved == @saved
+      and result.lines == @lines
+      and result.answers == @answers + [answer]
+  }
+
+  // Only an answer about the separator splits the table again.
+  claim if succeeds {
+    result.separator() == if answer is :separator(chosen) { some(chosen) } else { @separator() }
+  }
+
+  claim if answer is :column(number, _) {
+    succeeds == (@stage is :reading_columns(_, decisions) and 1 <= number <= decisions.size)
+  }
+
   var next = copy self
+  next.answers = proof_only(@answers + [answer])
   match answer {
     :separator(separator) => next.stage = split_with(separator, @lines.value, @saved)
     :recipe(choice) => {
@@ -67,7 +145,8 @@ pub fn Dialogue.after(self, answer: Answer) -> Dialogue fails TableError | NoSuc
 }
 
 // All that's needed to load a table. `readings` has one for each column.
-pub data Plan { sheet: Frozen<Sheet>, readings: List<Reading> }
+pub type Plan { pub readonly sheet: Frozen<Sheet>, pub readonly readings: List<Reading> }
+  claim @readings.size == @sheet.names.size
 
 pub fn Dialogue.plan(self) -> Plan? {
   // **Nothing is loaded while a question is open,** and then it's read as was decided.

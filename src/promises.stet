@@ -1,0 +1,109 @@
+// What a caller can rely on after any dialogue, whatever its table, recipe and answers were. These
+// lemmas join up the claims of the other modules. Nothing here runs.
+import ./dates
+import ./dialogue { Dialogue, Plan, answer_for, reading_in_use }
+import ./inference
+import ./numbers
+import ./readings { Reading }
+import ./sheets { Sheet }
+
+// **What's loaded for a column** is that column's own cell in that record of the table that was
+// sent, under the column's reading.
+pub proof fn loads_own_cells(dialogue: Dialogue, plan: Plan, row: Int) {
+  require dialogue.plan() == plan, 0 <= row < plan.sheet.records.size
+
+  claim Sheet(dialogue.lines.value, plan.sheet.separator) == plan.sheet.value
+  claim plan.load().size == plan.sheet.records.size
+  claim plan.load()[row].line == plan.sheet.records[row].line
+  claim if plan.load()[row].outcome is :loaded(values) {
+    plan.sheet.records[row].content is :cells(cells)
+      and values.size == cells.size
+      and every i in 0..cells.size { plan.readings[i].read(cells[i]) == values[i] }
+  }
+}
+
+// **A column's reading** is the caller's latest answer about it. Failing that, it's the one that's
+// saved for its name, and fits all of its cells. Failing that, it's inferred from those cells.
+pub proof fn readings_are_grounded(dialogue: Dialogue, plan: Plan, column: Int) {
+  require dialogue.plan() == plan, 0 <= column < plan.readings.size
+
+  spec reading = plan.readings[column]
+  spec cells = plan.sheet.column(column).cells
+  spec saved = reading_in_use(dialogue.saved, dialogue.answers, plan.sheet.names[column])
+  claim match (answer_for(dialogue.answers, column + 1), saved) {
+    (some(answered), _) => reading == answered
+    (none, some(kept)) => reading == kept and kept.fits(cells)
+    (none, none) => inference.infer(cells) == :settled(reading)
+  }
+}
+
+spec fn could_be_two_days(cell: Str) -> Bool {
+  dates.read(cell, :day_first, 2000) is some(one)
+    and dates.read(cell, :month_first, 2000) is some(other)
+    and one != other
+}
+
+// **No silent guess.** If nobody chose a column's reading, a cell that could be two days is only
+// loaded as a date if a cell of the same column rules out the other order.
+pub proof fn no_date_is_guessed(dialogue: Dialogue, plan: Plan, column: Int, cell: Str) {
+  require dialogue.plan() == plan, 0 <= column < plan.readings.size
+  require answer_for(dialogue.answers, column + 1) is none
+  require reading_in_use(dialogue.saved, dialogue.answers, plan.sheet.names[column]) is none
+  require inference.infer(plan.sheet.column(column).cells) returns _  // as it did for this dialogue
+
+  spec reading = plan.readings[column]
+  spec cells = plan.sheet.column(column).cells
+  claim if cells.has(cell) and could_be_two_days(cell) and reading.kind is :date {
+    (reading is :dmy and not Reading.mdy.fits(cells))
+      or (reading is :mdy and not Reading.dmy.fits(cells))
+  }
+
+  readings_are_grounded(dialogue, plan, column)
+  if cells.has(cell) and could_be_two_days(cell) and reading.kind is :date {
+    inferred_order_has_evidence(reading, cells, cell)
+  }
+}
+
+proof fn inferred_order_has_evidence(reading: Reading, cells: [Str], cell: Str) {
+  require inference.infer(cells) == :settled(reading), reading.kind is :date
+  require cells.has(cell), could_be_two_days(cell)
+
+  claim (reading is :dmy and not Reading.mdy.fits(cells))
+    or (reading is :mdy and not Reading.dmy.fits(cells))
+
+  prove reading.fits(cells) and reading.read(cell) is not none
+  prove Reading.date.read(cell) is none
+  prove reading is :dmy | :mdy
+  prove Reading.dmy.read(cell) != Reading.mdy.read(cell)
+  prove if Reading.dmy.fits(cells) { Reading.dmy.read(cell) == reading.read(cell) }
+  prove if Reading.mdy.fits(cells) { Reading.mdy.read(cell) == reading.read(cell) }
+}
+
+// **Identifiers** keep their leading zeros, whichever reading their column ends up with.
+pub proof fn digits_are_kept(dialogue: Dialogue, plan: Plan, row: Int, column: Int) {
+  require dialogue.plan() == plan,
+    0 <= row < plan.sheet.records.size,
+    0 <= column < plan.readings.size
+
+  claim if plan.load()[row].outcome is :loaded(values)
+      and plan.sheet.records[row].content is :cells(cells)
+      and numbers.is_digits(cells[column]) {
+    values[column] == cells[column]
+  }
+}
+
+// **Amounts** keep their value. A number is loaded as it's written, or as `numbers.read` gives it
+// under one of the two marks.
+pub proof fn amounts_are_kept(dialogue: Dialogue, plan: Plan, row: Int, column: Int) {
+  require dialogue.plan() == plan,
+    0 <= row < plan.sheet.records.size,
+    0 <= column < plan.readings.size
+
+  claim if plan.load()[row].outcome is :loaded(values)
+      and plan.sheet.records[row].content is :cells(cells)
+      and plan.readings[column].kind is not :date {
+    values[column] == cells[column]
+      or numbers.read(cells[column], :point) == values[column]
+      or numbers.read(cells[column], :comma) == values[column]
+  }
+}
