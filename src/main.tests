@@ -204,6 +204,48 @@ test "of two callers who confirm different answers at once, one is saved and the
   })
 }
 
+test "a recipe that's deleted during an import doesn't come back, until its table is sent again" {
+  with_server(() => {
+    _ = send("ann", "{ambiguous_day}ANSWER 1 dmy\nCONFIRM\n")
+    expect last_line(send("ann", ambiguous_day)).starts_with("OK ready")
+    expect send("bo", "DELETE days\n") == "OK deleted days\n"
+
+    expect send("ann", "CONFIRM\n")
+      == "ERR conflict Somebody has changed this recipe. Send the table again.\n"
+    expect send("bo", "RECIPES\n") == "OK 0 saved\n"
+    expect last_line(send("ann", ambiguous_day)) == "ASK 1 dmy mdy text"
+  })
+}
+
+test "a recipe that's deleted while another caller confirms it ends up deleted" {
+  with_server(() => {
+    _ = send("ann", "{ambiguous_day}ANSWER 1 dmy\nCONFIRM\n{ambiguous_day}ANSWER 1 mdy\n")
+    (confirmed, deleted) = simulate(only: [], () => {
+      tasks.all(() => send("ann", "CONFIRM\n"), () => send("bo", "DELETE days\n"))
+    })
+
+    expect confirmed.starts_with("RECORD 2 ") or confirmed.starts_with("ERR conflict ")
+    expect deleted == "OK deleted days\n"
+    expect send("cy", "RECIPES\n") == "OK 0 saved\n"
+  })
+}
+
+test "a caller who confirms what another is still saving gets no record until it's on disk" {
+  with_server(() => {
+    for caller in ["ann", "bo"] { _ = send(caller, "{ambiguous_day}ANSWER 1 dmy\n") }
+    set_disk_fault(:slow(2s))
+    for caller in ["ann", "bo"] {
+      expect write_bytes(caller, "CONFIRM\n", 200ms).bytes().is_empty()
+    }
+
+    expect send("bo", "").starts_with("RECORD 2 ")
+    power_loss()
+    set_disk_fault(:ok)
+    start([])
+    expect send("cy", "RECIPE days\n") == recipe_of_days("dmy")
+  })
+}
+
 test "callers who confirm the same answers at once all succeed" {
   with_server(() => {
     replies = simulate(only: [], () => tasks.map_index(3, i => {

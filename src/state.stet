@@ -24,6 +24,13 @@ pub type SaveError = changed_meanwhile | too_many_recipes
 // `seen` is what was saved under this name when the caller's import began. If somebody has saved
 // other answers since, they aren't overwritten.
 pub fn State.save(edit self, name: RecipeName, seen: Recipe?, recipe: Recipe) fails SaveError {
+  // **Nobody's change is undone unseen,** whether they saved this recipe or deleted it.
+  spec was = (old @recipes).row(name)
+  claim (fails :changed_meanwhile) == (was != seen and was != recipe)
+  claim if fails :too_many_recipes { was is none and (old @recipes).size() >= 10_000 }
+  claim @recipes.row(name) == if succeeds { some(recipe) } else { was }
+  claim @recipes.differs_only_at(old @recipes, name)
+
   current = @recipes.get(name)
   if current == recipe { return }
   if current != seen { fail SaveError.changed_meanwhile }
@@ -33,6 +40,9 @@ pub fn State.save(edit self, name: RecipeName, seen: Recipe?, recipe: Recipe) fa
 
 // Returns false if there's no such recipe.
 pub fn State.delete(edit self, name: RecipeName) -> Bool {
+  claim result == ((old @recipes).row(name) is not none) and @recipes.row(name) is none
+  claim @recipes.differs_only_at(old @recipes, name)
+
   if not @recipes.has(name) { return false }
   @recipes.remove(name)
   true
