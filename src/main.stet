@@ -8,8 +8,14 @@ import system
 import tasks
 import server/listener
 import server/saved_state
+import ./replies
 import ./state { database }
 import ./talk
+
+// Recipes only change on CONFIRM and DELETE, and only CONFIRM sends records.
+claim never uses saved_state.Database.change except [talk.OpenImport.confirm, talk.delete_recipe]
+claim never uses state.State.save except [talk.OpenImport.confirm]
+claim never uses replies.entry except [talk.OpenImport.confirm]
 
 data Options is cli.Cli {
   listen: net.Address,  // where callers connect

@@ -4,6 +4,7 @@ import net
 import tasks
 import server/listener
 import server/rules
+import server/saved_state
 import ./capacity { Footprint, max_table_bytes, max_table_lines }
 import ./dialogue { Answer, Dialogue }
 import ./protocol
@@ -131,8 +132,22 @@ fn OpenImport.take_answer(edit self, answer: Answer) -> Text {
 
 // Saves the recipe, and then sends the records. If it can't, it returns the reply that says why.
 fn OpenImport.confirm(self, edit connection: listener.Connection) -> Text? {
+  // **What's saved** is this dialogue's recipe, in place of the one that it began with.
+  claim before state.State.save(_, name, seen, saving) {
+    name == @dialogue.name and seen == @dialogue.saved and @dialogue.recipe() == saving
+  }
+
+  // **What's sent** is an entry of this dialogue's plan, and only once the save has succeeded.
+  claim before replies.entry(sending, its_plan, lines) {
+    saved_state.Database.change returned _
+      and @dialogue.plan() == its_plan
+      and lines == @dialogue.lines.value
+      and its_plan.load().has(sending)
+  }
+
   plan = @dialogue.plan() else return "ERR unanswered A question is open. Try STATUS.\n"
   entries = @footprint.compute(() => Frozen.of(plan.load()))
+  prove entries.value == plan.load()
 
   recipe = @dialogue.recipe() else panic("no question is open")
   database.change(
