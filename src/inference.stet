@@ -11,6 +11,15 @@ spec fn all_differ(choices: [Reading], cells: [Str]) -> Bool {
   }
 }
 
+spec fn load_alike(first: Reading, second: Reading, cells: [Str]) -> Bool {
+  every cell in cells { first.read(cell) == second.read(cell) }
+}
+
+// Whether one of the choices would load just what this reading does.
+spec fn offers(choices: [Reading], reading: Reading, cells: [Str]) -> Bool {
+  any choice in choices { load_alike(choice, reading, cells) }
+}
+
 pub fn infer(cells: [Str]) -> Verdict {
   // **No silent guess.** Without a question, no cell is rejected and no century is assumed, and
   // every reading as a date or a number that fits the column would have loaded the same values.
@@ -29,6 +38,13 @@ pub fn infer(cells: [Str]) -> Verdict {
   // **No idle question.** Each choice loads something different.
   claim if result is :open(choices) { all_differ(choices, cells) }
   tested claim if result is :open(choices) { choices.size >= 2 }
+
+  // **No missing choice.** A question offers the outcome of every reading that fits.
+  claim if result is :open(choices) {
+    every reading: Reading {
+      if reading.fits(cells) { offers(choices, reading, cells) }
+    }
+  }
 
   if cells.all(cell => cell.is_empty()) { return :settled(:text) }
 
@@ -55,6 +71,10 @@ pub fn infer(cells: [Str]) -> Verdict {
 // The choices for a column that its saved reading no longer fits. Keeping that one comes first.
 pub fn choices_against(saved: Reading, cells: [Str]) -> List<Reading> {
   claim all_differ(result, cells)
+  claim result.first() == saved
+  claim every reading: Reading {
+    if reading.fits(cells) { offers(result, reading, cells) }
+  }
 
   fitting = fitting_readings(cells)
   distinct_choices(saved, if fitting.is_empty() { partial_readings(cells) } else { fitting }, cells)
@@ -64,6 +84,12 @@ pub fn choices_against(saved: Reading, cells: [Str]) -> List<Reading> {
 fn fitting_readings(cells: [Str]) -> List<Reading> {
   claim every reading: Reading {
     result.has(reading) == (reading != :text and reading.fits(cells))
+  }
+
+  claim every reading in result {
+    if is_moot(reading, cells) { result.has(neutral(reading)) }
+  } by {
+    neutral_agrees(reading, cells)
   }
 
   Reading.all.filter(reading => reading != :text and reading.fits(cells))
@@ -117,13 +143,66 @@ fn are_padded_identifiers(cells: [Str]) -> Bool {
 // files. The reading that leaves it open is among the candidates, and has the same outcome.
 fn distinct_choices(first: Reading?, candidates: [Reading], cells: [Str]) -> List<Reading> {
   claim all_differ(result, cells)
+  claim if first is not none { result.first() == first }
+  claim offers(result, :text, cells)
+  claim every reading in candidates {
+    if not is_moot(reading, cells) or candidates.has(neutral(reading)) {
+      offers(result, reading, cells)
+    }
+  }
 
   var choices = List<Reading>()
   if first is some(reading) { choices.push(reading) }
-  for candidate in candidates + [Reading.text] {
+  considered = candidates + [Reading.text]
+  for done, candidate in considered {
+    invariant every i in 0..done {
+      is_moot(considered[i], cells) or offers(choices, considered[i], cells)
+    }
+
     if candidate.opposite() is some(other) and other.agrees_with(candidate, cells) { continue }
     if not choices.any(choice => choice.agrees_with(candidate, cells)) { choices.push(candidate) }
   }
 
+  prove every reading in candidates { is_moot(reading, cells) or offers(choices, reading, cells) }
+  prove every reading in candidates {
+    if is_moot(reading, cells) { load_alike(neutral(reading), reading, cells) }
+  } by {
+    neutral_agrees(reading, cells)
+  }
+
   choices
+}
+
+// ## Proofs
+
+// Whether the reading names an order or a mark that makes no difference to these cells.
+spec fn is_moot(reading: Reading, cells: [Str]) -> Bool {
+  reading.opposite() is some(other) and load_alike(other, reading, cells)
+}
+
+// The same reading, with its order or mark left open.
+spec fn neutral(reading: Reading) -> Reading {
+  match reading {
+    :decimal_point | :decimal_comma => :decimal
+    :dmy | :mdy => :date
+    :dmy_20xx | :mdy_20xx => :date_20xx
+    :dmy_19xx | :mdy_19xx => :date_19xx
+    else => reading
+  }
+}
+
+proof fn neutral_reads_alike(reading: Reading, cell: Str) {
+  claim if reading.opposite() is some(other) and other.read(cell) == reading.read(cell) {
+    neutral(reading).read(cell) == reading.read(cell)
+  }
+}
+
+proof fn neutral_agrees(reading: Reading, cells: [Str]) {
+  claim if is_moot(reading, cells) { load_alike(neutral(reading), reading, cells) }
+
+  prove every cell in cells {
+    if is_moot(reading, cells) { neutral(reading).read(cell) == reading.read(cell) }
+  } by {
+    neutral_reads_alike(reading, cell)
+  }
 }
