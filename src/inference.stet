@@ -37,7 +37,7 @@ pub fn infer(cells: [Str]) -> Verdict {
 
   // **No idle question.** Each choice loads something different.
   claim if result is :open(choices) { all_differ(choices, cells) }
-  tested claim if result is :open(choices) { choices.size >= 2 }
+  claim if result is :open(choices) { choices.size >= 2 }
 
   // **No missing choice.** A question offers the outcome of every reading that fits.
   claim if result is :open(choices) {
@@ -51,6 +51,9 @@ pub fn infer(cells: [Str]) -> Verdict {
   fitting = fitting_readings(cells)
   if fitting.is_empty() {
     partial = partial_readings(cells)
+    proof partial_reading_is_a_choice(partial, cells)
+    prove if partial.size > 0 { not fitting.has(partial[0]) and not partial[0].fits(cells) }
+    prove if partial.size > 0 { not load_alike(partial[0], :text, cells) }
     return if partial.is_empty() {
       :settled(:text)
     } else {
@@ -65,6 +68,8 @@ pub fn infer(cells: [Str]) -> Verdict {
     return :settled(chosen)
   }
 
+  proof unchanged_column_needs_no_assumption(fitting, cells)
+  prove any reading in fitting { not load_alike(reading, :text, cells) }
   :open(distinct_choices(none, fitting, cells))
 }
 
@@ -92,12 +97,19 @@ fn fitting_readings(cells: [Str]) -> List<Reading> {
     neutral_agrees(reading, cells)
   }
 
+  claim is_in_order(result)
+
   Reading.all.filter(reading => reading != :text and reading.fits(cells))
 }
 
 // Picks a reading that names an order or a mark only if the column rules out the opposite one.
 // Otherwise a recipe would remember a choice that nobody made.
 fn weakest_assumption(fitting: [Reading]) -> Reading? {
+  claim if result is some(chosen) { fitting.has(chosen) }
+  claim if is_in_order(fitting) and has_plain_reading(fitting) {
+    result is some(chosen) and not chosen.assumes_century()
+  }
+
   fitting.first_where(reading => not (reading.opposite() is some(other) and fitting.has(other)))
 }
 
@@ -112,12 +124,24 @@ fn might_rewrite_identifiers(reading: Reading, cells: [Str]) -> Bool {
 
 // The readings that are worth asking about when none fits the whole column.
 fn partial_readings(cells: [Str]) -> List<Reading> {
+  claim not result.has(:text)
+  claim has_whole_kinds(result, cells)
+
   var kinds = List<Kind>()
   if is_mostly(:number, cells) and not are_padded_identifiers(cells) { kinds.push(:number) }
   if is_mostly(:date, cells) { kinds.push(:date) }
-  Reading.all.filter(reading => {
-    kinds.has(reading.kind) and cells.any(cell => not cell.is_empty() and reading.can_read(cell))
-  })
+  partial = Reading.all.filter(reading => kinds.has(reading.kind) and can_read_some(reading, cells))
+  prove every reading: Reading {
+    partial.has(reading) == (kinds.has(reading.kind) and reads_any(reading, cells))
+  }
+
+  partial
+}
+
+fn can_read_some(reading: Reading, cells: [Str]) -> Bool {
+  claim result == reads_any(reading, cells)
+
+  cells.any(cell => not cell.is_empty() and reading.can_read(cell))
 }
 
 // Whether at least half of the cells that aren't empty are of this kind.
@@ -204,5 +228,76 @@ proof fn neutral_agrees(reading: Reading, cells: [Str]) {
     if is_moot(reading, cells) { neutral(reading).read(cell) == reading.read(cell) }
   } by {
     neutral_reads_alike(reading, cell)
+  }
+}
+
+spec fn reads_any(reading: Reading, cells: [Str]) -> Bool {
+  any cell in cells { not cell.is_empty() and reading.read(cell) is not none }
+}
+
+// Whether these are all the readings of their kinds that can read something here.
+spec fn has_whole_kinds(readings: [Reading], cells: [Str]) -> Bool {
+  every reading in readings {
+    reads_any(reading, cells) and every other: Reading {
+      if other.kind == reading.kind and reads_any(other, cells) { readings.has(other) }
+    }
+  }
+}
+
+// The first of the partial readings is offered, itself or by its neutral form.
+proof fn partial_reading_is_a_choice(partial: [Reading], cells: [Str]) {
+  require has_whole_kinds(partial, cells)
+
+  claim if partial.size > 0 and is_moot(partial[0], cells) { partial.has(neutral(partial[0])) }
+
+  if partial.size > 0 { neutral_agrees(partial[0], cells) }
+}
+
+// Whether one of these assumes no century, and has no opposite among the rest.
+spec fn has_plain_reading(fitting: [Reading]) -> Bool {
+  any reading in fitting {
+    reading != :text
+      and not reading.assumes_century()
+      and not (reading.opposite() is some(other) and fitting.has(other))
+  }
+}
+
+spec fn is_in_order(readings: [Reading]) -> Bool {
+  every i in 0..readings.size {
+    every j in 0..i { Int(readings[j]) < Int(readings[i]) }
+  }
+}
+
+// If every reading that fits loads the cells as they're written, one of those readings assumes no
+// order, mark or century. So such a column isn't asked about.
+proof fn unchanged_column_needs_no_assumption(fitting: [Reading], cells: [Str]) {
+  require fitting.size > 0
+  require every reading: Reading {
+    fitting.has(reading)
+      == (reading != :text and every cell in cells { reading.read(cell) is not none })
+  }
+
+  claim if every reading in fitting { load_alike(reading, :text, cells) } {
+    has_plain_reading(fitting)
+  }
+
+  spec first = fitting[0]
+  if every reading in fitting { load_alike(reading, :text, cells) } {
+    if first.kind is :date {
+      prove every cell in cells { Reading.date.read(cell) is not none } by {
+        unchanged_date_needs_no_century(first, cell)
+      }
+
+      prove fitting.has(:date)
+    } else if first.opposite() is some(other) and fitting.has(other) {
+      neutral_agrees(first, cells)
+      prove fitting.has(:decimal)
+    }
+  }
+}
+
+proof fn unchanged_date_needs_no_century(reading: Reading, cell: Str) {
+  claim if reading.kind is :date and reading.read(cell) == Reading.text.read(cell) {
+    Reading.date.read(cell) is not none
   }
 }
