@@ -1,7 +1,7 @@
 // These tests run the real main on a simulated network, disk and clock.
 import tasks
 import server/scenarios {
-  checkpoint, power_loss, send_sigterm, set_disk_fault, start, wait, write_bytes,
+  checkpoint, close, power_loss, send_sigterm, set_disk_fault, start, wait, write_bytes,
 }
 
 with scenarios
@@ -281,5 +281,37 @@ test "a shutdown doesn't wait for an idle caller" {
     send_sigterm()
     expect since.exit_codes() == [0]
     expect send("ann", "").starts_with("ERR closing ")
+  })
+}
+
+// The separators in this one record make it count as 2,000,000 cells, though it's cheap to reject.
+// Seven such imports fit in the memory that's assumed where there's no limit, and eight don't.
+fn large_import() -> Text { "IMPORT large\na\n{"\t".repeat(2_000_000)}\n.\n" }
+
+fn fill_the_server() {
+  for i in 0..7 {
+    expect last_line(send("holder-{i}", large_import())).starts_with("OK ready")
+  }
+}
+
+test "a large import that finds no room in 60 seconds gets ERR busy, and a small one doesn't wait" {
+  with_server(() => {
+    fill_the_server()
+    expect write_bytes("ann", large_import() + "CONFIRM\n", 58s).bytes().is_empty()
+    expect last_line(send("bo", ambiguous_day)) == "ASK 1 dmy mdy text"
+
+    reply = write_bytes("ann", "", 3s)
+    expect reply.bytes() == "ERR busy The server is full. Try again later.\n" and reply.is_closed()
+    expect send("bo", "RECIPES\n") == "OK 0 saved\n"
+  })
+}
+
+test "a large import that's waiting goes ahead when another ends, however that ends" {
+  ending = each("CONFIRM\n", "QUIT\n", ambiguous_day, "")
+  with_server(() => {
+    fill_the_server()
+    expect write_bytes("ann", large_import(), 30s).bytes().is_empty()
+    if ending.is_empty() { close("holder-0") } else { _ = send("holder-0", ending) }
+    expect last_line(send("ann", "")) == "OK ready: CONFIRM will load 0 and reject 1"
   })
 }
