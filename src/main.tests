@@ -315,3 +315,90 @@ test "a large import that's waiting goes ahead when another ends, however that e
     expect last_line(send("ann", "")) == "OK ready: CONFIRM will load 0 and reject 1"
   })
 }
+
+// ## Shared recipes, against a plain model
+
+type Caller = ann | bo
+type Order = dmy | mdy
+
+type Action =
+  | begin(Caller)
+  | answer(Caller, Order)
+  | confirm(Caller)
+  | delete
+  | hang_up(Caller)
+  | crash
+
+type Actions = List<Action> where it.size <= 16
+
+// A scene can only close a connection that it has opened.
+fn hang_up(connection: Str) {
+  _ = write_bytes(connection, "", 10ms)
+  close(connection)
+}
+
+// `seen` is the order that was saved when the table arrived.
+data ModelImport { seen: Order?, order: Order? }
+
+test "a recipe only changes when it's deleted, or confirmed by a caller who saw it" (
+  first: Order?,
+  actions: Actions,
+) {
+  with_server(() => {
+    var saved = first, open = Map<Caller, ModelImport>()
+    if first is some(order) {
+      _ = send("cy", "{ambiguous_day}ANSWER 1 {order.name}\nCONFIRM\n")
+    }
+
+    for action in [Action.begin(:ann), :begin(:bo)] + actions {
+      match action {
+        :begin(caller) => {
+          reply = last_line(send(caller.name, ambiguous_day))
+          expect reply.starts_with(if saved is none { "ASK 1 " } else { "OK ready" })
+          open[caller] = ModelImport { seen: saved, order: saved }
+        }
+        :answer(caller, order) => {
+          _ = send(caller.name, "ANSWER 1 {order.name}\n")
+          if edit open.get(caller) is some(begun) { begun.order = order }
+        }
+        :confirm(caller) => {
+          reply = send(caller.name, "CONFIRM\n")
+          match open.get(caller) {
+            none => expect reply.starts_with("ERR no-import ")
+            some(ModelImport { order: none, .. }) => expect reply.starts_with("ERR unanswered ")
+            some(begun) if saved != begun.seen and saved != begun.order =>
+              expect reply.starts_with("ERR conflict ")
+            some(begun) => {
+              day = if begun.order == :dmy { "2026-04-03" } else { "2026-03-04" }
+              expect reply.starts_with("RECORD 2 \{\"day\":\"{day}\",")
+              saved = begun.order
+              open.swap_remove(caller)
+            }
+          }
+        }
+        :delete => {
+          reply = send("cy", "DELETE days\n")
+          expect reply.starts_with(if saved is none { "ERR no-recipe " } else { "OK deleted" })
+          saved = none
+        }
+        :hang_up(caller) => {
+          hang_up(caller.name)
+          open.swap_remove(caller)
+        }
+        :crash => {
+          power_loss()
+          start([])
+          for name in ["ann", "bo", "cy"] { hang_up(name) }
+          open.clear()
+        }
+      }
+
+      shown = send("cy", "RECIPE days\n")
+      if saved is some(order) {
+        expect shown == recipe_of_days(order.name)
+      } else {
+        expect shown.starts_with("ERR no-recipe ")
+      }
+    }
+  })
+}
