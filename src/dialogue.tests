@@ -140,3 +140,18 @@ test "a column that was answered as text stays text in the next file" {
   recipe = recipe_from("id\n1200", [Answer.column(1, :text)])
   expect begin("id\n1 200,5", recipe).first_record() == "1 200,5"
 }
+
+test "an answer about the separator or the recipe discards the answers about columns" {
+  again = each(Answer.separator(:semicolon), Answer.recipe(:keep), Answer.recipe(:forget))
+  begun = begin("id;day;fee\n120;01/02/2027;1,5", orders())
+  expect replies.status(begun.after(:column(2, :mdy)).after(again))
+    == replies.status(begun.after(again))
+}
+
+test "there's no recipe to save, or to answer about, while the separator is in question" {
+  asking = begin("name;fee, EUR\nAnn;1,50", orders())
+  expect asking.last_line() == "ASK separator comma semicolon"
+  expect asking.recipe() is none
+  expect asking.after(:recipe(:keep)) fails NoSuchTopic {}
+  expect asking.after(:separator(:semicolon)).last_line() == "ASK recipe keep forget"
+}

@@ -274,6 +274,48 @@ test "a silent caller is told why the connection closes" {
   })
 }
 
+test "a table that stalls for 2 minutes, or trickles in for 10, is timed out" {
+  with_server(() => {
+    expect write_bytes("ann", "IMPORT t\nid\n", 115s).bytes().is_empty()
+    expect send("ann", "").starts_with("ERR timeout ")
+
+    expect write_bytes("bo", "IMPORT t\nid\n", 90s).bytes().is_empty()
+    for _ in 0..5 { expect write_bytes("bo", "1\n", 90s).bytes().is_empty() }
+    expect write_bytes("bo", "1\n", 70s).bytes().starts_with("ERR timeout ")
+  })
+}
+
+test "a malformed IMPORT closes the connection, so that its table isn't run as commands" {
+  line = each("IMPORT", "IMPORT a b", "IMPORT a UNTIL", "IMPORT a TILL end", "IMPORT a/b")
+  with_server(() => {
+    reply = write_bytes("ann", "{line}\nRECIPES\n.\n", 1s)
+    expect reply.bytes() == "ERR syntax Connect again, and try HELP.\n" and reply.is_closed()
+  })
+}
+
+test "a recipe's name has 1 to 64 letters, digits, hyphens, underscores or dots" {
+  with_server(() => {
+    for verb in ["RECIPE", "DELETE"] {
+      for name in ["a", "Q1-2026_v.2", "x".repeat(64)] {
+        expect send("ann", "{verb} {name}\n").starts_with("ERR no-recipe ")
+      }
+
+      for name in ["", "a/b", "é", "x".repeat(65)] {
+        expect send("ann", "{verb} {name}\n").starts_with("ERR usage ")
+      }
+    }
+  })
+}
+
+test "a table that's over a limit is refused, whichever separator is tried" {
+  with_server(() => {
+    expect send("ann", "IMPORT t\n{"x".repeat(257)}\n.\n")
+      == "ERR header A column's name is over 256 bytes.\n"
+    expect send("ann", "IMPORT t\n{",;".repeat(999)}{"\nx".repeat(2_001)}\n.\n")
+      == "ERR too-large The table has over 2,000,000 cells.\n"
+  })
+}
+
 test "a shutdown doesn't wait for an idle caller" {
   with_server(() => {
     expect send("ann", "RECIPES\n") == "OK 0 saved\n"

@@ -127,3 +127,9 @@ test "a long value is cut in a question, and whole in its record" {
   (finished, _) = finish(lines, none, (_, choices) => choices[0])
   expect confirmed_lines(finished)[0].contains(digits)
 }
+
+test "a name or a value can't break out of its record" {
+  lines = lines_of("\"a\"\",\"\"b\";c\\\n\"x\"\"}\nOK\";\\")
+  (finished, _) = finish(lines, none, (_, choices) => choices[0])
+  expect confirmed_lines(finished) == [`RECORD 2 {"a\",\"b":"x\"}\nOK","c\\":"\\"}` + "\n"]
+}

@@ -33,3 +33,10 @@ test "if two separators both fit, the question shows what each does to a row" {
 test "a header with too many columns isn't taken for a single one" {
   expect decide(lines_of(";".repeat(1_000))) == :decided(:semicolon)
 }
+
+test "a separator that would put the table over a limit loses to one that doesn't" {
+  names = List.filled_by(100, i => "name{i}").join(";")
+  lines = lines_of("{names};fee, EUR")
+  expect decide(lines) == :decided(:semicolon)
+  expect decide(lines, Recipe { separator: :comma, columns: [] }) == :decided(:semicolon)
+}
