@@ -119,10 +119,6 @@ fn in_order(year: Int, first: Int, second: Int, order: Order?) -> Date? {
 fn split(cell: Str) -> Written? {
   claim if result is some(written) {
     any separator in "/.-".bytes { is_spelling(cell.bytes, separator, written) }
-  } by {
-    if cell.find_in(separators) is some(at) and result is some(written) {
-      prove is_spelling(cell.bytes, cell[at], written)
-    }
   }
 
   separator = Ascii.of(cell[try cell.find_in(separators)]) else panic("the separators are ASCII")

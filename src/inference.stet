@@ -287,11 +287,8 @@ proof fn unchanged_column_needs_no_assumption(fitting: [Reading], cells: [Str]) 
       prove every cell in cells { Reading.date.read(cell) is not none } by {
         unchanged_date_needs_no_century(first, cell)
       }
-
-      prove fitting.has(:date)
     } else if first.opposite() is some(other) and fitting.has(other) {
       neutral_agrees(first, cells)
-      prove fitting.has(:decimal)
     }
   }
 }

@@ -71,12 +71,7 @@ proof fn inferred_order_has_evidence(reading: Reading, cells: [Str], cell: Str) 
   claim (reading is :dmy and not Reading.mdy.fits(cells))
     or (reading is :mdy and not Reading.dmy.fits(cells))
 
-  prove reading.fits(cells) and reading.read(cell) is not none
-  prove Reading.date.read(cell) is none
-  prove reading is :dmy | :mdy
   prove Reading.dmy.read(cell) != Reading.mdy.read(cell)
-  prove if Reading.dmy.fits(cells) { Reading.dmy.read(cell) == reading.read(cell) }
-  prove if Reading.mdy.fits(cells) { Reading.mdy.read(cell) == reading.read(cell) }
 }
 
 // **Identifiers** keep their leading zeros, whichever reading their column ends up with.

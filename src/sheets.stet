@@ -212,7 +212,6 @@ pub fn column_names(header: Record) -> List<Text> fails TableError {
 
   var names = List<Text>(), taken = Set.of(cells)
   for index, cell in cells {
-    invariant are_names_for(names, cells[..index])
     invariant every name in names { taken.has(name) }
     invariant every other in cells { taken.has(other) }
     invariant every i in 0..index { names[i] == cells[i] or not cells.has(names[i]) }
