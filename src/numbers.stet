@@ -10,7 +10,11 @@ pub table Mark | symbol: Ascii | group_symbol: Str {
 // Swiss apostrophe.
 const neutral_group_symbols: List<Text> = [" ", "\u{a0}", "\u{202f}", "'"]
 
-pub fn is_digits(text: Str) -> Bool { not text.is_empty() and text.bytes.all(c => c.is_digit()) }
+pub fn is_digits(text: Str) -> Bool {
+  claim result == (text.size > 0 and every c in text.bytes { '0' <= c <= '9' })
+
+  not text.is_empty() and text.bytes.all(c => c.is_digit())
+}
 
 // Whether this is a code such as 007, which would lose its zeros as a number.
 pub fn is_zero_padded(text: Str) -> Bool { is_digits(text) and text.size > 1 and text[0] == '0' }

@@ -68,6 +68,16 @@ pub spec fn Reading.mark(self) -> numbers.Mark? {
   }
 }
 
+pub proof fn opposites_only_differ_in_order_or_mark(reading: Reading) {
+  claim match reading.opposite() {
+    none => reading.order() is none and reading.mark() is none
+    some(other) => other != reading
+      and other.century() == reading.century()
+      and ((reading.order() is not none and other.order() is not none)
+        or (reading.mark() is not none and other.mark() is not none))
+  }
+}
+
 // Returns the value that's loaded for a cell, or none if the cell doesn't fit. An empty cell fits
 // every reading, and stays empty.
 pub fn Reading.read(self, cell: Str) -> Text? {
