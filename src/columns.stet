@@ -57,6 +57,15 @@ pub fn decide(column: Column, saved: Reading?) -> Decision {
 
   claim is_warranted(result, column.cells, saved)
 
+  // A question has just the choices that inference found.
+  claim if result is :asking(question) {
+    offered = question.choices.map(choice => choice.reading)
+    match saved {
+      some(outgrown) => offered == inference.choices_against(outgrown, column.cells)
+      none => inference.infer(column.cells) is :open(choices) and offered == choices
+    }
+  }
+
   if saved is some(reading) {
     if reading.fits(column.cells) { return :decided(reading, :recipe) }
     return :asking(question_among(inference.choices_against(reading, column.cells), column, saved))
