@@ -91,22 +91,48 @@ disagree, if a year has two digits, if a few cells spoil a column of dates or nu
 numbers such as `+4915112345678` may be identifiers.
 
 ## What's proved
-- **Dates.** A column is never settled by inference if a date or number reading that fits all of it
-  would load something else, nor by assuming a century. Where no order or century is known, a date's
-  three numbers are read only if they can't mean another day. Finding those numbers in the cell, and
-  printing the date, are only tested.
+These hold for every table, recipe and series of answers. They say nothing of a call that panics or
+runs out of memory, and they rely on Stet's libraries for CSV, dates and storage.
+
+- **Columns.** What's loaded for a column is its own cell in each record, under its reading. That
+  reading is the caller's latest answer, or else the one saved for the column's name, or else is
+  inferred from its cells in every record that has the right number of them.
+- **Dates.** If nobody chose a column's reading, a cell that could be two days is only loaded as a
+  date if another cell of that column rules out the other order. A column is never settled by
+  inference if a date or number reading that fits all of it would load something else, nor by
+  assuming a century. A loaded date is the day that its cell's three numbers name, in the order and
+  century that the reading's name says. That every spelling of a date is recognized is only tested.
 - **Identifiers.** Every reading loads a cell of digits exactly as it is, or rejects it. An inferred
   reading rejects no cell.
-- **Amounts.** A number keeps its sign, every digit before its mark, and everything after it. Which
-  spellings count as numbers is only tested.
-- **Records.** Each line after the header is in exactly one record. Each record is loaded with its
-  columns' values, or else rejected for a flaw or a cell that doesn't fit, under its own line number.
-  Splitting a record into cells is only tested.
-- **Questions.** Any two choices for a column load something different. No plan for loading exists
-  while a question is open.
+- **Amounts.** A number keeps its sign, every digit before its mark, and everything after it, and the
+  mark is the one that the reading's name says. Which spellings count as numbers, and so that only a
+  separator of thousands is dropped, is only tested.
+- **Records.** The header begins at the first line that isn't empty, and its columns get names that
+  all differ. Each line after it is in exactly one record. A record has several lines exactly when a
+  quote that's left open on its first is closed as CSV allows. It has the cells of the CSV row that
+  its lines begin with, or else a flaw that's really there. That nothing follows that row is only
+  tested. Each record is loaded, or else rejected for its flaw or a cell that doesn't fit, under its
+  own line number.
+- **Questions.** A question about an inferred column has at least two choices. Any two choices for a
+  column load something different, and the outcome of every reading that fits is among them. No
+  record is sent while a question is open.
 - **Recipes.** A column's saved reading is kept if it fits every cell, and is questioned otherwise.
+  No saved reading is used until the caller has answered about the recipe, if the separator or the
+  names have changed, or one column has turned to the other order or mark while another would keep
+  its own. A confirmed recipe has each column's reading under its name, unless that was inferred
+  from an empty column.
+- **Saving.** Only the code for `CONFIRM` and `DELETE` changes recipes. A save or a delete leaves the
+  other recipes alone. A save is refused as a conflict exactly when the stored recipe is neither the
+  one that the import began with nor the one being saved, which includes its having been deleted.
+  `CONFIRM` only sends records of its own table, and only once its save has succeeded.
 
-The rest is only tested. That includes giving each of those rules the right column and recipe, the
-order and mark that each reading's name stands for, that a question has at least two choices and
-shows the right rows, finding the separator, noticing that a table's layout has changed, the text of
-the replies, and saving recipes through crashes and between simultaneous callers.
+## What's only tested
+- Reading commands and tables from the connection, running the right code for each command, and
+  handing a dialogue the right table, saved recipe and answers.
+- The text of the replies, including the JSON of each record, and that `CONFIRM` sends each record
+  once and leaves none out.
+- Finding the separator, and the question about it.
+- Which columns are asked about when no reading fits, or when numbers may be identifiers. The rows
+  that a question shows, and the changes that a question about a recipe lists.
+- Saving recipes through crashes, disk faults and simultaneous callers.
+- The limits on sizes, times and the number of recipes, waiting for memory, and `ERR busy`.
