@@ -48,6 +48,13 @@ test "a table needs a header, and has to be within the limits" {
   expect Sheet(lines_of(widest + "\nx".repeat(2_001)), :comma) fails :too_many_cells
 }
 
+test "a line break in a cell doesn't count toward the limit on cells" {
+  widest = ",".repeat(999)
+  two_lines = "\n\"x\ny\""
+  expect Sheet(lines_of(widest + two_lines.repeat(2_000)), :comma).records.size == 2_000
+  expect Sheet(lines_of(widest + two_lines.repeat(2_001)), :comma) fails :too_many_cells
+}
+
 test "what a CSV writer wrote reads back" (rows: List<(Text, Text)>, separator: Separator) {
   // The protocol drops a CR at the end of a line, so this splits at LF alone.
   var text: Text = "a{Char(separator.symbol)}b\n"
