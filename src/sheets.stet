@@ -100,6 +100,15 @@ spec fn is_read_from(record: Record, lines: [Line], separator: Separator) -> Boo
     }
 }
 
+// How many records there are after the first `done` lines.
+spec fn count_records(lines: [Line], done: Int, separator: Separator) -> Int {
+  decreases lines.size - done
+  claim result >= 0
+
+  if not (0 <= done < lines.size) { return 0 }
+  1 + count_records(lines, read_record(lines, done, separator).last_line, separator)
+}
+
 pub fn Sheet.new(lines: [Line], separator: Separator) -> Sheet fails TableError {
   // **No line is lost.** Each line after the header is in exactly one record.
   claim if succeeds { cover(result.records, result.header_last_line, lines.size) }
@@ -116,7 +125,7 @@ pub fn Sheet.new(lines: [Line], separator: Separator) -> Sheet fails TableError 
 
   // The header takes only its own lines. A table with a good one is only refused for its size.
   claim if read_header(lines, separator) returns header and column_names(header) returns names {
-    fails == (names.size * (lines.size - header.last_line) > max_cells)
+    fails == (names.size * count_records(lines, header.last_line, separator) > 2_000_000)
   }
 
   claim if succeeds {
