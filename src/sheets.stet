@@ -106,7 +106,8 @@ spec fn count_records(lines: [Line], done: Int, separator: Separator) -> Int {
   claim result >= 0
 
   if not (0 <= done < lines.size) { return 0 }
-  1 + count_records(lines, read_record(lines, done, separator).last_line, separator)
+  last_line = read_record(lines, done, separator).last_line.clamp(done + 1, lines.size)
+  1 + count_records(lines, last_line, separator)
 }
 
 pub fn Sheet.new(lines: [Line], separator: Separator) -> Sheet fails TableError {
@@ -135,10 +136,13 @@ pub fn Sheet.new(lines: [Line], separator: Separator) -> Sheet fails TableError 
 
   header = read_header(lines, separator)
   names = column_names(header)
-  if names.size * (lines.size - header.last_line) > max_cells { fail TableError.too_many_cells }
-
   var records = List<Record>(), done = header.last_line
   while done < lines.size {
+    invariant names.size * records.size <= max_cells
+    invariant records.size + count_records(lines, done, separator)
+      == count_records(lines, header.last_line, separator)
+
+    if names.size * (records.size + 1) > max_cells { fail TableError.too_many_cells }
     var record = read_record(lines, done, separator)
     if record.content is :cells(cells) and cells.size != names.size {
       record.content = :flawed(:cell_count(cells.size, names.size))
