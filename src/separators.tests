@@ -40,3 +40,10 @@ test "a separator that would put the table over a limit loses to one that doesn'
   expect decide(lines) == :decided(:semicolon)
   expect decide(lines, Recipe { separator: :comma, columns: [] }) == :decided(:semicolon)
 }
+
+test "a table that's over a limit isn't split at its decimal commas instead" {
+  empty_cells = ";".repeat(249)
+  lines = lines_of("{empty_cells}fee,EUR" + "\n{empty_cells}12,50".repeat(8_001))
+  :asking(question) = decide(lines) else panic("no question")
+  expect question.choices.map(choice => choice.separator) == [Separator.comma, :semicolon]
+}
