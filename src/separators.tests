@@ -47,3 +47,48 @@ test "a table that's over a limit isn't split at its decimal commas instead" {
   :asking(question) = decide(lines) else panic("no question")
   expect question.choices.map(choice => choice.separator) == [Separator.comma, :semicolon]
 }
+
+// ## Exports with decimal commas, of any shape
+
+table NameLength | bytes: Size {
+  short          | 1
+  near_limit     | 125
+  over_limit     | 200
+}
+
+// Each run of plain columns is followed by a column of amounts, with a comma in its name.
+table Run | columns: Size {
+  empty   | 0
+  short   | 1
+  long    | 200
+}
+
+data Amounts { before: Run, name: NameLength }
+type Export = List<Amounts> where 1 <= it.size <= 8
+
+fn header_of(export: Export, separator: Str) -> Text {
+  export
+    .map(amounts => {
+      word = "x".repeat(amounts.name.bytes)
+      "{separator.repeat(amounts.before.columns)}{word}, {word}"
+    })
+    .join(separator)
+}
+
+fn row_of(export: Export, separator: Str) -> Text {
+  export.map(amounts => "{separator.repeat(amounts.before.columns)}12,50").join(separator)
+}
+
+test "unless an export is refused, its own separator is used or offered" (export: Export) {
+  separator = each(Separator.semicolon, Separator.tab, Separator.bar)
+  symbol = "{Char(separator.symbol)}"
+  header = header_of(export, symbol)
+  if not header.contains(symbol) { return }
+
+  lines = lines_of(header + "\n{row_of(export, symbol)}".repeat(2))
+  match decide(lines) {
+    :decided(found) if found == separator => {}
+    :decided(other) => expect Sheet(lines, other) fails _ and Sheet(lines, separator) fails _
+    :asking(question) => expect question.choices.any(choice => choice.separator == separator)
+  }
+}
