@@ -26,6 +26,8 @@
 - The separator is one that splits the header. If several do, those under which at least half the
   records have the right number of cells are preferred, and a tie is asked about. A header that none
   splits is one column, and counts as separated by tabs.
+- A separator that puts the table over a limit still counts in a tie, and the question says that it
+  can't be used. It only drops out if another finds at least twice as many columns.
 - A column is judged by every record that has the right number of cells, even one that another
   column will reject.
 - If no date or number reading fits a column, it's asked about when at least half of its filled cells

@@ -316,6 +316,20 @@ test "a table that's over a limit is refused, whichever separator is tried" {
   })
 }
 
+test "a separator that fits is offered even if it puts the table over a limit" {
+  with_server(() => {
+    word = "x".repeat(150)
+    reply = send("ann", "IMPORT t\nid;{word}, {word}\n1;12,50\n.\n")
+    expect reply.lines()[1..3] == [
+      "CHOICE comma: 2 columns; rejects 0",
+      "CHOICE semicolon: the table is over a limit, and can't be imported",
+    ]
+    expect send("ann", "ANSWER separator semicolon\n")
+      == "ERR header A column's name is over 256 bytes.\n"
+    expect send("ann", "CONFIRM\n").starts_with("ERR unanswered ")
+  })
+}
+
 test "a shutdown doesn't wait for an idle caller" {
   with_server(() => {
     expect send("ann", "RECIPES\n") == "OK 0 saved\n"

@@ -97,7 +97,13 @@ fn column_question(number: Int, name: Str, question: columns.Question, lines: [L
 fn separator_question(question: separators.Question, lines: [Line]) -> Text {
   var out = "QUESTION Which character separates the cells?\n"
   for choice in question.choices {
-    out.add("CHOICE {choice.separator.name}: {choice.columns} columns; rejects {choice.rejects}\n")
+    outcome: Text = if choice.is_over_limit {
+      "the table is over a limit, and can't be imported"
+    } else {
+      "{choice.columns} columns; rejects {choice.rejects}"
+    }
+
+    out.add("CHOICE {choice.separator.name}: {outcome}\n")
   }
 
   names = question.choices.map(choice => choice.separator.name)

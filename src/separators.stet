@@ -6,7 +6,7 @@ import ./sheets { Line, Record, Separator, Sheet }
 pub type Decision = decided(Separator) | asking(Question)
 
 pub data Question { choices: List<Choice>, examples: List<Example> }
-pub data Choice { separator: Separator, columns: Size, rejects: Size }
+pub data Choice { separator: Separator, columns: Size, rejects: Size, is_over_limit: Bool = false }
 
 // How a table would look under one separator.
 data Trial { choice: Choice, reads_most: Bool, header: Record, first_record: Record? }
@@ -16,19 +16,38 @@ pub fn decide(lines: [Line], saved: Recipe? = none) -> Decision fails sheets.Tab
 
   var candidates = List<Separator>()
   for separator in Separator.all {
-    if splits(sheets.read_header(lines, separator)) { candidates.push(separator) }
+    if width(sheets.read_header(lines, separator)) > 1 { candidates.push(separator) }
   }
 
   // A table of one column is read as a spreadsheet pastes it, so that 1,50 stays in one piece.
   if candidates.size <= 1 { return :decided(candidates.first() else :tab) }
 
-  var trials = candidates.filter_map(separator => try_out(lines, separator))
+  var trials = candidates.map(separator => try_out(lines, separator))
   if trials.any(trial => trial.reads_most) { trials.retain(trial => trial.reads_most) }
-  match trials {
-    [] => :decided(candidates[0])  // Reading the table with it will say which limit it's over.
-    [only] => :decided(only.choice.separator)
-    else => :asking(question_among(trials))
+  if trials.size > 1 { apply_limits(edit trials, lines) }
+
+  // If the table is over a limit with every separator, reading it will say which.
+  if trials.size == 1 or trials.all(trial => trial.choice.is_over_limit) {
+    return :decided(trials[0].choice.separator)
   }
+
+  :asking(question_among(trials))
+}
+
+// Being over a limit doesn't make a separator the wrong one, since the table may just be too large.
+// It's only dropped if another finds twice its columns, and so it has run several names together.
+fn apply_limits(edit trials: List<Trial>, lines: [Line]) {
+  var most_columns = 0
+  for edit trial in trials {
+    _ = Sheet(lines, trial.choice.separator) catch _ {
+      trial.choice.is_over_limit = true
+      continue
+    }
+
+    most_columns = max(most_columns, trial.choice.columns)
+  }
+
+  trials.retain(trial => not trial.choice.is_over_limit or 2 * trial.choice.columns > most_columns)
 }
 
 fn has_header_of(recipe: Recipe, lines: [Line]) -> Bool fails sheets.TableError {
@@ -37,24 +56,38 @@ fn has_header_of(recipe: Recipe, lines: [Line]) -> Bool fails sheets.TableError 
   recipe.has_columns(names)
 }
 
-fn splits(header: Record) -> Bool {
-  match header.content {
-    :cells(cells) => cells.size > 1
-    :flawed(flaw) => flaw is :bad_csv(:too_many_cells)
+// How many cells a record has. Counting stops at one over the limit.
+fn width(record: Record) -> Size {
+  match record.content {
+    :cells(cells) => cells.size
+    :flawed(:bad_csv(:too_many_cells)) => sheets.max_columns + 1
+    :flawed(_) => 0
   }
 }
 
-// Returns none if the table is over a limit with this separator.
-fn try_out(lines: [Line], separator: Separator) -> Trial? {
-  sheet = Sheet(lines, separator) catch _ { return none }
-  header = sheets.read_header(lines, separator) catch _ { panic("the sheet has a header") }
-  filled = sheet.records.count(record => record.content is not :flawed(:empty))
-  rejects = sheet.records.count(record => record.content is :flawed(_))
+// This keeps just one record, so it can judge a table that's too large to be a sheet.
+fn try_out(lines: [Line], separator: Separator) -> Trial fails sheets.TableError {
+  header = sheets.read_header(lines, separator)
+  var fitting = 0, misfits = 0, empty = 0
+  var first_record: Record? = none
+  var done = header.last_line
+  while done < lines.size {
+    record = sheets.read_record(lines, done, separator)
+    done = record.last_line
+    if record.content is :flawed(:empty) {
+      empty += 1
+      continue
+    }
+
+    if width(record) == width(header) { fitting += 1 } else { misfits += 1 }
+    if first_record is none { first_record = record }
+  }
+
   Trial {
-    choice: Choice { separator, columns: sheet.names.size, rejects },
-    reads_most: 2 * (sheet.records.size - rejects) >= filled,
+    choice: Choice { separator, columns: width(header), rejects: misfits + empty },
+    reads_most: fitting >= misfits,
     header,
-    first_record: sheet.records.first_where(record => record.content is not :flawed(:empty)),
+    first_record,
   }
 }
 

@@ -34,7 +34,7 @@ test "a header with too many columns isn't taken for a single one" {
   expect decide(lines_of(";".repeat(1_000))) == :decided(:semicolon)
 }
 
-test "a separator that would put the table over a limit loses to one that doesn't" {
+test "a separator that would run many names together into one that's too long isn't offered" {
   names = List.filled_by(100, i => "name{i}").join(";")
   lines = lines_of("{names};fee, EUR")
   expect decide(lines) == :decided(:semicolon)

@@ -170,7 +170,7 @@ pub fn read_header(lines: [Line], separator: Separator) -> Record fails TableErr
 
 // Reads the record that begins at `lines[start]`. If a quote isn't properly closed, the record is
 // only that line, so that one stray quote doesn't take the records after it.
-fn read_record(lines: [Line], start: Int, separator: Separator) -> Record {
+pub fn read_record(lines: [Line], start: Int, separator: Separator) -> Record {
   require 0 <= start < lines.size
   claim result.line == start + 1 and result.line <= result.last_line <= lines.size
   claim is_read_from(result, lines, separator) and result.content is not :flawed(:cell_count(_, _))
