@@ -48,6 +48,24 @@ test "a table that's over a limit isn't split at its decimal commas instead" {
   expect question.choices.map(choice => choice.separator) == [Separator.comma, :semicolon]
 }
 
+fn offered_for(text: Str) -> List<Separator> {
+  match decide(lines_of(text)) {
+    :decided(separator) => [separator]
+    :asking(question) => question.choices.map(choice => choice.separator)
+  }
+}
+
+test "amounts under a name such as fee, EUR aren't split at their commas unasked" {
+  expect offered_for("fee, EUR\n1,50\n12,05") == [Separator.comma, :tab]
+  expect offered_for("fee, USD\n1,234.50\n7") == [Separator.comma, :tab]
+  expect offered_for("name;fee, EUR;note\nAnn;1,50\nBo;2,50") == [Separator.comma, :semicolon]
+}
+
+test "a table with commas isn't asked about unless both a name and its amounts could hold them" {
+  text = each("x,y\n1,50", "x, y\n1, 50", "id, name\n1,Ann", "a, b;c\n1,x", "a, b")
+  expect offered_for(text) == [Separator.comma]
+}
+
 // ## Exports with decimal commas, of any shape
 
 table NameLength | bytes: Size {
