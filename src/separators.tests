@@ -100,13 +100,14 @@ fn row_of(export: Export, separator: Str) -> Text {
 test "unless an export is refused, its own separator is used or offered" (export: Export) {
   separator = each(Separator.semicolon, Separator.tab, Separator.bar)
   symbol = "{Char(separator.symbol)}"
-  header = header_of(export, symbol)
-  if not header.contains(symbol) { return }
+  left_out = symbol.repeat(each(0, 1))  // Some exports end a row at its last filled cell.
+  header = header_of(export, symbol) + left_out
+  own: Separator = if header.contains(symbol) { separator } else { :tab }
 
   lines = lines_of(header + "\n{row_of(export, symbol)}".repeat(2))
   match decide(lines) {
-    :decided(found) if found == separator => {}
-    :decided(other) => expect Sheet(lines, other) fails _ and Sheet(lines, separator) fails _
-    :asking(question) => expect question.choices.any(choice => choice.separator == separator)
+    :decided(found) if found == own => {}
+    :decided(other) => expect Sheet(lines, other) fails _ and Sheet(lines, own) fails _
+    :asking(question) => expect question.choices.any(choice => choice.separator == own)
   }
 }
