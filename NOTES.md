@@ -27,7 +27,9 @@
   records have the right number of cells are preferred, and a tie is asked about. A header that none
   splits is one column, and counts as separated by tabs.
 - A separator that puts the table over a limit still counts in a tie, and the question says that it
-  can't be used. It only drops out if another finds at least twice as many columns.
+  can't be used. It only drops out if another finds over twice as many columns.
+- If a name has a comma and a space, as in `fee, EUR`, and at least half of the cells with a comma are
+  numbers, then the separator that keeps them whole is used or offered, even if it finds one column.
 - A column is judged by every record that has the right number of cells, even one that another
   column will reject.
 - If no date or number reading fits a column, it's asked about when at least half of its filled cells

@@ -100,7 +100,7 @@ fn separator_question(question: separators.Question, lines: [Line]) -> Text {
     outcome: Text = if choice.is_over_limit {
       "the table is over a limit, and can't be imported"
     } else {
-      "{choice.columns} columns; rejects {choice.rejects}"
+      "{choice.columns.with_noun("column", "columns")}; rejects {choice.rejects}"
     }
 
     out.add("CHOICE {choice.separator.name}: {outcome}\n")
