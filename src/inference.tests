@@ -53,6 +53,9 @@ test "identifiers" {
     ("+4915112345678|+351912345678", "ask decimal text"),
     ("12.345.678|23.456.789", "ask decimal_comma text"),
     ("12,50|13,00|007", "ask decimal_comma text"),
+    ("01-01-0001|01-13-0042", "ask mdy text"),
+    ("0001.1.1|0042.3.7", "ask date text"),
+    ("0001-01-01|13/04/2026", "dmy"),
   ] {
     expect verdict_on(column) == verdict
   }
