@@ -90,3 +90,19 @@ test "what's inferred from one file doesn't decide an ambiguous cell unless that
     }
   }
 }
+
+// A day or a month can have a leading zero, but only has two digits.
+test "a code with a zero-padded group is never rewritten without a question" {
+  joiner = each("-", ".", "/", " ", "'")
+  groups: List<Text> = ["", "1", "01", "13", "007", "100", "0042", "0100", "2026"]
+  for a in groups {
+    for b in groups {
+      for c in groups {
+        parts = [a, b, c].filter(part => not part.is_empty())
+        if not parts.any(part => part.size >= 3 and part.starts_with("0")) { continue }
+        code = parts.join(joiner)
+        if infer([code]) is :settled(reading) { expect reading.read(code) == code }
+      }
+    }
+  }
+}
