@@ -35,6 +35,7 @@
 - If no date or number reading fits a column, it's asked about when at least half of its filled cells
   are dates, or are numbers. Otherwise it's text. So is a column whose numbers are all plain digits,
   if any has a leading zero.
+- A column of dates is asked about if it would rewrite a cell whose year has a leading zero.
 - A recipe only learns an order or a mark that its file showed or the caller chose, and learns nothing
   from an empty column. Its columns are matched by name, so they may move.
 - The whole recipe is questioned if the separator or the column names change, or if a column turns to

@@ -87,8 +87,8 @@ and 2,000,000 cells. The largest take up to 3 seconds and about 350 MB.
 
 A column is settled without a question if the date or number readings that fit all its cells agree.
 So `13/04/2026` settles its column as day first, and the reply says so. You're asked if they
-disagree, if a year has two digits, if a few cells spoil a column of dates or numbers, or if whole
-numbers such as `+4915112345678` may be identifiers.
+disagree, if a year has two digits, if a few cells spoil a column of dates or numbers, or if cells
+such as `+4915112345678` or `01-13-0042` may be identifiers.
 
 ## What's proved
 These hold for every table, recipe and series of answers. They say nothing of a call that panics or
@@ -132,7 +132,7 @@ runs out of memory, and they rely on Stet's libraries for CSV, dates and storage
 - The text of the replies, including the JSON of each record, and that `CONFIRM` sends each record
   once and leaves none out.
 - Finding the separator, and the question about it.
-- Which columns are asked about when no reading fits, or when numbers may be identifiers. The rows
+- Which columns are asked about when no reading fits, or when cells may be identifiers. The rows
   that a question shows, and the changes that a question about a recipe lists.
 - Saving recipes through crashes, disk faults and simultaneous callers.
 - The limits on sizes, times and the number of recipes, waiting for memory, and `ERR busy`.

@@ -113,13 +113,22 @@ fn weakest_assumption(fitting: [Reading]) -> Reading? {
   fitting.first_where(reading => not (reading.opposite() is some(other) and fitting.has(other)))
 }
 
-// Whole numbers such as +4915112345678 and 12.345.678 may be phone or tax numbers, whose
-// punctuation would be lost. A comma, a minus sign or a fraction shows that they're amounts.
 fn might_rewrite_identifiers(reading: Reading, cells: [Str]) -> Bool {
-  reading.kind is :number
-    and not cells.any(cell => cell.has(','))
-    and cells.all(cell => cell.is_empty() or numbers.is_digits(reading.read(cell) else ""))
-    and not reading.agrees_with(:text, cells)
+  claim if result { not load_alike(reading, :text, cells) }
+
+  match reading.kind {
+    // Whole numbers such as +4915112345678 and 12.345.678 may be phone or tax numbers, whose
+    // punctuation would be lost. A comma, a minus sign or a fraction shows that they're amounts.
+    :number => not cells.any(cell => cell.has(','))
+      and cells.all(cell => cell.is_empty() or numbers.is_digits(reading.read(cell) else ""))
+      and not reading.agrees_with(:text, cells)
+
+    // A year with a leading zero, as in 01-13-0042, is likelier to be part of an account code.
+    :date => cells.any(cell => {
+      reading.read(cell) is some(day) and day.starts_with("0") and day != cell
+    })
+    :text => false
+  }
 }
 
 // The readings that are worth asking about when none fits the whole column.
