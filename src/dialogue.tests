@@ -155,3 +155,17 @@ test "there's no recipe to save, or to answer about, while the separator is in q
   expect asking.after(:recipe(:keep)) fails NoSuchTopic {}
   expect asking.after(:separator(:semicolon)).last_line() == "ASK recipe keep forget"
 }
+
+test "a recipe that the caller said to forget isn't brought back by an answer about the separator" {
+  forgotten = begin("id;day;fee\n120;01/02/2027;1,5", orders()).after(:recipe(:forget))
+  expect forgotten.after(:separator(:semicolon)).last_line() == "ASK 2 dmy mdy text"
+
+  back_again = forgotten.after(:separator(:tab)).after(:separator(:semicolon))
+  expect back_again.last_line() == "ASK 2 dmy mdy text"
+  expect back_again.after(:recipe(:keep)).first_record() == "120|2027-02-01|1.5"
+}
+
+test "keeping a recipe under one separator doesn't keep it under another" {
+  kept = begin("id,day,fee\n120,01/02/2027,5", orders()).after(:recipe(:keep))
+  expect kept.after(:separator(:tab)).last_line() == "ASK recipe keep forget"
+}
