@@ -50,11 +50,13 @@ pub spec fn answer_for(answers: [Answer], number: Int) -> Reading? {
   if about == number { reading } else { answer_for(answers[..answers.size - 1], number) }
 }
 
-// The latest answer about the recipe, unless one about the separator came after it.
+// The latest answer about the recipe. One about the separator undoes `keep`, which was said of
+// other columns, but nothing except `keep` undoes `forget`.
 pub spec fn recipe_answer(answers: [Answer]) -> RecipeChoice? {
   match answers.last() {
     some(:recipe(choice)) => choice
     some(:column(_, _)) => recipe_answer(answers[..answers.size - 1])
+    some(:separator(_)) if recipe_answer(answers[..answers.size - 1]) == :forget => :forget
     some(:separator(_)) | none => none
   }
 }
