@@ -41,7 +41,8 @@
 - The whole recipe is questioned if the separator or the column names change, or if a column turns to
   the opposite order or mark while another would go on using a saved one. A date such as `04/25/26`
   shows its order, even to a recipe that expects four-digit years.
-- An answer about the separator or the recipe discards the answers about columns.
+- An answer about the separator or the recipe discards the answers about columns. One about the
+  separator also discards `keep`, but `forget` holds until the caller says `keep`.
 - `CONFIRM` gets `ERR conflict` if someone else has changed or deleted the recipe since the table
   arrived, unless they saved the same one. No record is sent before the recipe is on disk.
 - A new `IMPORT` ends the one that was open, even if its table is refused.

@@ -18,8 +18,11 @@ pub type Dialogue {
   pub readonly saved: Recipe?,  // The recipe of that name, as it was when the table arrived.
   pub readonly lines: Frozen<List<Line>>,
   pub readonly stage: Stage,
+  is_recipe_forgotten: Bool = false,
   pub readonly answers: ProofOnly<List<Answer>> = proof_only([]),  // all that have been accepted
 }
+  claim @is_recipe_forgotten == (recipe_answer(@answers) == :forget)
+
   // **The sheet is the table that was sent.**
   claim if @stage is :doubting_recipe(sheet, _) | :reading_columns(sheet, _) {
     Sheet(@lines.value, sheet.separator) returns split and split == sheet.value
@@ -126,7 +129,7 @@ pub fn Dialogue.after(self, answer: Answer) -> Dialogue fails TableError | NoSuc
   var next = copy self
   next.answers = proof_only(@answers + [answer])
   match answer {
-    :separator(separator) => next.stage = split_with(separator, @lines.value, @saved)
+    :separator(separator) => next.stage = split_with(separator, @lines.value, @recipe_in_use())
     :recipe(choice) => {
       if @saved is none { fail NoSuchTopic {} }
       sheet = match @stage {
@@ -134,6 +137,7 @@ pub fn Dialogue.after(self, answer: Answer) -> Dialogue fails TableError | NoSuc
         :doubting_recipe(split, _) | :reading_columns(split, _) => split
       }
 
+      next.is_recipe_forgotten = choice is :forget
       next.stage = decide_columns(sheet, if choice is :keep { @saved } else { none })
     }
     :column(number, reading) => {
@@ -144,6 +148,10 @@ pub fn Dialogue.after(self, answer: Answer) -> Dialogue fails TableError | NoSuc
   }
 
   next
+}
+
+fn Dialogue.recipe_in_use(self) -> Recipe? {
+  if @is_recipe_forgotten { none } else { @saved }
 }
 
 // All that's needed to load a table. `readings` has one for each column.
