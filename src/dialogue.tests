@@ -169,3 +169,11 @@ test "keeping a recipe under one separator doesn't keep it under another" {
   kept = begin("id,day,fee\n120,01/02/2027,5", orders()).after(:recipe(:keep))
   expect kept.after(:separator(:tab)).last_line() == "ASK recipe keep forget"
 }
+
+const with_totals = "id;count\n1;5\n2;6\nTotal;n/a"
+
+test "a column isn't asked about if its choices only differ on records that are rejected anyway" {
+  answered = begin(with_totals).after(:column(1, :integer))
+  expect answered.last_line() == "OK ready: CONFIRM will load 2 and reject 1"
+  expect answered.first_record() == "1|5"
+}
