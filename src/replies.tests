@@ -1,5 +1,5 @@
 // These tests follow whole dialogues, and check the text that the caller gets back.
-import ./samples { lines_of }
+import ./samples { Cell, lines_of }
 
 // Answers each question with what `choose` picks, given its topic and its choices. Returns the
 // finished dialogue, and the topics that were asked about.
@@ -76,6 +76,40 @@ test "a caller who answers truthfully gets the true values, file after file" (
     }
 
     saved = finished.recipe()
+  }
+}
+
+// ## A caller who tries every choice
+
+// The records that are loaded if every question that's left is answered with text.
+fn loaded_with_text(take current: Dialogue) -> List<Text> {
+  while asked_column(current) is some((number, _)) {
+    current = current.after(:column(number, :text))
+  }
+
+  confirmed_lines(current).filter(line => line.starts_with("RECORD "))
+}
+
+fn asked_column(current: Dialogue) -> (Int, List<Reading>)? {
+  reply = status(current)
+  words = (reply.lines().last() else "").words().list()
+  if words[0] != "ASK" { return none }
+  (
+    words[1].to_int() else panic("it's about a column"),
+    words[2..].filter_map(name => Reading.from_name(name)),
+  )
+}
+
+test "whatever has been answered, the next question can change what's loaded" (
+  rows: List<(Cell, Cell, Cell)>,
+  picks: u8,
+) {
+  body = rows.first_items(4).map(((a, b, c)) => "{a.written};{b.written};{c.written}\n")
+  var current = Dialogue("test", none, Frozen.of(lines_of("a;b;c\n" + body.join(""))))
+  while asked_column(current) is some((number, choices)) {
+    outcomes = choices.map(choice => loaded_with_text(current.after(:column(number, choice))))
+    expect outcomes.any(outcome => outcome != outcomes[0])
+    current = current.after(:column(number, choices[picks % choices.size]))
   }
 }
 
