@@ -13,7 +13,7 @@
 2. My identifiers keep their leading zeros.
 3. My amounts keep their exact value.
 4. Every record that I send is either loaded or rejected, once, with its line number.
-5. I'm only asked about a column when my answer changes what's loaded.
+5. I'm only asked about a column when my answer changes what's loaded, or it has outgrown its recipe.
 6. A recipe that stops fitting my file is questioned, and never applied or changed behind my back.
 7. A recipe that was confirmed is still there after a crash.
 
@@ -31,7 +31,8 @@
 - If a name has a comma and a space, as in `fee, EUR`, and at least half of the cells with a comma are
   numbers, then the separator that keeps them whole is used or offered, even if it finds one column.
 - A column is judged by every record that has the right number of cells, even one that another
-  column will reject.
+  column will reject. But its question is dropped for as long as the answers reject every record that
+  its choices differ on. It's then loaded as it's written, and the recipe learns nothing about it.
 - If no date or number reading fits a column, it's asked about when at least half of its filled cells
   are dates, or are numbers. Otherwise it's text. So is a column whose numbers are all plain digits,
   if any has a leading zero.

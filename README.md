@@ -88,7 +88,8 @@ and 2,000,000 cells. The largest take up to 3 seconds and about 350 MB.
 A column is settled without a question if the date or number readings that fit all its cells agree.
 So `13/04/2026` settles its column as day first, and the reply says so. You're asked if they
 disagree, if a year has two digits, if a few cells spoil a column of dates or numbers, or if cells
-such as `+4915112345678` or `01-13-0042` may be identifiers.
+such as `+4915112345678` or `01-13-0042` may be identifiers. A question is dropped if your
+answers reject every record that its choices differ on.
 
 ## What's proved
 These hold for every table, recipe and series of answers. They say nothing of a call that panics or
@@ -96,7 +97,8 @@ runs out of memory, and they rely on Stet's libraries for CSV, dates and storage
 
 - **Columns.** What's loaded for a column is its own cell in each record, under its reading. That
   reading is the caller's latest answer, or else the one saved for the column's name, or else is
-  inferred from its cells in every record that has the right number of them.
+  inferred from its cells in every record that has the right number of them. If inference leaves it
+  open and nobody answers, each choice would have loaded the same values.
 - **Dates.** If nobody chose a column's reading, a cell that could be two days is only loaded as a
   date if another cell of that column rules out the other order. A column is never settled by
   inference if a date or number reading that fits all of it would load something else, nor by
@@ -114,13 +116,13 @@ runs out of memory, and they rely on Stet's libraries for CSV, dates and storage
   tested. Each record is loaded, or else rejected for its flaw or a cell that doesn't fit, under its
   own line number.
 - **Questions.** A question about an inferred column has at least two choices. Any two choices for a
-  column load something different, and the outcome of every reading that fits is among them. No
+  column differ on one of its cells, and the outcome of every reading that fits is among them. No
   record is sent while a question is open.
 - **Recipes.** A column's saved reading is kept if it fits every cell, and is questioned otherwise.
   No saved reading is used until the caller has answered about the recipe, if the separator or the
   names have changed, or one column has turned to the other order or mark while another would keep
   its own. A confirmed recipe has each column's reading under its name, unless that was inferred
-  from an empty column.
+  from an empty column or its question was dropped.
 - **Saving.** Only the code for `CONFIRM` and `DELETE` changes recipes. A save or a delete leaves the
   other recipes alone. A save is refused as a conflict exactly when the stored recipe is neither the
   one that the import began with nor the one being saved, which includes its having been deleted.
@@ -132,6 +134,7 @@ runs out of memory, and they rely on Stet's libraries for CSV, dates and storage
 - The text of the replies, including the JSON of each record, and that `CONFIRM` sends each record
   once and leaves none out.
 - Finding the separator, and the question about it.
+- That each question about a column, when it's asked, can still change the records that are loaded.
 - Which columns are asked about when no reading fits, or when cells may be identifiers. The rows
   that a question shows, and the changes that a question about a recipe lists.
 - Saving recipes through crashes, disk faults and simultaneous callers.

@@ -7,7 +7,8 @@ import ./sheets { Column }
 // A question shows this many rows, or more if it takes more to tell all of its choices apart.
 const usual_examples = 3
 
-pub type Decision = decided(reading: Reading, basis: Basis) | asking(Question)
+// A question is waived while its answer can't change what's loaded.
+pub type Decision = decided(reading: Reading, basis: Basis) | asking(Question) | waived(Question)
 
 // `evidence` is a cell that rules out another reading.
 pub type Basis = inferred(evidence: Evidence?) | all_empty | recipe | answered
@@ -20,19 +21,35 @@ pub data Choice { reading: Reading, rejects: Size }
 // `values` has what each choice would load, or none where it would reject the record.
 pub data Example { line: Int, values: List<Text?> }
 
+// The reading that the column is loaded under, or none if the caller has to choose one.
+pub table Decision.reading(self) -> Reading? {
+  :decided(reading, _) => reading
+  :waived(_)           => :text
+  :asking(_)           => none
+}
+
+// The reading that a recipe learns. Nobody chose one for an empty column or a waived question.
+pub table Decision.lesson(self) -> Reading? {
+  :decided(_, :all_empty) or :waived(_) or :asking(_) => none
+  :decided(reading, _)                                => reading
+}
+
 // Whether a column that nobody has answered about may be decided like this.
 pub spec fn is_warranted(decision: Decision, cells: [Str], saved: Reading?) -> Bool {
   match (decision, saved) {
     (:decided(reading, basis), some(kept)) =>
       reading == kept and kept.fits(cells) and basis is :recipe
-    (:asking(_), some(kept)) => not kept.fits(cells)
+    (:asking(question), some(kept)) => not kept.fits(cells) and question.outgrown == kept
+    (:waived(_), some(_)) => false
     (:decided(reading, basis), none) => inference.infer(cells) == :settled(reading)
       and if cells.all(cell => cell.is_empty()) {
         basis is :all_empty
       } else {
         basis is :inferred(_)
       }
-    (:asking(_), none) => inference.infer(cells) is :open(_)
+    (:asking(question) | :waived(question), none) => question.outgrown is none
+      and inference.infer(cells) is :open(choices)
+      and question.choices.map(choice => choice.reading) == choices
   }
 }
 
@@ -52,6 +69,7 @@ pub fn decide(column: Column, saved: Reading?) -> Decision {
     match result {
       :decided(reading, _) => inference.infer(column.cells) == :settled(reading)
       :asking(_) => inference.infer(column.cells) is :open(_)
+      :waived(_) => false
     }
   }
 

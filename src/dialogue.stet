@@ -6,6 +6,7 @@ import ./readings { Reading }
 import ./recipes { Recipe, RecipeColumn, RecipeName }
 import ./separators
 import ./sheets { Line, Separator, Sheet, TableError }
+import ./waivers
 
 pub type Stage =
   | choosing_separator(separators.Question)
@@ -39,6 +40,13 @@ pub type Dialogue {
           reading_in_use(@saved, @answers, sheet.names[i]),
         )
       }
+    }
+  }
+
+  // **A question is only waived** if its answer can't change a record that may be loaded.
+  claim if @stage is :reading_columns(sheet, decisions) {
+    every i in 0..decisions.size {
+      if decisions[i] is :waived(_) { not waivers.matters(i, sheet.records, decisions) }
     }
   }
 
@@ -141,9 +149,11 @@ pub fn Dialogue.after(self, answer: Answer) -> Dialogue fails TableError | NoSuc
       next.stage = decide_columns(sheet, if choice is :keep { @saved } else { none })
     }
     :column(number, reading) => {
-      :reading_columns(_, decisions) = edit next.stage else fail NoSuchTopic {}
+      :reading_columns(sheet, decisions) = @stage else fail NoSuchTopic {}
       if not (1 <= number <= decisions.size) { fail NoSuchTopic {} }
-      decisions[number - 1] = :decided(reading, :answered)
+      var answered = copy decisions
+      answered[number - 1] = :decided(reading, :answered)
+      next.stage = :reading_columns(sheet, waivers.review(sheet.value, answered))
     }
   }
 
@@ -162,46 +172,44 @@ pub fn Dialogue.plan(self) -> Plan? {
   // **Nothing is loaded while a question is open,** and then it's read as was decided.
   claim (result is not none)
     == (@stage is :reading_columns(_, decisions)
-      and decisions.all(decision => decision is :decided(_, _)))
+      and decisions.all(decision => decision is not :asking(_)))
   claim if result is some(plan) and @stage is :reading_columns(sheet, decisions) {
     plan.sheet == sheet and plan.readings.size == decisions.size and every i in 0..decisions.size {
-      decisions[i] is :decided(reading, _) and plan.readings[i] == reading
+      match decisions[i] {
+        :decided(reading, _) => plan.readings[i] == reading
+        :waived(_) => plan.readings[i] == :text
+        :asking(_) => false
+      }
     }
   }
 
   :reading_columns(sheet, decisions) = @stage else return none
   var readings = List<Reading>()
-  for decision in decisions {
-    :decided(reading, _) = decision else return none
-    readings.push(reading)
-  }
-
+  for decision in decisions { readings.push(try decision.reading()) }
   Plan { sheet, readings }
 }
 
 // The recipe that confirming this dialogue saves.
 pub fn Dialogue.recipe(self) -> Recipe? {
   // **The recipe has every reading that's confirmed,** under its own column's name. It only leaves
-  // out one that was inferred from no cells at all.
+  // out one that was inferred from no cells at all, or whose question was waived.
   claim (result is none) == (@plan() is none)
   claim if result is some(recipe) and @stage is :reading_columns(sheet, decisions) {
     recipe.separator == sheet.separator
       and recipe.columns.map(column => column.name) == sheet.names
       and every i in 0..decisions.size {
-        decisions[i] is :decided(reading, basis)
-          and recipe.reading_of(sheet.names[i])
-            == if basis is :all_empty { none } else { some(reading) }
+        recipe.reading_of(sheet.names[i]) == match decisions[i] {
+          :decided(reading, basis) if basis is not :all_empty => some(reading)
+          else => none
+        }
       }
   }
 
   :reading_columns(sheet, decisions) = @stage else return none
   var remembered = List<RecipeColumn>()
   for index, decision in decisions {
-    :decided(reading, basis) = decision else return none
-    remembered.push(RecipeColumn {
-      name: sheet.names[index],
-      reading: if basis is :all_empty { none } else { reading },
-    })
+    if decision is :asking(_) { return none }
+    remembered.push(RecipeColumn { name: sheet.names[index], reading: decision.lesson() })
   }
 
   Recipe { separator: sheet.separator, columns: remembered }

@@ -177,3 +177,23 @@ test "a column isn't asked about if its choices only differ on records that are 
   expect answered.last_line() == "OK ready: CONFIRM will load 2 and reject 1"
   expect answered.first_record() == "1|5"
 }
+
+test "a question that was waived comes back with its record, and teaches the recipe nothing" {
+  answered = begin(with_totals).after(:column(1, :integer))
+  expect replies.status(answered)
+    .contains(`COLUMN 2 "count" text (its readings only differ on records that are rejected)`)
+  expect answered.after(:column(1, :text)).last_line() == "ASK 2 integer text"
+  expect answered.recipe()?.columns == [
+    RecipeColumn { name: "id", reading: :integer },
+    RecipeColumn { name: "count", reading: none },
+  ]
+}
+
+test "a question isn't waived if one record that's loaded depends on it, or its recipe is outgrown" {
+  expect begin("{with_totals}\n3;n/a").after(:column(1, :integer)).last_line()
+    == "ASK 2 integer text"
+  expect begin("id;day\n1;03/04/2026\nTotal;n/a").after(:column(1, :integer)).last_line()
+    == "ASK 2 dmy mdy text"
+  expect begin(with_totals, recipe_from("id;count\n1;5")).after(:column(1, :integer)).last_line()
+    == "ASK 2 integer text"
+}

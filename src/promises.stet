@@ -6,6 +6,7 @@ import ./inference
 import ./numbers
 import ./readings { Reading }
 import ./sheets { Sheet }
+import ./waivers
 
 // **What's loaded for a column** is that column's own cell in that record of the table that was
 // sent, under the column's reading.
@@ -23,7 +24,8 @@ pub proof fn loads_own_cells(dialogue: Dialogue, plan: Plan, row: Int) {
 }
 
 // **A column's reading** is the caller's latest answer about it. Failing that, it's the one that's
-// saved for its name, and fits all of its cells. Failing that, it's inferred from those cells.
+// saved for its name, and fits all of its cells. Failing that, it's inferred from those cells,
+// or is text because its question was waived.
 pub proof fn readings_are_grounded(dialogue: Dialogue, plan: Plan, column: Int) {
   require dialogue.plan() == plan, 0 <= column < plan.readings.size
 
@@ -34,6 +36,38 @@ pub proof fn readings_are_grounded(dialogue: Dialogue, plan: Plan, column: Int) 
     (some(answered), _) => reading == answered
     (none, some(kept)) => reading == kept and kept.fits(cells)
     (none, none) => inference.infer(cells) == :settled(reading)
+      or (inference.infer(cells) is :open(_) and reading is :text)
+  }
+}
+
+// **A waived question hides nothing.** If inference left a column open and nobody answered, each of
+// its choices would have loaded the same value.
+pub proof fn waived_choices_agree(dialogue: Dialogue, plan: Plan, row: Int, column: Int) {
+  require dialogue.plan() == plan,
+    0 <= row < plan.sheet.records.size,
+    0 <= column < plan.readings.size
+  require answer_for(dialogue.answers, column + 1) is none
+  require reading_in_use(dialogue.saved, dialogue.answers, plan.sheet.names[column]) is none
+
+  claim if inference.infer(plan.sheet.column(column).cells) is :open(choices)
+      and plan.load()[row].outcome is :loaded(values)
+      and plan.sheet.records[row].content is :cells(cells) {
+    every choice in choices { choice.read(cells[column]) == values[column] }
+  }
+
+  if dialogue.stage is :reading_columns(sheet, decisions)
+      and inference.infer(plan.sheet.column(column).cells) is :open(choices)
+      and plan.load()[row].outcome is :loaded(values)
+      and plan.sheet.records[row].content is :cells(cells) {
+    prove decisions[column] is :waived(_)
+    prove every i in 0..cells.size { plan.readings[i].read(cells[i]) == values[i] }
+    prove values[column] == cells[column]
+    prove waivers.fit_decided_columns(cells, decisions)
+    prove not waivers.depends_on(column, sheet.records[row], decisions)
+    if decisions[column] is :waived(question) {
+      prove every choice in question.choices { choice.reading.read(cells[column]) == cells[column] }
+      prove every i in 0..choices.size { choices[i] == question.choices[i].reading }
+    }
   }
 }
 

@@ -45,6 +45,7 @@ fn overview(sheet: Sheet, decisions: [Decision]) -> Text {
     out.add("COLUMN {index + 1} {quote(sheet.names[index])} ")
     match decision {
       :decided(reading, basis) => out.add("{reading.name} ({explain(basis)})\n")
+      :waived(_) => out.add("text (its readings only differ on records that are rejected)\n")
       :asking(question) => {
         out.add("open ({question.choices.map(choice => choice.reading.name).join(" or ")})\n")
       }
