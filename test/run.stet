@@ -59,6 +59,36 @@ fn expect_too_large(port: net.Port, table: Str) {
   if not reply.starts_with("ERR too-large ") { panic("a table over the limit wasn't refused") }
 }
 
+// One caller sends a second or two of work at once, and new callers connect meanwhile. Its table is
+// small enough to be worked on in the thread that serves the connections.
+fn expect_turns(port: net.Port) {
+  busy = net.connect("127.0.0.1", port)
+  _ = ask(busy, "IMPORT small\nday\n{"13/04/2026\n".repeat(8_000)}.\n", _ => {})
+
+  (busy_time, waits) = tasks.all(
+    () => time_of(() => {
+      busy.add("{"STATUS\n".repeat(4_000)}QUIT\n".bytes)
+      var lines = streams.LineReader.new(1 << 20)
+      while busy.next_line(edit lines) {}
+    }),
+    () => tasks.map_index(5, i => {
+      _ = tasks.sleep(100ms * i)
+      time_of(() => {
+        reply = ask(net.connect("127.0.0.1", port), "RECIPES\n", _ => {})
+        if not reply.starts_with("OK ") { panic("a new caller was refused") }
+      })
+    }),
+  )
+
+  if waits.any(wait => wait > busy_time / 2) { panic("one caller's commands held up a new caller") }
+}
+
+fn time_of<E>(work: fn() fails E) -> Duration fails E {
+  start = Clock.monotonic()
+  work()
+  Clock.monotonic() - start
+}
+
 fn main() {
   program = Env.get("PROGRAM") else panic("PROGRAM isn't set")
   port = settings.port("PORT") else panic("PORT isn't set")
@@ -70,6 +100,8 @@ fn main() {
 
   table = header + List.filled_by(record_count, row).join("")
   _ = tasks.map_index(5, i => import_largest(port, "caller-{i}", table))
+
+  expect_turns(port)
 
   expect_too_large(port, "a\n".repeat(200_001))
   expect_too_large(port, "{"a".repeat(1_023)}\n".repeat(16 << 10) + "\n")
