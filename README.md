@@ -138,4 +138,5 @@ runs out of memory, and they rely on Stet's libraries for CSV, dates and storage
 - Which columns are asked about when no reading fits, or when cells may be identifiers. The rows
   that a question shows, and the changes that a question about a recipe lists.
 - Saving recipes through crashes, disk faults and simultaneous callers.
-- The limits on sizes, times and the number of recipes, waiting for memory, and `ERR busy`.
+- The limits on sizes, times and the number of recipes, waiting for memory, `ERR busy`, and that
+  a busy caller doesn't hold up a new one.

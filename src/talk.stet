@@ -24,6 +24,7 @@ pub const options: listener.Options = listener.Options {
   read_timeout: 2m,
   request_read_timeout: 10m,
   shutdown_timeout: 4s,
+  queues_new_callers: false,  // Large imports already wait in line, for memory.
   limits: tasks.Limits { cpu: :per_slice(60s) },
   memory_per_connection: capacity.memory_per_connection,
 }
