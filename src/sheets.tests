@@ -34,7 +34,14 @@ test "a record that isn't UTF-8 is flawed as a whole" {
 }
 
 test "a byte-order mark is dropped, and every column gets a name of its own" {
-  expect Sheet(lines_of("\u{feff}a;;a;a#3;"), :semicolon).names == ["a", "#2", "a#3#3", "a#3", "#5"]
+  header = copy "\u{feff}a;;a;a#3;".bytes
+  expect Sheet([header], :semicolon).names == ["a", "#2", "a#3#3", "a#3", "#5"]
+}
+
+test "a first line with only a byte-order mark is empty, like any other before the header" {
+  mark = copy "\u{feff}".bytes  // `lines_of` would drop it.
+  expect Sheet([mark] + lines_of("\na;b"), :semicolon).names == ["a", "b"]
+  expect Sheet([mark], :semicolon) fails :no_header
 }
 
 test "a table needs a header, and has to be within the limits" {
