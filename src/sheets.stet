@@ -157,11 +157,11 @@ pub fn Sheet.new(lines: [Line], separator: Separator) -> Sheet fails TableError 
 
 // The header is the first record that isn't an empty line.
 pub fn read_header(lines: [Line], separator: Separator) -> Record fails TableError {
-  claim fails == every line in lines { line.is_empty() }
+  claim fails == every line in lines { csv_text(line) == "" }
   claim if succeeds {
     is_read_from(result, lines, separator)
-      and not lines[result.line - 1].is_empty()
-      and every i in 0..result.line - 1 { lines[i].is_empty() }
+      and csv_text(lines[result.line - 1]) != ""
+      and every i in 0..result.line - 1 { csv_text(lines[i]) == "" }
   }
 
   start = lines.find_where(line => not line.is_empty()) else fail TableError.no_header
