@@ -142,7 +142,13 @@ pub fn Sheet.new(lines: [Line], separator: Separator) -> Sheet fails TableError 
     invariant records.size + count_records(lines, done, separator)
       == count_records(lines, header.last_line, separator)
 
-    if names.size * (records.size + 1) > max_cells { fail TableError.too_many_cells }
+    if names.size * (records.size + 1) > max_cells {
+      spec total = count_records(lines, header.last_line, separator)
+      prove total >= records.size + 1
+      prove names.size * total >= names.size * (records.size + 1)
+      fail TableError.too_many_cells
+    }
+
     var record = read_record(lines, done, separator)
     if record.content is :cells(cells) and cells.size != names.size {
       record.content = :flawed(:cell_count(cells.size, names.size))
@@ -164,7 +170,8 @@ pub fn read_header(lines: [Line], separator: Separator) -> Record fails TableErr
       and every i in 0..result.line - 1 { csv_text(lines[i]) == "" }
   }
 
-  start = lines.find_where(line => not line.is_empty()) else fail TableError.no_header
+  start = lines.find_where(line => split_cells(line, separator) is not :flawed(:empty))
+    else fail TableError.no_header
   read_record(lines, start, separator)
 }
 
@@ -190,6 +197,7 @@ fn has_odd_quotes(line: Line) -> Bool { line.count(c => c == '"') % 2 == 1 }
 // The quoting is checked before the encoding, since it decides where the record ends.
 fn split_cells(bytes: [u8], separator: Separator) -> Content {
   claim is_content_of(result, bytes, separator) and result is not :flawed(:cell_count(_, _))
+  claim (result is :flawed(:empty)) == (csv_text(bytes) == "")
 
   text = bytes.utf8_lossy()
   var reader = csv.reader(text, separator.symbol)
