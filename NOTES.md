@@ -5,8 +5,17 @@
   and every cell can be read day first, then month first doesn't fit, and nothing is asked about
   `03/04/2026`. The reply names the line that settled it, and the caller can overrule it. A column
   that mixes orders, where every month-first date happens to have a day of 12 or less, looks the same.
+  Marks are treated alike, so one mistyped `12,34` makes every `1,234` in its column 1.234. The cell
+  counts even if its record ends up rejected. The alternative is to ask once for each new recipe.
+- **Should a column with no saved order put its neighbors' in doubt?** We say no. If `ordered` is saved
+  as `dmy`, and `shipped` was empty and now has `04/25/2026`, then `03/04/2026` in `ordered` is still
+  read day first, since the recipe fits. The alternative is to question the whole recipe.
+- **Should a column that was inferred as text stay text?** We say yes, since text fits anything. So
+  if the first file had only `n/a` there, later amounts and dates are loaded as they're written. The
+  alternative is to remember text only if the caller chose it or the cells had leading zeros.
 - **Whose are the recipes?** The spec has no accounts, so all callers share one set of names, and
-  anyone who can connect can use, replace or delete any recipe.
+  anyone who can connect can use, replace or delete any recipe. There's no quota for a caller either,
+  so one can hold every connection, or all the room for large imports, or fill memory with recipes.
 
 ## Rules that must always hold
 1. A date that could mean two different days is never resolved by a silent guess.
@@ -49,6 +58,8 @@
 - A new `IMPORT` ends the one that was open, even if its table is refused.
 - A recipe's name has 1 to 64 ASCII letters, digits, `-`, `_` or `.`. The server holds 10,000 recipes.
 - Large imports share half of the memory limit. One that finds no room in 60 seconds gets `ERR busy`.
-- A connection is closed after 30 silent minutes between commands, or 2 within a table. A table has
-  10 minutes to arrive.
+- The server takes one connection for each 64 MiB of its memory limit. The next gets `ERR busy`.
+- While memory is three quarters full, a `CONFIRM` that adds to the recipes gets `ERR storage`.
+- A connection is closed after 30 silent minutes between commands, or 2 within a table, or if it reads
+  none of a reply for a minute. A table has 10 minutes to arrive.
 - A question cuts each row and value at 120 bytes. Records and rejected rows are never cut.

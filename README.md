@@ -72,7 +72,8 @@ bytes or lines, so that the rest of a table isn't run as commands.
 A table is UTF-8 with a header, quoted as CSV is. Its lines are numbered from 1, counting the header.
 Each value comes back as a JSON string, so that nothing rounds it, or as `null` if the cell is empty.
 The server keeps only recipes, and not records. A table can have 16 MiB, 200,000 lines, 1,000 columns
-and 2,000,000 cells. The largest take up to 3 seconds and about 350 MB.
+and 2,000,000 cells. The largest take up to 5 seconds and about 350 MB, so give the server at least
+512 MB.
 
 ## Readings
 | Reading | Reads | As |
@@ -96,16 +97,17 @@ These hold for every table, recipe and series of answers. They say nothing of a 
 runs out of memory, and they rely on Stet's libraries for CSV, dates and storage.
 
 - **Columns.** What's loaded for a column is its own cell in each record, under its reading. That
-  reading is the caller's latest answer, or else the one saved for the column's name, or else is
-  inferred from its cells in every record that has the right number of them. If inference leaves it
-  open and nobody answers, each choice would have loaded the same values.
+  reading is the caller's latest answer, or else the one saved for the column's name if the recipe
+  isn't forgotten, or else is inferred from its cells in every record that has the right number of
+  them. If inference leaves it open and nobody answers, each choice would have loaded the same values.
 - **Dates.** If nobody chose a column's reading, a cell that could be two days is only loaded as a
   date if another cell of that column rules out the other order. A column is never settled by
   inference if a date or number reading that fits all of it would load something else, nor by
   assuming a century. A loaded date is the day that its cell's three numbers name, in the order and
   century that the reading's name says. That every spelling of a date is recognized is only tested.
 - **Identifiers.** Every reading loads a cell of digits exactly as it is, or rejects it. An inferred
-  reading rejects no cell.
+  reading rejects no cell. That a code with punctuation isn't taken for a date or a number is only
+  tested.
 - **Amounts.** A number keeps its sign, every digit before its mark, and everything after it, and the
   mark is the one that the reading's name says. Which spellings count as numbers, and so that only a
   separator of thousands is dropped, is only tested.
@@ -133,10 +135,11 @@ runs out of memory, and they rely on Stet's libraries for CSV, dates and storage
   handing a dialogue the right table, saved recipe and answers.
 - The text of the replies, including the JSON of each record, and that `CONFIRM` sends each record
   once and leaves none out.
-- Finding the separator, and the question about it.
+- Finding the separator, and the question about it, and so that no amount is split at its comma.
 - That each question about a column, when it's asked, can still change the records that are loaded.
-- Which columns are asked about when no reading fits, or when cells may be identifiers. The rows
-  that a question shows, and the changes that a question about a recipe lists.
+- That a column isn't asked about when its date or number readings agree, and which columns are
+  asked about when no reading fits, or when cells may be identifiers. The rows that a question shows,
+  and the changes that a question about a recipe lists.
 - Saving recipes through crashes, disk faults and simultaneous callers.
 - The limits on sizes, times and the number of recipes, waiting for memory, `ERR busy`, and that
   a busy caller doesn't hold up a new one.
