@@ -60,10 +60,8 @@ pub proof fn waived_choices_agree(dialogue: Dialogue, plan: Plan, row: Int, colu
       and plan.load()[row].outcome is :loaded(values)
       and plan.sheet.records[row].content is :cells(cells) {
     prove decisions[column] is :waived(_)
-    prove every i in 0..cells.size { plan.readings[i].read(cells[i]) == values[i] }
     prove values[column] == cells[column]
     prove waivers.fit_decided_columns(cells, decisions)
-    prove not waivers.depends_on(column, sheet.records[row], decisions)
     if decisions[column] is :waived(question) {
       prove every choice in question.choices { choice.reading.read(cells[column]) == cells[column] }
       prove every i in 0..choices.size { choices[i] == question.choices[i].reading }
@@ -105,6 +103,7 @@ proof fn inferred_order_has_evidence(reading: Reading, cells: [Str], cell: Str) 
   claim (reading is :dmy and not Reading.mdy.fits(cells))
     or (reading is :mdy and not Reading.dmy.fits(cells))
 
+  // The two orders disagree on this cell, so inference can't have settled if both fit.
   prove Reading.dmy.read(cell) != Reading.mdy.read(cell)
 }
 
