@@ -35,6 +35,13 @@ pub fn infer(cells: [Str]) -> Verdict {
     }
   }
 
+  // **No thin evidence.** The cells that rule out the opposite order or mark are at least as many
+  // as those that it would load as another value.
+  claim if result is :settled(chosen) and chosen.opposite() is some(other) {
+    cells.count(cell => other.read(cell) is none)
+      >= cells.count(cell => other.read(cell) is not none and other.read(cell) != chosen.read(cell))
+  }
+
   // **No idle question.** Each choice loads something different.
   claim if result is :open(choices) { all_differ(choices, cells) }
   claim if result is :open(choices) { choices.size >= 2 }

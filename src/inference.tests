@@ -91,6 +91,21 @@ test "what's inferred from one file doesn't decide an ambiguous cell unless that
   }
 }
 
+test "an order or a mark is asked about exactly when fewer cells show it than could be read two ways" {
+  // Each has a cell that shows it, one that could be read two ways, and one that does neither.
+  (reading, shows, ambiguous, neutral, question) = each(
+    ("dmy", "13/04/2026", "03/04/2026", "05/05/2026", "ask dmy mdy text"),
+    ("mdy", "04/13/2026", "03/04/2026", "2026-03-04", "ask dmy mdy text"),
+    ("decimal_comma", "12,50", "1,234", "42", "ask decimal_point decimal_comma text"),
+    ("decimal_point", "12.50", "1,234", "", "ask decimal_point decimal_comma text"),
+    ("decimal_point", "12.50", "1.234", "42", "ask decimal_point decimal_comma"),
+  )
+  (showing, in_doubt, others) = (each(1..4), each(0..5), each(0, 5))
+  column =
+    "{ambiguous}|".repeat(in_doubt) + "{neutral}|".repeat(others) + "{shows}|".repeat(showing)
+  expect verdict_on(column) == if in_doubt > showing { question } else { reading }
+}
+
 // A day or a month can have a leading zero, but only has two digits.
 test "a code with a zero-padded group is never rewritten without a question" {
   joiner = each("-", ".", "/", " ", "'")

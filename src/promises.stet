@@ -4,7 +4,7 @@ import ./dates
 import ./dialogue { Dialogue, Plan, answer_for, reading_in_use }
 import ./inference
 import ./numbers
-import ./readings { Reading }
+import ./readings { Kind, Reading }
 import ./sheets { Sheet }
 import ./waivers
 
@@ -105,6 +105,49 @@ proof fn inferred_order_has_evidence(reading: Reading, cells: [Str], cell: Str) 
 
   // The two orders disagree on this cell, so inference can't have settled if both fit.
   prove Reading.dmy.read(cell) != Reading.mdy.read(cell)
+}
+
+spec fn could_be_two_amounts(cell: Str) -> Bool {
+  numbers.read(cell, :point) is some(one)
+    and numbers.read(cell, :comma) is some(other)
+    and one != other
+}
+
+spec fn could_be_read_two_ways(cell: Str, kind: Kind) -> Bool {
+  if kind is :date { could_be_two_days(cell) } else { could_be_two_amounts(cell) }
+}
+
+// **No typo outvotes its column.** If nobody chose a column's order or mark, the cells that show it
+// aren't outnumbered by those that could be read two ways.
+pub proof fn evidence_is_not_outnumbered(dialogue: Dialogue, plan: Plan, column: Int) {
+  require dialogue.plan() == plan, 0 <= column < plan.readings.size
+  require answer_for(dialogue.answers, column + 1) is none
+  require reading_in_use(dialogue.saved, dialogue.answers, plan.sheet.names[column]) is none
+  require inference.infer(plan.sheet.column(column).cells) returns _  // as it did for this dialogue
+
+  spec reading = plan.readings[column]
+  spec cells = plan.sheet.column(column).cells
+  claim if reading.opposite() is some(other) {
+    cells.count(cell => other.read(cell) is none)
+      >= cells.count(cell => could_be_read_two_ways(cell, reading.kind))
+  }
+
+  readings_are_grounded(dialogue, plan, column)
+  if reading.opposite() is some(other) {
+    prove every cell in cells {
+      could_be_read_two_ways(cell, reading.kind)
+        == (other.read(cell) is not none and other.read(cell) != reading.read(cell))
+    } by {
+      opposites_differ_on_ambiguous_cells(reading, other, cell)
+    }
+  }
+}
+
+proof fn opposites_differ_on_ambiguous_cells(reading: Reading, other: Reading, cell: Str) {
+  require reading.opposite() == other, not reading.assumes_century(), reading.read(cell) is not none
+
+  claim could_be_read_two_ways(cell, reading.kind)
+    == (other.read(cell) is not none and other.read(cell) != reading.read(cell))
 }
 
 // **Identifiers** keep their leading zeros, whichever reading their column ends up with.
