@@ -1,12 +1,6 @@
 # Notes
 
 ## Open questions
-- **May one date settle the order of its whole column?** We say yes: if a column holds `13/04/2026`
-  and every cell can be read day first, then month first doesn't fit, and nothing is asked about
-  `03/04/2026`. The reply names the line that settled it, and the caller can overrule it. A column
-  that mixes orders, where every month-first date happens to have a day of 12 or less, looks the same.
-  Marks are treated alike, so one mistyped `12,34` makes every `1,234` in its column 1.234. The cell
-  counts even if its record ends up rejected. The alternative is to ask once for each new recipe.
 - **Should a column with no saved order put its neighbors' in doubt?** We say no. If `ordered` is saved
   as `dmy`, and `shipped` was empty and now has `04/25/2026`, then `03/04/2026` in `ordered` is still
   read day first, since the recipe fits. The alternative is to question the whole recipe.
@@ -25,6 +19,8 @@
 5. I'm only asked about a column when my answer changes what's loaded, or it has outgrown its recipe.
 6. A recipe that stops fitting my file is questioned, and never applied or changed behind my back.
 7. A recipe that was confirmed is still there after a crash.
+8. When an order or a mark is inferred without a question, the cells that show it are never
+   outnumbered by those that could be read two ways.
 
 ## Other rules
 - The first line that isn't empty is always the header. A blank or repeated name gets its column's
@@ -46,6 +42,8 @@
   are dates, or are numbers. Otherwise it's text. So is a column whose numbers are all plain digits,
   if any has a leading zero.
 - A column of dates is asked about if it would rewrite a cell whose year has a leading zero.
+- A column that has outgrown its saved reading is offered that one first, and then each other outcome
+  that it would be offered, or settled on, with no recipe. So thin evidence gets both orders or marks.
 - A recipe only learns an order or a mark that its file showed or the caller chose, and learns nothing
   from an empty column. Its columns are matched by name, so they may move.
 - The whole recipe is questioned if the separator or the column names change, or if a column turns to

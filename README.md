@@ -87,10 +87,18 @@ and 2,000,000 cells. The largest take up to 5 seconds and about 350 MB, so give 
 | `text` | anything, including `007`, `$5`, `3 Apr 2026` and times of day | what was written |
 
 A column is settled without a question if the date or number readings that fit all its cells agree.
-So `13/04/2026` settles its column as day first, and the reply says so. You're asked if they
-disagree, if a year has two digits, if a few cells spoil a column of dates or numbers, or if cells
-such as `+4915112345678` or `01-13-0042` may be identifiers. A question is dropped if your
-answers reject every record that its choices differ on.
+You're asked if they disagree, if a year has two digits, if a few cells spoil a column of dates or
+numbers, or if cells such as `+4915112345678` or `01-13-0042` may be identifiers. A question is
+dropped if your answers reject every record that its choices differ on.
+
+You're also asked if the evidence for an order or a mark is thin. The server counts the cells that
+only fit that one, such as `13/04/2026` or `48,25`, and the cells that the opposite one would load as
+a different value, such as `03/04/2026` or `52,000`. Repeats count each time. If the second count is
+greater, it offers both orders or marks. Otherwise it settles the column, even on a tie, and the reply
+names a cell that shows why. A saved reading that fits isn't put to this count.
+
+No count can always be right. A column with just `52,000` and a mistyped `48,25` is a tie, so it loads
+as 52.000 and 48.25, and its recipe learns the decimal comma. `ANSWER` overrules that.
 
 ## What's proved
 These hold for every table, recipe and series of answers. They say nothing of a call that panics or
@@ -105,6 +113,8 @@ runs out of memory, and they rely on Stet's libraries for CSV, dates and storage
   inference if a date or number reading that fits all of it would load something else, nor by
   assuming a century. A loaded date is the day that its cell's three numbers name, in the order and
   century that the reading's name says. That every spelling of a date is recognized is only tested.
+- **Evidence.** If nobody chose a column's order or mark, the cells that rule out the opposite one are
+  at least as many as those that could be two days or two amounts.
 - **Identifiers.** Every reading loads a cell of digits exactly as it is, or rejects it. An inferred
   reading rejects no cell. That a code with punctuation isn't taken for a date or a number is only
   tested.
@@ -137,9 +147,10 @@ runs out of memory, and they rely on Stet's libraries for CSV, dates and storage
   once and leaves none out.
 - Finding the separator, and the question about it, and so that no amount is split at its comma.
 - That each question about a column, when it's asked, can still change the records that are loaded.
-- That a column isn't asked about when its date or number readings agree, and which columns are
-  asked about when no reading fits, or when cells may be identifiers. The rows that a question shows,
-  and the changes that a question about a recipe lists.
+- That a column isn't asked about when its date or number readings agree on enough evidence, and
+  that both orders or marks are offered when it's thin. Which columns are asked about when no reading
+  fits, or when cells may be identifiers. The rows that a question shows, and the changes that a
+  question about a recipe lists.
 - Saving recipes through crashes, disk faults and simultaneous callers.
 - The limits on sizes, times and the number of recipes, waiting for memory, `ERR busy`, and that
   a busy caller doesn't hold up a new one.

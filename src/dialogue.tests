@@ -55,6 +55,14 @@ test "a recipe doesn't remember an order or a mark that its first file left open
   }
 }
 
+test "a column that has outgrown its reading is offered both marks if its evidence is thin" {
+  recipe = recipe_from("name;salary\nAnn;52000")
+  expect begin("name;salary\nAnn;52,000\nBo;61,500\nCy;48,25", recipe).last_line()
+    == "ASK 2 integer decimal_point decimal_comma text"
+  expect begin("name;salary\nAnn;52,000\nCy;48,25", recipe).last_line()
+    == "ASK 2 integer decimal_comma text"
+}
+
 test "a column that's empty in one file keeps its reading for the next" {
   expect begin("id;day;fee\n1;;", orders()).recipe() == orders()
 }

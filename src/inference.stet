@@ -20,6 +20,14 @@ spec fn offers(choices: [Reading], reading: Reading, cells: [Str]) -> Bool {
   any choice in choices { load_alike(choice, reading, cells) }
 }
 
+// Whether the cells that rule out the opposite order or mark are at least as many as those that it
+// would load as another value.
+spec fn has_enough_evidence(chosen: Reading, cells: [Str]) -> Bool {
+  other = chosen.opposite() else return true
+  cells.count(cell => other.read(cell) is none)
+    >= cells.count(cell => other.read(cell) is not none and other.read(cell) != chosen.read(cell))
+}
+
 pub fn infer(cells: [Str]) -> Verdict {
   // **No silent guess.** Without a question, no cell is rejected and no century is assumed, and
   // every reading as a date or a number that fits the column would have loaded the same values.
@@ -35,16 +43,18 @@ pub fn infer(cells: [Str]) -> Verdict {
     }
   }
 
-  // **No thin evidence.** The cells that rule out the opposite order or mark are at least as many
-  // as those that it would load as another value.
-  claim if result is :settled(chosen) and chosen.opposite() is some(other) {
-    cells.count(cell => other.read(cell) is none)
-      >= cells.count(cell => other.read(cell) is not none and other.read(cell) != chosen.read(cell))
-  }
+  // **No thin evidence.** An order or a mark is never settled by cells that are outnumbered.
+  claim if result is :settled(chosen) { has_enough_evidence(chosen, cells) }
 
   // **No idle question.** Each choice loads something different.
   claim if result is :open(choices) { all_differ(choices, cells) }
   claim if result is :open(choices) { choices.size >= 2 }
+
+  // An order or a mark is only named if it makes a difference.
+  claim match result {
+    :settled(chosen) => not is_moot(chosen, cells)
+    :open(choices) => none_is_moot(choices, cells)
+  }
 
   // **No missing choice.** A question offers the outcome of every reading that fits.
   claim if result is :open(choices) {
@@ -72,7 +82,10 @@ pub fn infer(cells: [Str]) -> Verdict {
       and not chosen.assumes_century()
       and fitting.all(other => other == chosen or other.agrees_with(chosen, cells))
       and not might_rewrite_identifiers(chosen, cells) {
-    return :settled(chosen)
+    prove every other in fitting { load_alike(other, chosen, cells) }
+    prove if chosen.opposite() is some(other) { other != :text and not other.fits(cells) }
+    prove not is_moot(chosen, cells)
+    return weigh_evidence(chosen, cells)
   }
 
   proof unchanged_column_needs_no_assumption(fitting, cells)
@@ -88,8 +101,10 @@ pub fn choices_against(saved: Reading, cells: [Str]) -> List<Reading> {
     if reading.fits(cells) { offers(result, reading, cells) }
   }
 
-  fitting = fitting_readings(cells)
-  distinct_choices(saved, if fitting.is_empty() { partial_readings(cells) } else { fitting }, cells)
+  match infer(cells) {
+    :settled(reading) => distinct_choices(saved, [reading], cells)
+    :open(choices) => distinct_choices(saved, choices, cells)
+  }
 }
 
 // The readings as a date or a number that can read every cell.
@@ -113,11 +128,35 @@ fn fitting_readings(cells: [Str]) -> List<Reading> {
 // Otherwise a recipe would remember a choice that nobody made.
 fn weakest_assumption(fitting: [Reading]) -> Reading? {
   claim if result is some(chosen) { fitting.has(chosen) }
+  claim if result is some(chosen) and chosen.opposite() is some(other) { not fitting.has(other) }
   claim if is_in_order(fitting) and has_plain_reading(fitting) {
     result is some(chosen) and not chosen.assumes_century()
   }
 
   fitting.first_where(reading => not (reading.opposite() is some(other) and fitting.has(other)))
+}
+
+// Settles a column on the reading that fits it, unless fewer cells show that order or mark than
+// could be read two ways. Those few may be typos, so the opposite one is then offered too.
+fn weigh_evidence(chosen: Reading, cells: [Str]) -> Verdict {
+  proved require not is_moot(chosen, cells)
+  claim match result {
+    :settled(reading) => reading == chosen and has_enough_evidence(chosen, cells)
+    :open(choices) => not has_enough_evidence(chosen, cells)
+      and all_differ(choices, cells)
+      and choices.size >= 2
+      and none_is_moot(choices, cells)
+      and offers(choices, chosen, cells)
+      and offers(choices, :text, cells)
+  }
+
+  other = chosen.opposite() else return :settled(chosen)
+  showing = cells.count(cell => not other.can_read(cell))
+  ambiguous = cells.count(cell => chosen.opposite_changes(cell))
+  if showing >= ambiguous { return :settled(chosen) }
+
+  both = Reading.all.filter(reading => reading == chosen or reading == other)
+  :open(distinct_choices(none, both, cells))
 }
 
 fn might_rewrite_identifiers(reading: Reading, cells: [Str]) -> Bool {
@@ -183,7 +222,7 @@ fn are_padded_identifiers(cells: [Str]) -> Bool {
 // files. The reading that leaves it open is among the candidates, and has the same outcome.
 fn distinct_choices(first: Reading?, candidates: [Reading], cells: [Str]) -> List<Reading> {
   claim all_differ(result, cells)
-  claim if first is not none { result.first() == first }
+  claim if first is not none { result.first() == first } else { none_is_moot(result, cells) }
   claim offers(result, :text, cells)
   claim every reading in candidates {
     if not is_moot(reading, cells) or candidates.has(neutral(reading)) {
@@ -218,6 +257,10 @@ fn distinct_choices(first: Reading?, candidates: [Reading], cells: [Str]) -> Lis
 // Whether the reading names an order or a mark that makes no difference to these cells.
 spec fn is_moot(reading: Reading, cells: [Str]) -> Bool {
   reading.opposite() is some(other) and load_alike(other, reading, cells)
+}
+
+spec fn none_is_moot(readings: [Reading], cells: [Str]) -> Bool {
+  every reading in readings { not is_moot(reading, cells) }
 }
 
 // The same reading, with its order or mark left open.

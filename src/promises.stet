@@ -133,14 +133,27 @@ pub proof fn evidence_is_not_outnumbered(dialogue: Dialogue, plan: Plan, column:
   }
 
   readings_are_grounded(dialogue, plan, column)
-  if reading.opposite() is some(other) {
-    prove every cell in cells {
-      could_be_read_two_ways(cell, reading.kind)
-        == (other.read(cell) is not none and other.read(cell) != reading.read(cell))
-    } by {
-      opposites_differ_on_ambiguous_cells(reading, other, cell)
-    }
+  if reading.opposite() is some(other) { settled_column_has_enough_evidence(reading, other, cells) }
+}
+
+proof fn settled_column_has_enough_evidence(reading: Reading, other: Reading, cells: [Str]) {
+  require inference.infer(cells) == :settled(reading), reading.opposite() == other
+
+  claim cells.count(cell => other.read(cell) is none)
+    >= cells.count(cell => could_be_read_two_ways(cell, reading.kind))
+
+  prove every cell in cells {
+    could_be_read_two_ways(cell, reading.kind)
+      == (other.read(cell) is not none and other.read(cell) != reading.read(cell))
+  } by {
+    opposites_differ_on_ambiguous_cells(reading, other, cell)
   }
+
+  count_same(
+    cells,
+    cell => could_be_read_two_ways(cell, reading.kind),
+    cell => other.read(cell) is not none and other.read(cell) != reading.read(cell),
+  )
 }
 
 proof fn opposites_differ_on_ambiguous_cells(reading: Reading, other: Reading, cell: Str) {

@@ -127,6 +127,11 @@ fn read_date(cell: Str, order: dates.Order?, century: dates.Century?) -> Text? {
 
 pub fn Reading.can_read(self, cell: Str) -> Bool { @read(cell) is not none }
 
+// Whether the opposite order or mark would load this cell as another value.
+pub fn Reading.opposite_changes(self, cell: Str) -> Bool {
+  @opposite() is some(other) and other.read(cell) is some(value) and @read(cell) != value
+}
+
 pub fn Reading.fits(self, cells: [Str]) -> Bool {
   claim result == every cell in cells { @read(cell) is not none }
 

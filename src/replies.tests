@@ -69,8 +69,8 @@ test "a caller who answers truthfully gets the true values, file after file" (
     expect confirmed_lines(finished) == List.filled_by(sales.size, i => sales[i].true_record(i + 2))
 
     if saved is none {
-      is_order_in_doubt =
-        sales.all(sale => sale.day <= 12) and sales.any(sale => sale.day != sale.month)
+      is_order_in_doubt = sales.count(sale => sale.day > 12)
+        < sales.count(sale => sale.day <= 12 and sale.day != sale.month)
       expect topics.has("2") == is_order_in_doubt
       expect not topics.has("1")
     }
