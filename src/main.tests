@@ -436,6 +436,51 @@ test "an order is inferred if as many dates show it as could be two days" {
   })
 }
 
+fn confirm_table(name: Str, table: Str) {
+  expect last_line(import_table(name, table)).starts_with("OK ready")
+  expect last_line(send("ann", "CONFIRM\n")).starts_with("OK loaded")
+}
+
+test "a saved order is questioned if a column that was empty shows the opposite one" {
+  with_server(() => {
+    confirm_table("ship", "ordered;shipped / 13/04/2026;")
+    table = "ordered;shipped / 03/04/2026;04/25/2026"
+    reply = import_table("ship", table)
+    expect last_line(reply) == "ASK recipe keep forget"
+    expect reply.lines()[1]
+      == `CHANGE column "shipped" has "04/25/2026" on line 2, which doesn't fit the dmy that's saved for "ordered"`
+    expect send("ann", "CONFIRM\n").starts_with("ERR unanswered ")
+
+    expect last_line(send("ann", "ANSWER recipe forget\n")) == "ASK 1 dmy mdy text"
+    _ = send("ann", "ANSWER recipe keep\n")
+    expect confirmed_records() == [`RECORD 2 {"ordered":"2026-04-03","shipped":"2026-04-25"}`]
+    expect last_line(import_table("ship", table)).starts_with("OK ready")
+  })
+}
+
+test "a saved order isn't questioned for a neighbor if its own column shows it" {
+  with_server(() => {
+    confirm_table("own", "ordered;shipped / 13/04/2026;")
+    reply = import_table("own", "ordered;shipped / 03/04/2026;04/25/2026 / 14/04/2026;")
+    expect last_line(reply).starts_with("OK ready")
+    expect confirmed_records() == [
+      `RECORD 2 {"ordered":"2026-04-03","shipped":"2026-04-25"}`,
+      `RECORD 3 {"ordered":"2026-04-14","shipped":null}`,
+    ]
+  })
+}
+
+test "a saved mark is questioned if a column of whole numbers shows the opposite one" {
+  with_server(() => {
+    confirm_table("fees", "net;tax / 12,50;3")
+    expect send("ann", "RECIPE fees\n")
+      .contains("\"net\" decimal_comma\nCOLUMN 2 \"tax\" integer\n")
+    reply = import_table("fees", "net;tax / 1,250;237.50")
+    expect last_line(reply) == "ASK recipe keep forget"
+    expect reply.lines()[1].starts_with(`CHANGE column "tax" has "237.50" on line 2,`)
+  })
+}
+
 // ## Shared recipes, against a plain model
 
 type Caller = ann | bo
