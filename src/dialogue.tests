@@ -130,6 +130,51 @@ test "if one date column turns to the other order, another isn't read the old wa
   expect later.after(:recipe(:forget)).after(:column(1, :text)).last_line() == "ASK 2 dmy mdy text"
 }
 
+// Whether these rows put in question a recipe that has these readings.
+fn is_doubted(saved: [Reading?], rows: [Str]) -> Bool {
+  names = List.filled_by(saved.size, i => "c{i}")
+  recipe = Recipe {
+    separator: :semicolon,
+    columns: List.filled_by(saved.size, i => RecipeColumn { name: names[i], reading: saved[i] }),
+  }
+
+  begin("{names.join(";")}\n{rows.join("\n")}", recipe).last_line() == "ASK recipe keep forget"
+}
+
+test "whatever a neighbor is saved as, it can contradict an order, unless that's an order or text" {
+  (saved, against, alike) = each(
+    (Reading.dmy, "04/25/2026", "25/04/2026"),
+    (Reading.dmy, "04/25/26", "25/04/26"),
+    (Reading.mdy_19xx, "25.04.2026", "2026-04-25"),
+  )
+  neighbor = each([none] + Reading.all.map(reading => some(reading)))
+
+  // One that's saved with the same order has turned, which is another reason to ask.
+  is_excused = neighbor is some(own)
+    and (own is :text or own.name.starts_with(if saved is :dmy { "mdy" } else { "dmy" }))
+  expect is_doubted([saved, neighbor], ["03/04/2026;", ";{against}"]) == not is_excused
+  expect is_doubted([neighbor, saved], ["{against};03/04/2026"]) == not is_excused
+  if neighbor?.opposite() is none {
+    expect not is_doubted([saved, neighbor], ["03/04/2026;{alike}"])
+  }
+}
+
+test "whatever a neighbor is saved as, it can contradict a mark, unless that's a mark or text" {
+  (saved, against) = each((Reading.decimal_comma, "237.50"), (Reading.decimal_point, "1.234.567"))
+  neighbor = each([none] + Reading.all.map(reading => some(reading)))
+  is_excused = neighbor == :text or neighbor == saved.opposite()
+  expect is_doubted([saved, neighbor], ["1,250;{against}"]) == not is_excused
+}
+
+test "a neighbor only matters to a column that has nothing but the recipe to go on" {
+  expect not is_doubted([:dmy, none], ["05/05/2026;04/25/2026", "2026-03-04;", ";"])
+  expect not is_doubted([:dmy, none], ["03/04/2026;04/25/2026", "n/a;"])
+  expect not is_doubted([:dmy, none], ["03/04/2026;237.50"])
+  expect not is_doubted([:decimal_comma, none], ["1,250;237.50", "1,250;", "1,5;"])
+  expect is_doubted([:dmy, :dmy, none], ["13/04/2026;03/04/2026;04/25/2026"])
+  expect is_doubted([:dmy, :mdy, none], ["03/04/2026;03/04/2026;25/04/2026"])
+}
+
 test "a shorter year in the same order only puts its own column in question" {
   recipe = recipe_from("sent;paid\n13/04/2026;14/04/2026")
   expect begin("sent;paid\n25/04/26;03/04/2026", recipe).last_line()

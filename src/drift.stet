@@ -57,9 +57,45 @@ spec fn keeps_order_or_mark(recipe: Recipe, sheet: Sheet, index: Int) -> Bool {
     and saved.fits(sheet.column(index).cells)
 }
 
+// Whether this column would go on using its saved order or mark with no cell of its own to show it,
+// while a neighbor shows the opposite one.
+spec fn is_contradicted(recipe: Recipe, sheet: Sheet, index: Int) -> Bool {
+  0 <= index < sheet.names.size
+    and recipe.reading_of(sheet.names[index]) is some(saved)
+    and is_taken_on_trust(saved, sheet.column(index).cells)
+    and any i in 0..sheet.names.size { speaks_against(saved, recipe, sheet, i) }
+}
+
+spec fn is_taken_on_trust(saved: Reading, cells: [Str]) -> Bool {
+  saved.opposite() is some(other)
+    and (every cell in cells {
+      saved.read(cell) is not none and other.read(cell) is not none
+    })
+    and any cell in cells { other.read(cell) != saved.read(cell) }
+}
+
+// A column that's saved as text, or with an order or a mark of its own, says nothing about
+// another's.
+spec fn speaks_against(saved: Reading, recipe: Recipe, sheet: Sheet, index: Int) -> Bool {
+  0 <= index < sheet.names.size
+    and not (recipe.reading_of(sheet.names[index]) is some(own)
+      and (own is :text
+        or (own.order() is not none and saved.order() is not none)
+        or (own.mark() is not none and saved.mark() is not none)))
+    and any cell in sheet.column(index).cells { is_turned(cell, saved) }
+}
+
+spec fn has_contradiction(recipe: Recipe, sheet: Sheet) -> Bool {
+  any i in 0..sheet.names.size { is_contradicted(recipe, sheet, i) }
+}
+
 pub fn changes(recipe: Recipe, sheet: Sheet) -> List<Change> {
-  // **A recipe is doubted** exactly when the layout has changed, or an order or a mark has.
-  claim result.is_empty() == (has_same_layout(recipe, sheet) and not has_reversal(recipe, sheet))
+  // **A recipe is doubted** exactly when the layout has changed, an order or a mark has, or a
+  // neighbor contradicts one.
+  claim result.is_empty()
+    == (has_same_layout(recipe, sheet)
+      and not has_reversal(recipe, sheet)
+      and not has_contradiction(recipe, sheet))
 
   var found = List<Change>()
   if recipe.separator != sheet.separator {
