@@ -1,9 +1,6 @@
 # Notes
 
 ## Open questions
-- **Should a column with no saved order put its neighbors' in doubt?** We say no. If `ordered` is saved
-  as `dmy`, and `shipped` was empty and now has `04/25/2026`, then `03/04/2026` in `ordered` is still
-  read day first, since the recipe fits. The alternative is to question the whole recipe.
 - **Should a column that was inferred as text stay text?** We say yes, since text fits anything. So
   if the first file had only `n/a` there, later amounts and dates are loaded as they're written. The
   alternative is to remember text only if the caller chose it or the cells had leading zeros.
@@ -21,6 +18,8 @@
 7. A recipe that was confirmed is still there after a crash.
 8. When an order or a mark is inferred without a question, the cells that show it are never
    outnumbered by those that could be read two ways.
+9. A recipe that a neighboring column contradicts, as README.md describes, is never used until I've
+   answered.
 
 ## Other rules
 - The first line that isn't empty is always the header. A blank or repeated name gets its column's

@@ -100,6 +100,19 @@ names a cell that shows why. A saved reading that fits isn't put to this count.
 No count can always be right. A column with just `52,000` and a mistyped `48,25` is a tie, so it loads
 as 52.000 and 48.25, and its recipe learns the decimal comma. `ANSWER` overrules that.
 
+## Recipes
+A column is asked about when its saved reading stops fitting. The whole recipe is questioned if the
+separator or the names change, or if one column turns to the other order or mark while another would
+keep its own. It's also questioned if a neighbor contradicts it, which is when all of these are so:
+
+- A column would go on using its saved order, and has a cell that the opposite order would load as
+  another day.
+- None of that column's cells fits only its saved order.
+- Another column, which is saved neither with an order nor as text, has a cell that only fits the
+  opposite order, with a year of either length. A `CHANGE` line names that column, cell and line.
+
+The same goes for marks.
+
 ## What's proved
 These hold for every table, recipe and series of answers. They say nothing of a call that panics or
 runs out of memory, and they rely on Stet's libraries for CSV, dates and storage.
@@ -132,9 +145,9 @@ runs out of memory, and they rely on Stet's libraries for CSV, dates and storage
   record is sent while a question is open.
 - **Recipes.** A column's saved reading is kept if it fits every cell, and is questioned otherwise.
   No saved reading is used until the caller has answered about the recipe, if the separator or the
-  names have changed, or one column has turned to the other order or mark while another would keep
-  its own. A confirmed recipe has each column's reading under its name, unless that was inferred
-  from an empty column or its question was dropped.
+  names have changed, one column has turned to the other order or mark while another would keep its
+  own, or a neighbor contradicts it. A confirmed recipe has each column's reading under its name,
+  unless that was inferred from an empty column or its question was dropped.
 - **Saving.** Only the code for `CONFIRM` and `DELETE` changes recipes. A save or a delete leaves the
   other recipes alone. A save is refused as a conflict exactly when the stored recipe is neither the
   one that the import began with nor the one being saved, which includes its having been deleted.

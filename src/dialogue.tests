@@ -175,6 +175,15 @@ test "a neighbor only matters to a column that has nothing but the recipe to go 
   expect is_doubted([:dmy, :mdy, none], ["03/04/2026;03/04/2026;25/04/2026"])
 }
 
+test "each neighbor that contradicts a saved order is listed once, by its first such cell" {
+  recipe = recipe_from("a;b;c;d\n13/04/2026;13/04/2026;;")
+  later = begin("a;b;c;d\n03/04/2026;03/04/2026;x;04/26/26\n;;04/25/2026;04/27/26", recipe)
+  expect later.changes() == [
+    `column "c" has "04/25/2026" on line 3, which doesn't fit the dmy that's saved for "a"`,
+    `column "d" has "04/26/26" on line 2, which doesn't fit the dmy that's saved for "a"`,
+  ]
+}
+
 test "a shorter year in the same order only puts its own column in question" {
   recipe = recipe_from("sent;paid\n13/04/2026;14/04/2026")
   expect begin("sent;paid\n25/04/26;03/04/2026", recipe).last_line()

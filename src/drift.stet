@@ -9,6 +9,7 @@ pub type Change =
   | missing_column(name: Text)
   | new_column(name: Text)
   | reversed(name: Text, line: Int, cell: Text, was: Reading, now: Reading)
+  | contradiction(name: Text, line: Int, cell: Text, doubted_name: Text, doubted: Reading)
 
 spec fn has_same_layout(recipe: Recipe, sheet: Sheet) -> Bool {
   recipe.separator == sheet.separator
@@ -63,7 +64,11 @@ spec fn is_contradicted(recipe: Recipe, sheet: Sheet, index: Int) -> Bool {
   0 <= index < sheet.names.size
     and recipe.reading_of(sheet.names[index]) is some(saved)
     and is_taken_on_trust(saved, sheet.column(index).cells)
-    and any i in 0..sheet.names.size { speaks_against(saved, recipe, sheet, i) }
+    and has_neighbor_against(saved, recipe, sheet)
+}
+
+spec fn has_neighbor_against(saved: Reading, recipe: Recipe, sheet: Sheet) -> Bool {
+  any i in 0..sheet.names.size { speaks_against(saved, recipe, sheet, i) }
 }
 
 spec fn is_taken_on_trust(saved: Reading, cells: [Str]) -> Bool {
@@ -120,7 +125,7 @@ pub fn changes(recipe: Recipe, sheet: Sheet) -> List<Change> {
     if not recipe.columns.any(column => column.name == name) { found.push(:new_column(name)) }
   }
 
-  found + reversals(recipe, sheet)
+  found + reversals(recipe, sheet) + contradictions(recipe, sheet)
 }
 
 // Finds columns with a cell in the opposite date order or decimal mark. Such a column gets its own
@@ -144,6 +149,62 @@ fn reversals(recipe: Recipe, sheet: Sheet) -> List<Change> {
   }
 
   if is_any_unquestioned { found } else { [] }
+}
+
+// Finds neighbors that contradict an order or a mark which has only the recipe to go on. Columns
+// that share a saved reading have the same ones, so the table is searched once for each reading.
+fn contradictions(recipe: Recipe, sheet: Sheet) -> List<Change> {
+  claim result.is_empty() == not has_contradiction(recipe, sheet)
+
+  var found = List<Change>(), searched = List<Reading>()
+  for index, name in sheet.names {
+    invariant found.is_empty() == every i in 0..index { not is_contradicted(recipe, sheet, i) }
+    invariant if found.is_empty() {
+      every saved in searched { not has_neighbor_against(saved, recipe, sheet) }
+    }
+
+    saved = recipe.reading_of(name) else continue
+    opposite = saved.opposite() else continue
+    if searched.has(saved) { continue }
+
+    cells = sheet.column(index).cells
+    if cells.any(cell => saved.opposite_changes(cell))
+        and opposite.fits(cells)
+        and saved.fits(cells) {
+      searched.push(saved)
+      found.append(neighbors_against(name, saved, recipe, sheet))
+    }
+  }
+
+  found
+}
+
+fn neighbors_against(
+  doubted_name: Str,
+  doubted: Reading,
+  recipe: Recipe,
+  sheet: Sheet,
+) -> List<Change> {
+  require doubted.opposite() is not none
+  claim result.is_empty() == not has_neighbor_against(doubted, recipe, sheet)
+
+  var found = List<Change>()
+  for index, name in sheet.names {
+    invariant found.is_empty()
+      == every i in 0..index { not speaks_against(doubted, recipe, sheet, i) }
+
+    if recipe.reading_of(name) is some(own)
+        and (own is :text or (own.kind == doubted.kind and own.opposite() is not none)) {
+      continue
+    }
+
+    column = sheet.column(index)
+    if column.cells.find_where(cell => contradicts(cell, doubted)) is some(row) {
+      found.push(:contradiction(name, column.lines[row], column.cells[row], doubted_name, doubted))
+    }
+  }
+
+  found
 }
 
 // Whether the cell only fits the opposite order or mark. A date shows its order even if its year is

@@ -126,6 +126,9 @@ fn describe_change(change: Change) -> Text {
     :new_column(name) => "column {quote(name)} is new"
     :reversed(name, line, cell, was, now) =>
       "column {quote(name)} was {was.name}, but {preview(cell)} on line {line} is {now.name}"
+    :contradiction(name, line, cell, doubted_name, doubted) =>
+      "column {quote(name)} has {preview(cell)} on line {line}, "
+        + "which doesn't fit the {doubted.name} that's saved for {quote(doubted_name)}"
   }
 }
 
