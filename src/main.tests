@@ -481,6 +481,38 @@ test "a saved mark is questioned if a column of whole numbers shows the opposite
   })
 }
 
+test "text that nobody chose is questioned once it holds dates, even after a restart" {
+  with_server(() => {
+    confirm_table("bills", "id;paid / 1;pending")
+    confirm_table("bills", "id;paid / 2;2026-04-03")
+    power_loss()
+    start([])
+    hang_up("ann")
+    shown =
+      "SEPARATOR semicolon\nCOLUMN 1 \"id\" integer\nCOLUMN 2 \"paid\" text\nOK recipe bills\n"
+    expect send("ann", "RECIPE bills\n") == shown
+    expect last_line(import_table("bills", "id;paid / 3;03/04/2026")) == "ASK 2 text dmy mdy"
+
+    _ = send("ann", "ANSWER 2 text\nCONFIRM\n")
+    expect send("ann", "RECIPE bills\n") == shown
+    expect last_line(import_table("bills", "id;paid / 4;13/04/2026")).starts_with("OK ready")
+    expect confirmed_records() == [`RECORD 2 {"id":"4","paid":"13/04/2026"}`]
+  })
+}
+
+test "text that was inferred from a leading zero is never questioned" {
+  with_server(() => {
+    confirm_table("parts", "id;bin / 007;a")
+    expect last_line(import_table("parts", "id;bin / 120;a / 130;b / A12;c"))
+      .starts_with("OK ready")
+    expect confirmed_records() == [
+      `RECORD 2 {"id":"120","bin":"a"}`,
+      `RECORD 3 {"id":"130","bin":"b"}`,
+      `RECORD 4 {"id":"A12","bin":"c"}`,
+    ]
+  })
+}
+
 // ## Shared recipes, against a plain model
 
 type Caller = ann | bo
