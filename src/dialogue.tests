@@ -1,5 +1,5 @@
 import ./replies
-import ./samples { lines_of }
+import ./samples { Cell, lines_of }
 
 fn begin(table: Str, saved: Recipe? = none) -> Dialogue {
   Dialogue("test", saved, Frozen.of(lines_of(table)))
@@ -201,6 +201,34 @@ test "a recipe keeps every answer, even text for a column that looks like number
 test "a column that was answered as text stays text in the next file" {
   recipe = recipe_from("id\n1200", [Answer.column(1, :text)])
   expect begin("id\n1 200,5", recipe).first_record() == "1 200,5"
+}
+
+// A later file's column, and whether the caller answers text although nothing is asked.
+data LaterFile { cells: (Cell, Cell, Cell), insists: Bool }
+
+test "a column of text is asked about just when it matters, until its text is chosen" (
+  files: List<LaterFile>,
+) {
+  (first, is_code) =
+    each(("pending;x", false), ("0;x\nn/a;x\nn/a;x", false), ("007;x\nn/a;x", true))
+  var recipe = recipe_from("a;b\n{first}"), is_chosen = false
+  for file in files.first_items(4) {
+    (a, b, c) = file.cells
+    table = "a;b\n{a.written};x\n{b.written};x\n{c.written};x"
+    as_written = begin(table).after(:column(1, :text)).plan()?.load()
+    matters = begin(table).plan()?.load() != as_written
+
+    var later = begin(table, recipe)
+    is_asked = later.last_line().starts_with("ASK 1 text ")
+    expect is_asked == (matters and not is_chosen and not is_code)
+    if is_asked or file.insists {
+      later = later.after(:column(1, :text))
+      is_chosen = true
+    }
+
+    expect later.plan()?.load() == as_written
+    recipe = later.recipe() else panic("a question is open")
+  }
 }
 
 test "an answer about the separator or the recipe discards the answers about columns" {
