@@ -1,9 +1,6 @@
 # Notes
 
 ## Open questions
-- **Should a column that was inferred as text stay text?** We say yes, since text fits anything. So
-  if the first file had only `n/a` there, later amounts and dates are loaded as they're written. The
-  alternative is to remember text only if the caller chose it or the cells had leading zeros.
 - **Whose are the recipes?** The spec has no accounts, so all callers share one set of names, and
   anyone who can connect can use, replace or delete any recipe. There's no quota for a caller either,
   so one can hold every connection, or all the room for large imports, or fill memory with recipes.
@@ -20,6 +17,7 @@
    outnumbered by those that could be read two ways.
 9. A recipe that a neighboring column contradicts, as README.md describes, is never used until I've
    answered.
+10. Text that I chose stays text, and every recipe that I've already saved still opens.
 
 ## Other rules
 - The first line that isn't empty is always the header. A blank or repeated name gets its column's
@@ -45,13 +43,16 @@
   that it would be offered, or settled on, with no recipe. So thin evidence gets both orders or marks.
 - A recipe only learns an order or a mark that its file showed or the caller chose, and learns nothing
   from an empty column. Its columns are matched by name, so they may move.
+- Only `ANSWER` about a column chooses its text. `ANSWER recipe keep` doesn't, and nor does a leading
+  zero in a later file. `ANSWER recipe forget` forgets that it was chosen.
 - The whole recipe is questioned if the separator or the column names change, or if a column turns to
   the opposite order or mark while another would go on using a saved one. A date such as `04/25/26`
   shows its order, even to a recipe that expects four-digit years.
 - An answer about the separator or the recipe discards the answers about columns. One about the
   separator also discards `keep`, but `forget` holds until the caller says `keep`.
 - `CONFIRM` gets `ERR conflict` if someone else has changed or deleted the recipe since the table
-  arrived, unless they saved the same one. No record is sent before the recipe is on disk.
+  arrived, unless they saved the same one. Text that's open to question isn't the same as text that
+  isn't. No record is sent before the recipe is on disk.
 - A new `IMPORT` ends the one that was open, even if its table is refused.
 - A recipe's name has 1 to 64 ASCII letters, digits, `-`, `_` or `.`. The server holds 10,000 recipes.
 - Large imports share half of the memory limit. One that finds no room in 60 seconds gets `ERR busy`.

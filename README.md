@@ -101,9 +101,16 @@ No count can always be right. A column with just `52,000` and a mistyped `48,25`
 as 52.000 and 48.25, and its recipe learns the decimal comma. `ANSWER` overrules that.
 
 ## Recipes
-A column is asked about when its saved reading stops fitting. The whole recipe is questioned if the
-separator or the names change, or if one column turns to the other order or mark while another would
-keep its own. It's also questioned if a neighbor contradicts it, which is when all of these are so:
+A column is asked about when its saved reading stops fitting, with that reading as the first choice.
+
+Text that was only inferred stays open to question. It stops fitting when a later file's column would,
+with no recipe, be asked about or have a cell rewritten. Text is never questioned if you chose it, if
+it was inferred from a column with a cell such as `007`, or if it was saved before the server told
+these apart. `RECIPE` shows them all as `text`.
+
+The whole recipe is questioned if the separator or the names change, or if one column turns to the
+other order or mark while another would keep its own. It's also questioned if a neighbor contradicts
+it, which is when all of these are so:
 
 - A column would go on using its saved order, and has a cell that the opposite order would load as
   another day.
@@ -143,7 +150,10 @@ runs out of memory, and they rely on Stet's libraries for CSV, dates and storage
 - **Questions.** A question about an inferred column has at least two choices. Any two choices for a
   column differ on one of its cells, and the outcome of every reading that fits is among them. No
   record is sent while a question is open.
-- **Recipes.** A column's saved reading is kept if it fits every cell, and is questioned otherwise.
+- **Text.** Text is saved as open to question exactly when nobody answered about it, and it either
+  already was, or has just been inferred from cells with no leading zero. Such text is kept exactly
+  when inference would ask nothing and rewrite no cell. Other saved text is never questioned.
+- **Recipes.** Any other saved reading is kept if it fits every cell, and is questioned otherwise.
   No saved reading is used until the caller has answered about the recipe, if the separator or the
   names have changed, one column has turned to the other order or mark while another would keep its
   own, or a neighbor contradicts it. A confirmed recipe has each column's reading under its name,
@@ -164,6 +174,7 @@ runs out of memory, and they rely on Stet's libraries for CSV, dates and storage
   that both orders or marks are offered when it's thin. Which columns are asked about when no reading
   fits, or when cells may be identifiers. The rows that a question shows, and the changes that a
   question about a recipe lists.
-- Saving recipes through crashes, disk faults and simultaneous callers.
+- Saving recipes through crashes, disk faults and simultaneous callers. That recipes from earlier
+  versions still open is checked by Stet at each build, against the layouts in saved/.
 - The limits on sizes, times and the number of recipes, waiting for memory, `ERR busy`, and that
   a busy caller doesn't hold up a new one.

@@ -11,7 +11,7 @@ const usual_examples = 3
 pub type Decision = decided(reading: Reading, basis: Basis) | asking(Question) | waived(Question)
 
 // `evidence` is a cell that rules out another reading.
-pub type Basis = inferred(evidence: Evidence?) | all_empty | recipe | answered
+pub type Basis = inferred(evidence: Evidence?) | all_empty | recipe(is_tentative: Bool) | answered
 pub data Evidence { line: Int, cell: Text, rules_out: Reading }
 
 // `outgrown` is the recipe's reading, if the question is asked because that stopped fitting.
@@ -34,18 +34,41 @@ pub table Decision.lesson(self) -> Reading? {
   :decided(reading, _)                                => reading
 }
 
+// Whether the lesson is text that a later file may outgrow. The only evidence for text is a leading
+// zero, which shows that the column holds identifiers.
+pub table Decision.is_tentative(self) -> Bool {
+  :decided(:text, :inferred(none)) or :decided(_, :recipe(true)) => true
+  else => false
+}
+
+// Text fits anything, so if it's tentative it only lasts while inference would change nothing.
+spec fn is_outgrown(saved: Reading, is_tentative: Bool, cells: [Str]) -> Bool {
+  not saved.fits(cells)
+    or (is_tentative
+      and not (inference.infer(cells) is :settled(reading)
+        and every cell in cells { reading.read(cell) == cell }))
+}
+
 // Whether a column that nobody has answered about may be decided like this.
-pub spec fn is_warranted(decision: Decision, cells: [Str], saved: Reading?) -> Bool {
+pub spec fn is_warranted(
+  decision: Decision,
+  cells: [Str],
+  saved: Reading?,
+  is_tentative: Bool,
+) -> Bool {
   match (decision, saved) {
-    (:decided(reading, basis), some(kept)) =>
-      reading == kept and kept.fits(cells) and basis is :recipe
-    (:asking(question), some(kept)) => not kept.fits(cells) and question.outgrown == kept
+    (:decided(reading, basis), some(kept)) => reading == kept
+      and not is_outgrown(kept, is_tentative, cells)
+      and basis == :recipe(is_tentative)
+    (:asking(question), some(kept)) =>
+      is_outgrown(kept, is_tentative, cells) and question.outgrown == kept
     (:waived(_), some(_)) => false
     (:decided(reading, basis), none) => inference.infer(cells) == :settled(reading)
       and if cells.all(cell => cell.is_empty()) {
         basis is :all_empty
       } else {
-        basis is :inferred(_)
+        basis is :inferred(evidence)
+          and (if reading is :text { (evidence is not none) == cells.any(numbers.is_zero_padded) })
       }
     (:asking(question) | :waived(question), none) => question.outgrown is none
       and inference.infer(cells) is :open(choices)
@@ -53,14 +76,15 @@ pub spec fn is_warranted(decision: Decision, cells: [Str], saved: Reading?) -> B
   }
 }
 
-// `saved` is the reading that a recipe has for this column.
-pub fn decide(column: Column, saved: Reading?) -> Decision {
+// `saved` is the reading that a recipe has for this column, and `is_tentative` marks inferred text.
+pub fn decide(column: Column, saved: Reading?, is_tentative: Bool = false) -> Decision {
   // **A saved reading** is kept exactly when it fits every cell, and is otherwise questioned.
+  // Tentative text is also questioned if inference would ask, or would rewrite a cell.
   claim if saved is some(reading) {
-    if reading.fits(column.cells) {
-      result == :decided(reading, :recipe)
-    } else {
+    if is_outgrown(reading, is_tentative, column.cells) {
       result is :asking(_)
+    } else {
+      result == :decided(reading, :recipe(is_tentative))
     }
   }
 
@@ -73,7 +97,7 @@ pub fn decide(column: Column, saved: Reading?) -> Decision {
     }
   }
 
-  claim is_warranted(result, column.cells, saved)
+  claim is_warranted(result, column.cells, saved, is_tentative)
 
   // A question has just the choices that inference found.
   claim if result is :asking(question) {
@@ -85,7 +109,11 @@ pub fn decide(column: Column, saved: Reading?) -> Decision {
   }
 
   if saved is some(reading) {
-    if reading.fits(column.cells) { return :decided(reading, :recipe) }
+    if reading.fits(column.cells)
+        and (not is_tentative or inference.leaves_as_written(column.cells)) {
+      return :decided(reading, :recipe(is_tentative))
+    }
+
     return :asking(question_among(inference.choices_against(reading, column.cells), column, saved))
   }
 

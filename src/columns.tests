@@ -43,7 +43,8 @@ test "the rows that are shown tell every two choices apart, and none is idle" (
   cells: List<Cell>,
   saved: Reading?,
 ) {
-  :asking(question) = decide(column_of(cells.map(cell => cell.written)), saved) else return
+  column = column_of(cells.map(cell => cell.written))
+  :asking(question) = decide(column, saved, is_tentative: saved == :text) else return
   expect question.choices.size >= 2
   for i in 0..question.choices.size {
     for j in 0..i {

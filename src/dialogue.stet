@@ -38,6 +38,7 @@ pub type Dialogue {
           decisions[i],
           sheet.column(i).cells,
           reading_in_use(@saved, @answers, sheet.names[i]),
+          is_tentative(@saved, sheet.names[i]),
         )
       }
     }
@@ -79,6 +80,10 @@ pub spec fn reading_in_use(saved: Recipe?, answers: [Answer], name: Str) -> Read
   } else {
     none
   }
+}
+
+pub fn is_tentative(saved: Recipe?, name: Str) -> Bool {
+  saved is some(recipe) and recipe.is_tentative(name)
 }
 
 spec fn Dialogue.separator(self) -> Separator? {
@@ -205,11 +210,22 @@ pub fn Dialogue.recipe(self) -> Recipe? {
       }
   }
 
+  // It also says which text is still open to question.
+  claim if result is some(recipe) and @stage is :reading_columns(sheet, decisions) {
+    every i in 0..decisions.size {
+      recipe.is_tentative(sheet.names[i]) == decisions[i].is_tentative()
+    }
+  }
+
   :reading_columns(sheet, decisions) = @stage else return none
   var remembered = List<RecipeColumn>()
   for index, decision in decisions {
     if decision is :asking(_) { return none }
-    remembered.push(RecipeColumn { name: sheet.names[index], reading: decision.lesson() })
+    remembered.push(RecipeColumn {
+      name: sheet.names[index],
+      reading: decision.lesson(),
+      is_tentative: decision.is_tentative(),
+    })
   }
 
   Recipe { separator: sheet.separator, columns: remembered }
@@ -230,7 +246,8 @@ fn split_with(separator: Separator, lines: [Line], saved: Recipe?) -> Stage fail
 
 fn decide_columns(sheet: Frozen<Sheet>, recipe: Recipe?) -> Stage {
   decisions = List.filled_by(sheet.names.size, index => {
-    columns.decide(sheet.column(index), recipe?.reading_of(sheet.names[index]))
+    name = sheet.names[index]
+    columns.decide(sheet.column(index), recipe?.reading_of(name), is_tentative(recipe, name))
   })
 
   :reading_columns(sheet, decisions)

@@ -194,13 +194,42 @@ test "a recipe keeps every answer, even text for a column that looks like number
   reading = each(Reading.all)
   cell = each("1200", "")
   recipe = recipe_from("id;note\n{cell};x", [Answer.column(1, reading)])
-  expect recipe.columns
-    == [RecipeColumn { name: "id", reading }, RecipeColumn { name: "note", reading: :text }]
+  expect recipe.columns == [
+    RecipeColumn { name: "id", reading },
+    RecipeColumn { name: "note", reading: :text, is_tentative: true },
+  ]
 }
 
 test "a column that was answered as text stays text in the next file" {
   recipe = recipe_from("id\n1200", [Answer.column(1, :text)])
   expect begin("id\n1 200,5", recipe).first_record() == "1 200,5"
+}
+
+test "outgrown text is the first choice, and the answer is what's saved" {
+  recipe = recipe_from("id;paid\n1;pending")
+  for (cells, question) in [
+    ("1;13/04/2026", "ASK 2 text dmy"),
+    ("1;5\n2;n/a", "ASK 2 text integer"),
+    ("1;52,000\n2;61,500\n3;48,25", "ASK 2 text decimal_point decimal_comma"),
+    ("1;12.50\n2;7", "OK ready: CONFIRM will load 2 and reject 0"),
+  ] {
+    expect begin("id;paid\n{cells}", recipe).last_line() == question
+  }
+
+  answered = begin("id;paid\n1;13/04/2026", recipe).after(:column(2, :dmy))
+  expect answered.recipe() == recipe_from("id;paid\n1;13/04/2026")
+}
+
+test "keeping a recipe doesn't choose its text" {
+  recipe = recipe_from("id;paid\n1;pending")
+  kept = begin("id,paid\n2,soon", recipe).after(:recipe(:keep)).recipe()
+  expect begin("id,paid\n3,03/04/2026", kept).last_line() == "ASK 2 text dmy mdy"
+}
+
+test "text that was saved with no word on how it came about is never questioned" {
+  recipe = Recipe { separator: :tab, columns: [RecipeColumn { name: "paid", reading: :text }] }
+  later = begin("paid\n03/04/2026", recipe)
+  expect later.first_record() == "03/04/2026" and later.recipe() == recipe
 }
 
 // A later file's column, and whether the caller answers text although nothing is asked.

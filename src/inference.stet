@@ -93,6 +93,14 @@ pub fn infer(cells: [Str]) -> Verdict {
   :open(distinct_choices(none, fitting, cells))
 }
 
+// Whether a column with no recipe would be loaded just as it's written, with no question.
+pub fn leaves_as_written(cells: [Str]) -> Bool {
+  claim result
+    == (infer(cells) is :settled(reading) and every cell in cells { reading.read(cell) == cell })
+
+  infer(cells) is :settled(reading) and reading.agrees_with(:text, cells)
+}
+
 // The choices for a column that its saved reading no longer fits. Keeping that one comes first.
 pub fn choices_against(saved: Reading, cells: [Str]) -> List<Reading> {
   claim all_differ(result, cells)

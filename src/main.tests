@@ -500,6 +500,24 @@ test "text that nobody chose is questioned once it holds dates, even after a res
   })
 }
 
+test "text that one caller chose isn't reopened by another who confirms at the same time" {
+  with_server(() => {
+    table = "IMPORT bills\nid;paid\n1;pending\n.\n"
+    _ = send("bo", "{table}ANSWER 2 text\n")
+    _ = send("cy", table)
+    (chosen, inferred) = simulate(only: [], () => {
+      tasks.all(() => send("bo", "CONFIRM\n"), () => send("cy", "CONFIRM\n"))
+    })
+
+    later = last_line(import_table("bills", "id;paid / 2;03/04/2026"))
+    if chosen.starts_with("RECORD ") {
+      expect inferred.starts_with("ERR conflict ") and later.starts_with("OK ready")
+    } else {
+      expect chosen.starts_with("ERR conflict ") and later == "ASK 2 text dmy mdy"
+    }
+  })
+}
+
 test "text that was inferred from a leading zero is never questioned" {
   with_server(() => {
     confirm_table("parts", "id;bin / 007;a")

@@ -1,10 +1,11 @@
 // What a caller can rely on after any dialogue, whatever its table, recipe and answers were. These
 // lemmas join up the claims of the other modules. Nothing here runs.
 import ./dates
-import ./dialogue { Dialogue, Plan, answer_for, reading_in_use }
+import ./dialogue { Dialogue, Plan, answer_for, is_tentative, reading_in_use }
 import ./inference
 import ./numbers
 import ./readings { Kind, Reading }
+import ./recipes { Recipe }
 import ./sheets { Sheet }
 import ./waivers
 
@@ -37,6 +38,52 @@ pub proof fn readings_are_grounded(dialogue: Dialogue, plan: Plan, column: Int) 
     (none, some(kept)) => reading == kept and kept.fits(cells)
     (none, none) => inference.infer(cells) == :settled(reading)
       or (inference.infer(cells) is :open(_) and reading is :text)
+  }
+}
+
+// **Tentative text hides nothing.** It's only used unasked if, with no recipe, nothing would have
+// been asked and no cell rewritten.
+pub proof fn tentative_text_changes_nothing(dialogue: Dialogue, plan: Plan, column: Int) {
+  require dialogue.plan() == plan, 0 <= column < plan.readings.size
+  require answer_for(dialogue.answers, column + 1) is none
+  require reading_in_use(dialogue.saved, dialogue.answers, plan.sheet.names[column]) == :text
+  require is_tentative(dialogue.saved, plan.sheet.names[column])
+  require inference.infer(plan.sheet.column(column).cells) returns _  // as it did for this dialogue
+
+  spec cells = plan.sheet.column(column).cells
+  claim inference.infer(cells) is :settled(reading)
+    and every cell in cells { reading.read(cell) == cell }
+}
+
+// **Other text is never questioned,** and stays text until the caller says otherwise.
+pub proof fn firm_text_stays_text(dialogue: Dialogue, column: Int) {
+  claim if dialogue.stage is :reading_columns(sheet, decisions)
+      and 0 <= column < decisions.size
+      and answer_for(dialogue.answers, column + 1) is none
+      and reading_in_use(dialogue.saved, dialogue.answers, sheet.names[column]) == :text
+      and not is_tentative(dialogue.saved, sheet.names[column])
+      and Reading.text.fits(sheet.column(column).cells) returns _ {
+    decisions[column] is :decided(:text, _)
+  }
+}
+
+// **What's saved as tentative** is never an answer. It's text that already was, or that has just
+// been inferred from cells with no leading zero.
+pub proof fn only_unchosen_text_is_tentative(
+  dialogue: Dialogue,
+  plan: Plan,
+  recipe: Recipe,
+  column: Int,
+) {
+  require dialogue.plan() == plan, dialogue.recipe() == recipe, 0 <= column < plan.readings.size
+
+  spec name = plan.sheet.names[column]
+  spec cells = plan.sheet.column(column).cells
+  spec saved = reading_in_use(dialogue.saved, dialogue.answers, name)
+  claim recipe.is_tentative(name) == match (answer_for(dialogue.answers, column + 1), saved) {
+    (some(_), _) => false
+    (none, some(_)) => is_tentative(dialogue.saved, name)
+    (none, none) => recipe.reading_of(name) == :text and not cells.any(numbers.is_zero_padded)
   }
 }
 

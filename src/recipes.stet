@@ -9,8 +9,10 @@ fn is_recipe_name(text: Str) -> Bool {
     and text.bytes.all(c => c.is_letter() or c.is_digit() or c is '-' | '_' | '.')
 }
 
-// A column that has always been empty has no reading yet.
-pub data RecipeColumn { name: Text, reading: Reading? }
+// A column that has always been empty has no reading yet. Text is tentative if it was only
+// inferred, and not from a leading zero. Text that was saved before recipes had this field isn't
+// tentative.
+pub data RecipeColumn { name: Text, reading: Reading?, is_tentative: Bool = false }
 pub data Recipe { separator: Separator, columns: List<RecipeColumn> }
 
 // Columns are matched by name, so they can move.
@@ -21,6 +23,10 @@ pub fn Recipe.reading_of(self, name: Str) -> Reading? {
   }
 
   (try @columns.first_where(column => column.name == name)).reading
+}
+
+pub fn Recipe.is_tentative(self, name: Str) -> Bool {
+  @columns.any(column => column.name == name and column.is_tentative)
 }
 
 pub fn Recipe.has_columns(self, names: [Text]) -> Bool {

@@ -66,7 +66,7 @@ fn explain(basis: Basis) -> Text {
     :inferred(none) => "inferred"
     :inferred(some(evidence)) => "inferred: {preview(evidence.cell)} on line {evidence.line} can't be {evidence.rules_out.name}"
     :all_empty => "every cell is empty"
-    :recipe => "from the recipe"
+    :recipe(_) => "from the recipe"
     :answered => "your answer"
   }
 }
