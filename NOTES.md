@@ -1,9 +1,14 @@
 # Notes
 
 ## Open questions
-- **Whose are the recipes?** The spec has no accounts, so all callers share one set of names, and
-  anyone who can connect can use, replace or delete any recipe. There's no quota for a caller either,
-  so one can hold every connection, or all the room for large imports, or fill memory with recipes.
+- **Should a neighbor whose inferred text is outgrown count against a saved order?** We say no, since
+  it's saved as text. If `shipped` held `pending` and now has `04/25/2026`, it's asked about, but
+  `03/04/2026` beside it is still read by its saved `dmy`. The alternative is to question the recipe.
+- **Should `keep` be remembered?** We say no. A neighbor that's saved as `date` or `decimal` stays so,
+  and can put the recipe in question with every file, until `ANSWER` gives it an order or a mark.
+- **Should thin evidence add choices to a question that's asked for another reason?** We say no.
+  `03/04/26`, `05/06/26` and `15/04/26` are asked about for their century, and only day first is
+  offered, though `ANSWER` takes any reading. The alternative is to offer month first too.
 
 ## Rules that must always hold
 1. A date that could mean two different days is never resolved by a silent guess.

@@ -7,7 +7,8 @@ for the next file.
     stet build
     tmp/main --listen 127.0.0.1:7070 --data data
 
-There's no sign-in and no encryption, so listen only where you trust every caller.
+There's no sign-in and no encryption, so listen only where you trust every caller. All callers share
+the recipes, with no accounts or quotas, so anyone can use, replace or delete any of them.
 
 ## A dialogue
 Connect with any line client, such as `nc 127.0.0.1 7070`. Lines that you send are marked `>` here.
@@ -74,6 +75,9 @@ Each value comes back as a JSON string, so that nothing rounds it, or as `null` 
 The server keeps only recipes, and not records. A table can have 16 MiB, 200,000 lines, 1,000 columns
 and 2,000,000 cells. The largest take up to 5 seconds and about 350 MB, so give the server at least
 512 MB.
+
+A lone column headed `fee,EUR`, with no space, is read as two columns, and so `12,50` under it as `12`
+and `50`. `ANSWER separator tab` overrules that, and the recipe remembers it.
 
 ## Readings
 | Reading | Reads | As |

@@ -72,6 +72,13 @@ test "a recipe remembers the answer about the separator" {
   expect begin("fee, EUR\n2,75", recipe).first_record() == "2.75"
 }
 
+test "a lone column headed fee,EUR is read as two, until the caller says that tabs separate it" {
+  table = "fee,EUR\n12,50"
+  expect begin(table).first_record() == "12|50"
+  expect begin(table).after(:separator(:tab)).first_record() == "12.50"
+  expect begin(table, recipe_from(table, [Answer.separator(:tab)])).first_record() == "12.50"
+}
+
 fn Dialogue.changes(self) -> List<Text> {
   replies.status(self).lines().filter_map(line => copy try line.strip_prefix("CHANGE "))
 }
