@@ -54,6 +54,30 @@ fn import_largest(port: net.Port, name: Str, table: Str) {
   if summary != "OK loaded {seen}, rejected 0, saved recipe {name}" { panic("wrong summary") }
 }
 
+// The largest table arrives under a recipe whose every column is text that nobody chose.
+fn outgrow_text(port: net.Port, table: Str) {
+  caller = net.connect("127.0.0.1", port)
+  _ = ask(caller, "IMPORT words\n{header}{"x;".repeat(9)}x\n.\n", _ => {})
+  _ = ask(caller, "CONFIRM\n", _ => {})
+  if ask(caller, "IMPORT words\n{table}.\n", _ => {}) != "ASK 2 text dmy mdy" {
+    panic("outgrown text wasn't asked about")
+  }
+}
+
+// As many cells as a table can have, where only the last of them contradicts 999 saved marks.
+fn contradict_marks(port: net.Port) {
+  caller = net.connect("127.0.0.1", port)
+  names = List.filled_by(1_000, i => "c{i}").join(";")
+  _ = ask(caller, "IMPORT marks\n{names}\n{"1,5;".repeat(999)}\n.\n", _ => {})
+  _ = ask(caller, "CONFIRM\n", _ => {})
+
+  amounts = "1,250;".repeat(999)
+  table = "{names}\n{"{amounts}\n".repeat(1_999)}{amounts}2.5\n"
+  if ask(caller, "IMPORT marks\n{table}.\n", _ => {}) != "ASK recipe keep forget" {
+    panic("a contradicted recipe wasn't asked about")
+  }
+}
+
 fn expect_too_large(port: net.Port, table: Str) {
   reply = ask(net.connect("127.0.0.1", port), "IMPORT large\n{table}.\n", _ => {})
   if not reply.starts_with("ERR too-large ") { panic("a table over the limit wasn't refused") }
@@ -100,6 +124,8 @@ fn main() {
 
   table = header + List.filled_by(record_count, row).join("")
   _ = tasks.map_index(5, i => import_largest(port, "caller-{i}", table))
+  outgrow_text(port, table)
+  contradict_marks(port)
 
   expect_turns(port)
 
