@@ -110,7 +110,6 @@ pub proof fn waived_choices_agree(dialogue: Dialogue, plan: Plan, row: Int, colu
     prove values[column] == cells[column]
     prove waivers.fit_decided_columns(cells, decisions)
     if decisions[column] is :waived(question) {
-      prove every choice in question.choices { choice.reading.read(cells[column]) == cells[column] }
       prove every i in 0..choices.size { choices[i] == question.choices[i].reading }
     }
   }
@@ -179,6 +178,7 @@ pub proof fn evidence_is_not_outnumbered(dialogue: Dialogue, plan: Plan, column:
       >= cells.count(cell => could_be_read_two_ways(cell, reading.kind))
   }
 
+  // A waived column is text, so one that has an order or a mark was settled by inference.
   readings_are_grounded(dialogue, plan, column)
   if reading.opposite() is some(other) { settled_column_has_enough_evidence(reading, other, cells) }
 }
