@@ -132,13 +132,13 @@ runs out of memory, and they rely on Stet's libraries for CSV, dates and storage
   reading is the caller's latest answer, or else the one saved for the column's name if the recipe
   isn't forgotten, or else is inferred from its cells in every record that has the right number of
   them. If inference leaves it open and nobody answers, each choice would have loaded the same values.
-- **Dates.** If nobody chose a column's reading, a cell that could be two days is only loaded as a
-  date if another cell of that column rules out the other order. A column is never settled by
+- **Dates.** With no answer or saved reading, a cell that could be two days is only loaded as a
+  date if another cell of its column rules out the other order. A column is never settled by
   inference if a date or number reading that fits all of it would load something else, nor by
   assuming a century. A loaded date is the day that its cell's three numbers name, in the order and
   century that the reading's name says. That every spelling of a date is recognized is only tested.
-- **Evidence.** If nobody chose a column's order or mark, the cells that rule out the opposite one are
-  at least as many as those that could be two days or two amounts.
+- **Evidence.** If a column's order or mark is inferred from this table, the cells that rule out the
+  opposite one are at least as many as those that could be two days or two amounts.
 - **Identifiers.** Every reading loads a cell of digits exactly as it is, or rejects it. An inferred
   reading rejects no cell. That a code with punctuation isn't taken for a date or a number is only
   tested.
