@@ -1,14 +1,12 @@
 # Notes
 
 ## Open questions
-- **Should a neighbor whose inferred text is outgrown count against a saved order?** We say no, since
-  it's saved as text. If `shipped` held `pending` and now has `04/25/2026`, it's asked about, but
-  `03/04/2026` beside it is still read by its saved `dmy`. The alternative is to question the recipe.
-- **Should `keep` be remembered?** We say no. A neighbor that's saved as `date` or `decimal` stays so,
-  and can put the recipe in question with every file, until `ANSWER` gives it an order or a mark.
-- **Should thin evidence add choices to a question that's asked for another reason?** We say no.
-  `03/04/26`, `05/06/26` and `15/04/26` are asked about for their century, and only day first is
-  offered, though `ANSWER` takes any reading. The alternative is to offer month first too.
+- **What should `keep` do if the saved markers no longer fit the quota?** After `forget`, a column can
+  be given ten new markers, and `keep` would add its saved ones to those. We refuse that `keep` with
+  `ERR quota`, until some are removed. The alternative is to count the saved ones while they're set aside.
+- **Should a new marker put a saved order or mark in question?** We say no. If only `31/12/9999` taught
+  a recipe `dmy`, and a later import makes it a marker, `dmy` stays saved until `forget` or `ANSWER`,
+  since a recipe doesn't record its evidence. The alternative is to ask about such a column again.
 
 ## Rules that must always hold
 1. A date that could mean two different days is never resolved by a silent guess.
@@ -23,6 +21,10 @@
 9. A recipe that a neighboring column contradicts, as README.md describes, is never used until I've
    answered.
 10. Text that I chose stays text, and every recipe that I've already saved still opens.
+11. A cell with something in it only loads as `null` if I said that this very text means "no value" in
+    that column, now or in its recipe.
+12. A table with my markers loads the same values as it would with those cells empty, given the same
+    answers. A marker is never evidence for an order or a mark.
 
 ## Other rules
 - The first line that isn't empty is always the header. A blank or repeated name gets its column's
@@ -44,6 +46,8 @@
   are dates, or are numbers. Otherwise it's text. So is a column whose numbers are all plain digits,
   if any has a leading zero.
 - A column of dates is asked about if it would rewrite a cell whose year has a leading zero.
+- Thin evidence adds no choices to a question that's asked for another reason. `03/04/26`, `05/06/26`
+  and `15/04/26` are asked about for their century, and only day first is offered.
 - A column that has outgrown its saved reading is offered that one first, and then each other outcome
   that it would be offered, or settled on, with no recipe. So thin evidence gets both orders or marks.
 - A recipe only learns an order or a mark that its file showed or the caller chose, and learns nothing
@@ -53,11 +57,25 @@
 - The whole recipe is questioned if the separator or the column names change, or if a column turns to
   the opposite order or mark while another would go on using a saved one. A date such as `04/25/26`
   shows its order, even to a recipe that expects four-digit years.
-- An answer about the separator or the recipe discards the answers about columns. One about the
-  separator also discards `keep`, but `forget` holds until the caller says `keep`.
+- A neighbor that's saved as inferred text counts against a saved order or mark once that text is
+  outgrown.
+- `keep` isn't remembered. A neighbor that's saved as `date` or `decimal` can put the recipe in question
+  with every file, until `ANSWER` gives it an order or a mark.
+- An answer about the separator or the recipe discards the answers about columns, even if it was a
+  decision about a marker that raised the question. One about the separator also discards `keep` and
+  this import's decisions about markers, but `forget` holds until the caller says `keep`.
+- A recipe is judged with its saved markers empty. A candidate that's undecided is an ordinary cell,
+  both there and in the list of columns that comes before the question about it.
+- The question about a candidate shows the first three records that have it in a column that's asked
+  about. The reply to `ANSWER missing` is like the reply to `MISSING`.
+- The text of `MISSING` is taken as it's typed, so quotes are part of it. A saved marker that `no` has
+  removed isn't brought back by `keep`. What `forget` has set aside is gone once `CONFIRM` succeeds.
+- Markers play no part in finding the separator. In a table of one column, a marker loads as `null`,
+  though an empty line is rejected.
 - `CONFIRM` gets `ERR conflict` if someone else has changed or deleted the recipe since the table
   arrived, unless they saved the same one. Text that's open to question isn't the same as text that
   isn't. No record is sent before the recipe is on disk.
+- A command can have 1,024 bytes. A longer one gets `ERR too-large`, and closes the connection.
 - A new `IMPORT` ends the one that was open, even if its table is refused.
 - A recipe's name has 1 to 64 ASCII letters, digits, `-`, `_` or `.`. The server holds 10,000 recipes.
 - Large imports share half of the memory limit. One that finds no room in 60 seconds gets `ERR busy`.
