@@ -119,8 +119,9 @@ it, which is when all of these are so:
 - A column would go on using its saved order, and has a cell that the opposite order would load as
   another day.
 - None of that column's cells fits only its saved order.
-- Another column, which is saved neither with an order nor as text, has a cell that only fits the
-  opposite order, with a year of either length. A `CHANGE` line names that column, cell and line.
+- Another column has a cell that only fits the opposite order, with a year of either length. A
+  `CHANGE` line names that column, cell and line.
+- That other column isn't saved with an order, nor as text that still fits.
 
 The same goes for marks.
 

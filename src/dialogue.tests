@@ -173,6 +173,25 @@ test "whatever a neighbor is saved as, it can contradict a mark, unless that's a
   expect is_doubted([saved, neighbor], ["1,250;{against}"]) == not is_excused
 }
 
+test "a neighbor that's saved as text only contradicts an order or a mark once it's outgrown" {
+  (shown, ambiguous, against) =
+    each(("13/04/2026", "03/04/2026", "04/25/2026"), ("12,50", "1,250", "1,237.50"))
+  first = "a;b\n{shown};pending"
+  later = "a;b\n{ambiguous};{against}"
+  ready = "OK ready: CONFIRM will load 1 and reject 0"
+  expect begin(later, recipe_from(first)).last_line() == "ASK recipe keep forget"
+  expect begin(later, recipe_from(first, [Answer.column(2, :text)])).last_line() == ready
+  expect begin(later, recipe_from("a;b\n{shown};007")).last_line() == ready
+  expect begin("a;b\n{ambiguous};{shown}", recipe_from(first))
+    .last_line()
+    .starts_with("ASK 2 text ")
+}
+
+test "text isn't outgrown by amounts that would be loaded as they're written, so it contradicts nothing" {
+  expect begin("a;b\n1,250;237.50", recipe_from("a;b\n12,50;pending")).first_record()
+    == "1.250|237.50"
+}
+
 test "a neighbor only matters to a column that has nothing but the recipe to go on" {
   expect not is_doubted([:dmy, none], ["05/05/2026;04/25/2026", "2026-03-04;", ";"])
   expect not is_doubted([:dmy, none], ["03/04/2026;04/25/2026", "n/a;"])

@@ -1,5 +1,6 @@
 // Finds the signs that a table no longer comes from the export that its recipe describes. Then even
 // a column that fits the recipe may have changed its meaning, as 03/04/2026 can without showing it.
+import ./inference
 import ./readings { Reading }
 import ./recipes { Recipe }
 import ./sheets { Separator, Sheet }
@@ -79,15 +80,27 @@ spec fn is_taken_on_trust(saved: Reading, cells: [Str]) -> Bool {
     and any cell in cells { other.read(cell) != saved.read(cell) }
 }
 
-// A column that's saved as text, or with an order or a mark of its own, says nothing about
-// another's.
+// A column that's saved with an order or a mark of its own says nothing about another's. Nor does
+// one that's saved as text, until it has outgrown that.
 spec fn speaks_against(saved: Reading, recipe: Recipe, sheet: Sheet, index: Int) -> Bool {
   0 <= index < sheet.names.size
     and not (recipe.reading_of(sheet.names[index]) is some(own)
-      and (own is :text
-        or (own.order() is not none and saved.order() is not none)
+      and ((own.order() is not none and saved.order() is not none)
         or (own.mark() is not none and saved.mark() is not none)))
-    and any cell in sheet.column(index).cells { is_turned(cell, saved) }
+    and (any cell in sheet.column(index).cells { is_turned(cell, saved) })
+    and (recipe.reading_of(sheet.names[index]) != :text
+      or (recipe.is_tentative(sheet.names[index]) and has_outgrown_text(sheet, index)))
+}
+
+spec fn has_outgrown_text(sheet: Sheet, index: Int) -> Bool {
+  0 <= index < sheet.names.size and not inference.leaves_as_written(sheet.column(index).cells)
+}
+
+// Whether `outgrown` is right about each column that it has an answer for.
+spec fn is_right_so_far(outgrown: [Bool?], sheet: Sheet) -> Bool {
+  outgrown.size == sheet.names.size and every i in 0..outgrown.size {
+    if outgrown[i] is some(known) { known == has_outgrown_text(sheet, i) }
+  }
 }
 
 spec fn has_contradiction(recipe: Recipe, sheet: Sheet) -> Bool {
@@ -157,7 +170,9 @@ fn contradictions(recipe: Recipe, sheet: Sheet) -> List<Change> {
   claim result.is_empty() == not has_contradiction(recipe, sheet)
 
   var found = List<Change>(), searched = List<Reading>()
+  var outgrown: List<Bool?> = List.filled(sheet.names.size, none)
   for index, name in sheet.names {
+    invariant is_right_so_far(outgrown, sheet)
     invariant found.is_empty() == every i in 0..index { not is_contradicted(recipe, sheet, i) }
     invariant if found.is_empty() {
       every saved in searched { not has_neighbor_against(saved, recipe, sheet) }
@@ -172,36 +187,47 @@ fn contradictions(recipe: Recipe, sheet: Sheet) -> List<Change> {
         and opposite.fits(cells)
         and saved.fits(cells) {
       searched.push(saved)
-      found.append(neighbors_against(name, saved, recipe, sheet))
+      found.append(neighbors_against(name, saved, recipe, sheet, edit outgrown))
     }
   }
 
   found
 }
 
+// Inferring a column is slow, so `outgrown` remembers which have been found to outgrow their text.
 fn neighbors_against(
   doubted_name: Str,
   doubted: Reading,
   recipe: Recipe,
   sheet: Sheet,
+  edit outgrown: List<Bool?>,
 ) -> List<Change> {
   require doubted.opposite() is not none
+  proved require is_right_so_far(outgrown, sheet)
+  claim is_right_so_far(outgrown, sheet)
   claim result.is_empty() == not has_neighbor_against(doubted, recipe, sheet)
 
   var found = List<Change>()
   for index, name in sheet.names {
+    invariant is_right_so_far(outgrown, sheet)
     invariant found.is_empty()
       == every i in 0..index { not speaks_against(doubted, recipe, sheet, i) }
 
-    if recipe.reading_of(name) is some(own)
-        and (own is :text or (own.kind == doubted.kind and own.opposite() is not none)) {
-      continue
-    }
+    saved = recipe.reading_of(name)
+    if saved == :text and not recipe.is_tentative(name) { continue }
+    if saved is some(own) and own.kind == doubted.kind and own.opposite() is not none { continue }
 
     column = sheet.column(index)
-    if column.cells.find_where(cell => contradicts(cell, doubted)) is some(row) {
-      found.push(:contradiction(name, column.lines[row], column.cells[row], doubted_name, doubted))
+    row = column.cells.find_where(cell => contradicts(cell, doubted)) else continue
+    if saved == :text {
+      if outgrown[index] is none {
+        outgrown[index] = not inference.leaves_as_written(column.cells)
+      }
+
+      if outgrown[index] == false { continue }
     }
+
+    found.push(:contradiction(name, column.lines[row], column.cells[row], doubted_name, doubted))
   }
 
   found

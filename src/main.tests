@@ -481,6 +481,19 @@ test "a saved mark is questioned if a column of whole numbers shows the opposite
   })
 }
 
+test "a saved order is questioned if a neighbor outgrows its text and shows the opposite one" {
+  with_server(() => {
+    confirm_table("late", "ordered;shipped / 13/04/2026;pending")
+    table = "ordered;shipped / 03/04/2026;04/25/2026"
+    reply = import_table("late", table)
+    expect last_line(reply) == "ASK recipe keep forget"
+    expect reply.lines()[1].starts_with(`CHANGE column "shipped" has "04/25/2026" on line 2,`)
+
+    expect last_line(import_table("late", "{table} / 05/06/2026;pending / 07/08/2026;pending"))
+      == "OK ready: CONFIRM will load 3 and reject 0"
+  })
+}
+
 test "text that nobody chose is questioned once it holds dates, even after a restart" {
   with_server(() => {
     confirm_table("bills", "id;paid / 1;pending")
