@@ -61,6 +61,7 @@ The next `IMPORT orders` uses that recipe, and asks nothing while it fits. This 
 | `ANSWER 2 dmy` | Gives a column any reading, whether or not it was asked about |
 | `ANSWER separator semicolon` | Or `comma`, `tab` or `bar` |
 | `ANSWER recipe keep` | Or `forget`, to infer every column again |
+| `MISSING 2 yes not set` | Says that the rest of the line means "no value" in column 2, or with `no` that it doesn't. `all` stands for every column |
 | `STATUS` | Lists the columns, and repeats the question |
 | `CONFIRM` | Saves the recipe, returns the records and ends the import |
 | `RECIPES`, `RECIPE name`, `DELETE name` | Lists, shows or deletes saved recipes |
@@ -71,10 +72,10 @@ the connection after a line that isn't a command, a malformed `IMPORT`, or a tab
 bytes or lines, so that the rest of a table isn't run as commands.
 
 A table is UTF-8 with a header, quoted as CSV is. Its lines are numbered from 1, counting the header.
-Each value comes back as a JSON string, so that nothing rounds it, or as `null` if the cell is empty.
-The server keeps only recipes, and not records. A table can have 16 MiB, 200,000 lines, 1,000 columns
-and 2,000,000 cells. The largest take up to 5 seconds and about 350 MB, so give the server at least
-512 MB.
+Each value comes back as a JSON string, so that nothing rounds it, or as `null` if the cell is empty
+or is a marker. The server keeps only recipes, and not records. A table can have 16 MiB, 200,000 lines,
+1,000 columns and 2,000,000 cells. The largest take up to 5 seconds and about 350 MB, so give the
+server at least 512 MB.
 
 A lone column headed `fee,EUR`, with no space, is read as two columns, and so `12,50` under it as `12`
 and `50`. `ANSWER separator tab` overrules that, and the recipe remembers it.
@@ -103,6 +104,24 @@ names a cell that shows why. A saved reading that fits isn't put to this count.
 
 No count can always be right. A column with just `52,000` and a mistyped `48,25` is a tie, so it loads
 as 52.000 and 48.25, and its recipe learns the decimal comma. `ANSWER` overrules that.
+
+## Markers
+A marker is a text that you've said means "no value" in one column. It matches a whole cell exactly,
+case included, after unquoting and trimming, and never the header. A matching cell counts as empty in
+every rule about columns and recipes, and loads as `null` under any reading. Rejected rows still show
+what was written.
+
+The usual candidates are `NULL`, `null`, `\N`, `NA`, `N/A`, `n/a`, `#N/A`, `NaN`, `nan`, `None` and `-`.
+
+`MISSING` decides any text of 1 to 64 bytes, even a date or a number, whether or not the table has it.
+A column can have ten markers beyond the candidates, and the next gets `ERR quota`. `no` overrules a
+candidate, and just removes any other marker. The latest decision wins. While the separator or the
+recipe is in question, `MISSING` gets `ERR topic`. The list of columns ends with a line for each
+decision, such as `MISSING 2 yes "NULL"`.
+
+After each decision, your answers about columns stand, and the other columns are decided afresh. So is
+the recipe, unless you've answered about it. An answer about the separator discards this import's
+decisions.
 
 ## Recipes
 A column is asked about when its saved reading stops fitting, with that reading as the first choice.

@@ -2,16 +2,23 @@
 import ./columns { Decision }
 import ./drift
 import ./loading
+import ./markers { Ruling, Scope }
 import ./readings { Reading }
 import ./recipes { Recipe, RecipeColumn, RecipeName }
 import ./separators
 import ./sheets { Line, Separator, Sheet, TableError }
 import ./waivers
 
+// In the sheet, every marker has been emptied.
 pub type Stage =
   | choosing_separator(separators.Question)
   | doubting_recipe(sheet: Frozen<Sheet>, changes: List<drift.Change>)
   | reading_columns(sheet: Frozen<Sheet>, decisions: List<Decision>)
+
+table Stage.sheet(self) -> Frozen<Sheet>? {
+  :choosing_separator(_)                                   => none
+  :doubting_recipe(sheet, _) or :reading_columns(sheet, _) => sheet
+}
 
 // The large parts are frozen, so that a dialogue is cheap to pass to another thread and back.
 pub type Dialogue {
@@ -19,14 +26,17 @@ pub type Dialogue {
   pub readonly saved: Recipe?,  // The recipe of that name, as it was when the table arrived.
   pub readonly lines: Frozen<List<Line>>,
   pub readonly stage: Stage,
-  is_recipe_forgotten: Bool = false,
+  pub readonly rulings: List<List<Ruling>>,  // for each column, once the table is split
+  recipe_choice: RecipeChoice? = none,
   pub readonly answers: ProofOnly<List<Answer>> = proof_only([]),  // all that have been accepted
 }
-  claim @is_recipe_forgotten == (recipe_answer(@answers) == :forget)
+  claim @recipe_choice == recipe_answer(@answers)
 
-  // **The sheet is the table that was sent.**
-  claim if @stage is :doubting_recipe(sheet, _) | :reading_columns(sheet, _) {
-    Sheet(@lines.value, sheet.separator) returns split and split == sheet.value
+  // **The sheet is the table that was sent,** with its markers emptied.
+  claim if @stage.sheet() is some(sheet) {
+    @rulings.size == sheet.names.size
+      and Sheet(@lines.value, sheet.separator) returns written
+      and written.without_markers(@rulings) == sheet.value
   }
 
   // **Each column is decided by its own answer,** or else by its own cells and saved reading.
@@ -58,8 +68,11 @@ pub type Dialogue {
 
 // The latest answer about a column, unless one about the separator or the recipe came after it.
 pub spec fn answer_for(answers: [Answer], number: Int) -> Reading? {
-  some(:column(about, reading)) = answers.last() else return none
-  if about == number { reading } else { answer_for(answers[..answers.size - 1], number) }
+  match answers.last() {
+    some(:column(about, reading)) if about == number => reading
+    some(:separator(_) | :recipe(_)) | none => none
+    else => answer_for(answers[..answers.size - 1], number)
+  }
 }
 
 // The latest answer about the recipe. One about the separator undoes `keep`, which was said of
@@ -67,9 +80,9 @@ pub spec fn answer_for(answers: [Answer], number: Int) -> Reading? {
 pub spec fn recipe_answer(answers: [Answer]) -> RecipeChoice? {
   match answers.last() {
     some(:recipe(choice)) => choice
-    some(:column(_, _)) => recipe_answer(answers[..answers.size - 1])
     some(:separator(_)) if recipe_answer(answers[..answers.size - 1]) == :forget => :forget
     some(:separator(_)) | none => none
+    else => recipe_answer(answers[..answers.size - 1])
   }
 }
 
@@ -86,12 +99,7 @@ pub fn is_tentative(saved: Recipe?, name: Str) -> Bool {
   saved is some(recipe) and recipe.is_tentative(name)
 }
 
-spec fn Dialogue.separator(self) -> Separator? {
-  match @stage {
-    :choosing_separator(_) => none
-    :doubting_recipe(sheet, _) | :reading_columns(sheet, _) => sheet.separator
-  }
-}
+spec fn Dialogue.separator(self) -> Separator? { @stage.sheet()?.separator }
 
 pub fn Dialogue.new(name: RecipeName, saved: Recipe?, lines: Frozen<List<Line>>) -> Dialogue
     fails TableError {
@@ -102,12 +110,19 @@ pub fn Dialogue.new(name: RecipeName, saved: Recipe?, lines: Frozen<List<Line>>)
       and result.answers.size == 0
   }
 
-  stage: Stage = match separators.decide(lines.value, saved) {
-    :decided(separator) => split_with(separator, lines.value, saved)
-    :asking(question) => :choosing_separator(question)
+  match separators.decide(lines.value, saved) {
+    :decided(separator) => {
+      (stage, rulings) = split_with(separator, lines.value, saved, none)
+      Dialogue { name, saved, lines, stage, rulings }
+    }
+    :asking(question) => Dialogue {
+      name,
+      saved,
+      lines,
+      stage: :choosing_separator(question),
+      rulings: [],
+    }
   }
-
-  Dialogue { name, saved, lines, stage }
 }
 
 // Columns are numbered from 1.
@@ -115,14 +130,17 @@ pub type Answer =
   | separator(Separator)
   | recipe(RecipeChoice)
   | column(number: Int, reading: Reading)
+  | ruling(Scope, Ruling)
 
 pub type RecipeChoice = keep | forget
 
 pub data NoSuchTopic {}
+pub data TooManyMarkers {}
 
 // Returns the dialogue after an answer, which may also overrule something that wasn't asked.
 // An answer about the separator or the recipe starts the columns' questions again.
-pub fn Dialogue.after(self, answer: Answer) -> Dialogue fails TableError | NoSuchTopic {
+pub fn Dialogue.after(self, answer: Answer) -> Dialogue
+    fails TableError | NoSuchTopic | TooManyMarkers {
   claim if succeeds {
     result.name == @name
       and result.saved == @saved
@@ -142,16 +160,17 @@ pub fn Dialogue.after(self, answer: Answer) -> Dialogue fails TableError | NoSuc
   var next = copy self
   next.answers = proof_only(@answers + [answer])
   match answer {
-    :separator(separator) => next.stage = split_with(separator, @lines.value, @recipe_in_use())
+    :separator(separator) => {
+      if @recipe_choice == :keep { next.recipe_choice = none }
+      (stage, rulings) = split_with(separator, @lines.value, @saved, next.recipe_choice)
+      next.stage = stage
+      next.rulings = rulings
+    }
     :recipe(choice) => {
       if @saved is none { fail NoSuchTopic {} }
-      sheet = match @stage {
-        :choosing_separator(_) => fail NoSuchTopic {}
-        :doubting_recipe(split, _) | :reading_columns(split, _) => split
-      }
-
-      next.is_recipe_forgotten = choice is :forget
-      next.stage = decide_columns(sheet, if choice is :keep { @saved } else { none })
+      sheet = @stage.sheet() else fail NoSuchTopic {}
+      next.recipe_choice = choice
+      next.stage = judge(sheet, @saved, choice, [])
     }
     :column(number, reading) => {
       :reading_columns(sheet, decisions) = @stage else fail NoSuchTopic {}
@@ -160,13 +179,27 @@ pub fn Dialogue.after(self, answer: Answer) -> Dialogue fails TableError | NoSuc
       answered[number - 1] = :decided(reading, :answered)
       next.stage = :reading_columns(sheet, waivers.review(sheet.value, answered))
     }
+    :ruling(scope, ruling) => {
+      :reading_columns(sheet, decisions) = @stage else fail NoSuchTopic {}
+      if scope is :columns(numbers) and not numbers.all(number => 1 <= number <= decisions.size) {
+        fail NoSuchTopic {}
+      }
+
+      next.rulings = markers.after(@rulings, scope, ruling)
+      next.stage = judge(@sheet_under(next.rulings, sheet), @saved, @recipe_choice, decisions)
+    }
   }
 
   next
 }
 
-fn Dialogue.recipe_in_use(self) -> Recipe? {
-  if @is_recipe_forgotten { none } else { @saved }
+// The sheet as it would be under other rulings. The table is split again, since keeping a second
+// sheet with the markers still in it would double an import's memory.
+fn Dialogue.sheet_under(self, rulings: [List<Ruling>], current: Frozen<Sheet>) -> Frozen<Sheet>
+    fails TableError | TooManyMarkers {
+  if rulings.any(column => markers.is_over_quota(column)) { fail TooManyMarkers {} }
+  if rulings == @rulings { return current }
+  Frozen.of(Sheet(@lines.value, current.separator).without_markers(rulings))
 }
 
 // All that's needed to load a table. `readings` has one for each column.
@@ -233,22 +266,40 @@ pub fn Dialogue.recipe(self) -> Recipe? {
 
 pub fn Plan.load(self) -> List<loading.Entry> { loading.load(@sheet.value, @readings) }
 
-fn split_with(separator: Separator, lines: [Line], saved: Recipe?) -> Stage fails TableError {
+fn split_with(
+  separator: Separator,
+  lines: [Line],
+  saved: Recipe?,
+  choice: RecipeChoice?,
+) -> (Stage, List<List<Ruling>>) fails TableError {
   sheet = Frozen.of(Sheet(lines, separator))
-  changes: List<drift.Change> = if saved is some(recipe) {
-    drift.changes(recipe, sheet.value)
-  } else {
-    []
-  }
-
-  if changes.is_empty() { decide_columns(sheet, saved) } else { :doubting_recipe(sheet, changes) }
+  (judge(sheet, saved, choice, []), List.filled(sheet.names.size, List<Ruling>()))
 }
 
-fn decide_columns(sheet: Frozen<Sheet>, recipe: Recipe?) -> Stage {
-  decisions = List.filled_by(sheet.names.size, index => {
+// Judges the recipe, unless the caller has answered about it, and then the columns. Of the
+// `earlier` decisions, the caller's answers stand.
+fn judge(
+  sheet: Frozen<Sheet>,
+  saved: Recipe?,
+  choice: RecipeChoice?,
+  earlier: [Decision],
+) -> Stage {
+  if saved is some(recipe) and choice is none {
+    changes = drift.changes(recipe, sheet.value)
+    if not changes.is_empty() { return :doubting_recipe(sheet, changes) }
+  }
+
+  decisions = decide_columns(sheet.value, if choice == :forget { none } else { saved }, earlier)
+  :reading_columns(sheet, waivers.review(sheet.value, decisions))
+}
+
+fn decide_columns(sheet: Sheet, recipe: Recipe?, earlier: [Decision]) -> List<Decision> {
+  List.filled_by(sheet.names.size, index => {
+    if earlier.get(index) is some(:decided(reading, :answered)) {
+      return Decision.decided(reading, :answered)
+    }
+
     name = sheet.names[index]
     columns.decide(sheet.column(index), recipe?.reading_of(name), is_tentative(recipe, name))
   })
-
-  :reading_columns(sheet, decisions)
 }

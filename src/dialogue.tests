@@ -1,3 +1,4 @@
+import ./protocol
 import ./replies
 import ./samples { Cell, lines_of }
 
@@ -341,4 +342,57 @@ test "a question isn't waived if one record that's loaded depends on it, or its 
     == "ASK 2 dmy mdy text"
   expect begin(with_totals, recipe_from("id;count\n1;5")).after(:column(1, :integer)).last_line()
     == "ASK 2 integer text"
+}
+
+// ## Markers
+
+fn Dialogue.after_command(self, line: Str) -> Dialogue {
+  :answer(answer) = protocol.parse(line) else panic("that's not an answer")
+  @after(answer)
+}
+
+fn Dialogue.ruling_lines(self) -> List<Text> {
+  replies.status(self).lines().filter_map(line => copy try line.strip_prefix("MISSING "))
+}
+
+test "the latest decision wins, and a no is only kept for a candidate" {
+  marked = begin("a;b\n?;?").after_command("MISSING all yes ?").after_command("MISSING all yes NA")
+  changed = marked.after_command("MISSING 1 no ?").after_command("MISSING 2 no NA")
+  expect marked.first_record() == "|" and changed.first_record() == "?|"
+  expect changed.ruling_lines() == [`1 yes "NA"`, `2 yes "?"`, `2 no "NA"`]
+}
+
+test "the quota counts neither the candidates, nor a marker that's repeated or removed" {
+  var full = begin("a;b\nx;y")
+  for n in 1..=10 { full = full.after_command("MISSING 1 yes m{n}") }
+  for candidate in markers.candidates { full = full.after_command("MISSING 1 yes {candidate}") }
+  expect full.after_command("MISSING 1 yes x") fails TooManyMarkers {}
+  expect full.after_command("MISSING 1 yes m1").ruling_lines() == full.ruling_lines()
+  expect full.after_command("MISSING 1 no x").ruling_lines() == full.ruling_lines()
+  expect full.after_command("MISSING 2 yes y").first_record() == "x|"
+  expect full.after_command("MISSING 1 no m1").after_command("MISSING 1 yes x").first_record()
+    == "|y"
+}
+
+test "a decision can put the recipe in question, unless the caller has answered about it" {
+  begun = begin("a;b\n03/04/2026;04/25/2026\n31/12/9999;", recipe_from("a;b\n13/04/2026;"))
+  expect begun.first_record() == "2026-04-03|2026-04-25"
+
+  doubting = begun.after_command("MISSING 1 yes 31/12/9999")
+  expect doubting.last_line() == "ASK recipe keep forget"
+  expect doubting.after_command("MISSING 1 no 31/12/9999") fails NoSuchTopic {}
+  expect begun.after(:recipe(:keep)).after_command("MISSING 1 yes 31/12/9999").first_record()
+    == "2026-04-03|2026-04-25"
+}
+
+test "an answer about the separator discards the decisions, and one about the recipe doesn't" {
+  marked = begin("a;b\n?;y", recipe_from("a;b\nx;y")).after_command("MISSING 1 yes ?")
+  expect marked.after(:recipe(each(RecipeChoice.all))).first_record() == "|y"
+  expect marked.after(:separator(:semicolon)).first_record() == "?|y"
+}
+
+test "a waived question stays so after a decision, until its record is no longer rejected" {
+  answered = begin("id;count\n1;5\n2;6\nTotal;some").after(:column(1, :integer))
+  expect answered.after_command("MISSING 1 yes ?").last_line() == answered.last_line()
+  expect answered.after_command("MISSING 1 yes Total").last_line() == "ASK 2 integer text"
 }

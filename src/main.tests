@@ -544,6 +544,91 @@ test "text that was inferred from a leading zero is never questioned" {
   })
 }
 
+// ## Markers
+
+// Sends one command, and returns the last line of its reply.
+fn say(command: Str) -> Text { last_line(send("ann", "{command}\n")) }
+
+fn lines_with(word: Str, reply: Str) -> List<Text> {
+  reply.lines().map(line => copy line).filter(line => line.starts_with("{word} "))
+}
+
+test "a date or a number can be a marker, which is then no evidence for an order" {
+  with_server(() => {
+    reply = import_table("terms", "ends;fee / 31/12/9999;-999 / 03/04/2026;-9990")
+    expect reply.contains(`COLUMN 1 "ends" dmy `) and last_line(reply).starts_with("OK ready")
+    question = send("ann", "MISSING 1 yes 31/12/9999\n")
+    expect question.starts_with("QUESTION ") and last_line(question) == "ASK 1 dmy mdy text"
+
+    _ = say("ANSWER 1 mdy")
+    expect send("ann", "MISSING all yes -999\n").lines()[1..] == [
+      `COLUMN 1 "ends" mdy (your answer)`,
+      `COLUMN 2 "fee" integer (inferred)`,
+      `MISSING 1 yes "-999"`,
+      `MISSING 1 yes "31/12/9999"`,
+      `MISSING 2 yes "-999"`,
+      "OK ready: CONFIRM will load 2 and reject 0",
+    ]
+    expect confirmed_records()
+      == [`RECORD 2 {"ends":null,"fee":null}`, `RECORD 3 {"ends":"2026-03-04","fee":"-9990"}`]
+  })
+}
+
+test "a marker matches whole cells exactly, and a command that's refused changes nothing" {
+  with_server(() => {
+    expect last_line(import_table("odd", "a;b / x;not set / NULL / y;Not set"))
+      .starts_with("OK ready")
+    expect say("MISSING 3 yes x").starts_with("ERR topic ")
+    expect say("MISSING 2 yes").starts_with("ERR usage ")
+    expect say("MISSING 2 yes {"x".repeat(65)}").starts_with("ERR usage ")
+    expect say("MISSING 2 yes not set").starts_with("OK ready")
+    for n in 1..=9 { expect say("MISSING 2 yes m{n}").starts_with("OK ready") }
+
+    before = send("ann", "STATUS\n")
+    expect say("MISSING all yes x").starts_with("ERR quota ")
+    expect send("ann", "STATUS\n") == before
+    expect confirmed_records() == [
+      `RECORD 2 {"a":"x","b":null}`,
+      `REJECT 3 {"reason":"it has 1 cell, and the header has 2","text":"NULL"}`,
+      `RECORD 4 {"a":"y","b":"Not set"}`,
+    ]
+  })
+}
+
+test "MISSING takes the rest of its line as it's typed, and needs a column" {
+  with_server(() => {
+    expect send("ann", "HELP\n").contains("HELP MISSING ")
+    expect say("MISSING 1 yes x").starts_with("ERR no-import ")
+    _ = import_table("t", "name;fee, EUR / Ann;1,50")
+    expect say("MISSING all yes x").starts_with("ERR topic ")
+
+    _ = say("ANSWER separator semicolon")
+    expect say("MISSING 0 yes x").starts_with("ERR topic ")
+    for rest in ["", "1", "1 x", "1 maybe x", "-1 yes x", "name yes x", "1 yes {"é".repeat(33)}"] {
+      expect say("MISSING {rest}").starts_with("ERR usage ")
+    }
+
+    _ = say("MISSING 1 yes {"é".repeat(32)}")
+    expect lines_with("MISSING", send("ann", " missing  ALL\tYes  yes \t \"no\" \r\n")) == [
+      `MISSING 1 yes "yes \t \"no\""`,
+      "MISSING 1 yes \"{"é".repeat(32)}\"",
+      `MISSING 2 yes "yes \t \"no\""`,
+    ]
+  })
+}
+
+test "a marker is matched unquoted and trimmed, is never the header, and shows in a rejected row" {
+  with_server(() => {
+    _ = import_table("t", `?;n / " ? ";1 / ??;2 / ?;x`)
+    _ = send("ann", "ANSWER 1 text\nANSWER 2 integer\nMISSING 1 yes ?\n")
+    expect confirmed_records() == [
+      `RECORD 2 {"?":null,"n":"1"}`,
+      `RECORD 3 {"?":"??","n":"2"}`,
+      `REJECT 4 {"reason":"column 2 (n) can't be read as integer","text":"?;x"}`,
+    ]
+  })
+}
+
 // ## Shared recipes, against a plain model
 
 type Caller = ann | bo

@@ -1,5 +1,6 @@
 // Parses a line into a command. README.md lists the commands.
 import ./dialogue { Answer, RecipeChoice }
+import ./markers { MarkerText, Ruling, Scope }
 import ./readings { Reading }
 import ./recipes { RecipeName }
 import ./sheets { Separator }
@@ -25,6 +26,7 @@ pub fn parse(line: [u8]) -> Command fails BadLine {
   match (verb[..], words[1..]) {
     ("IMPORT", rest) => parse_import(rest) else fail BadLine.syntax
     ("ANSWER", [topic, choice]) => :answer(parse_answer(topic, choice) else fail BadLine.usage)
+    ("MISSING", _) => :answer(parse_ruling(text) else fail BadLine.usage)
     ("STATUS", []) => :status
     ("CONFIRM", []) => :confirm
     ("RECIPES", []) => :list_recipes
@@ -52,4 +54,27 @@ fn parse_answer(topic: Str, choice: Str) -> Answer? {
   if topic.equals_no_case_ascii("separator") { return :separator(try Separator.from_name(name)) }
   if topic.equals_no_case_ascii("recipe") { return :recipe(try RecipeChoice.from_name(name)) }
   :column(try topic.parse_digits(10), try Reading.from_name(name))
+}
+
+// The marker is the rest of the line, so the spaces inside it are kept as they are.
+fn parse_ruling(line: Str) -> Answer? {
+  [verb, column, choice, _, ..] = line.words().list() else return none
+  var rest = line.trim()
+  for word in [verb, column, choice] { rest = rest[word.size..].trim() }
+
+  scope: Scope = if column.equals_no_case_ascii("all") {
+    :all
+  } else {
+    :columns([try column.parse_digits(10)])
+  }
+
+  :ruling(scope, Ruling { text: try MarkerText.of(rest), is_marker: try parse_yes_or_no(choice) })
+}
+
+fn parse_yes_or_no(word: Str) -> Bool? {
+  match word.lower_ascii()[..] {
+    "yes" => true
+    "no" => false
+    else => none
+  }
 }

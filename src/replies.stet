@@ -5,6 +5,7 @@ import ./columns { Basis, Decision, Example }
 import ./dialogue { Answer, Dialogue, Plan }
 import ./drift { Change }
 import ./loading { Entry }
+import ./markers { Ruling }
 import ./protocol
 import ./readings { Reading }
 import ./recipes { Recipe, RecipeName }
@@ -22,14 +23,15 @@ pub fn status(dialogue: Dialogue) -> Text {
     :doubting_recipe(_, changes) => recipe_question(changes)
     :reading_columns(sheet, decisions) => {
       question = next_question(sheet.value, decisions, dialogue.lines.value)
-      overview(sheet.value, decisions) + (question else ready(dialogue))
+      overview(sheet.value, decisions, dialogue.rulings) + (question else ready(dialogue))
     }
   }
 }
 
-// Asks the next question. The columns are only listed again if they're new, or are all decided.
+// Asks the next question. The columns are only listed again after an answer about the separator or
+// the recipe, or once they're all decided.
 pub fn after_answer(answer: Answer, dialogue: Dialogue) -> Text {
-  if answer is :column(_, _)
+  if answer is :column(_, _) | :ruling(_, _)
       and dialogue.stage is :reading_columns(sheet, decisions)
       and next_question(sheet.value, decisions, dialogue.lines.value) is some(question) {
     return question
@@ -38,7 +40,7 @@ pub fn after_answer(answer: Answer, dialogue: Dialogue) -> Text {
   status(dialogue)
 }
 
-fn overview(sheet: Sheet, decisions: [Decision]) -> Text {
+fn overview(sheet: Sheet, decisions: [Decision], rulings: [List<Ruling>]) -> Text {
   var out = "TABLE {sheet.records.size.with_noun("record", "records")}, "
     + "separated by {sheet.separator.name}\n"
   for index, decision in decisions {
@@ -49,6 +51,19 @@ fn overview(sheet: Sheet, decisions: [Decision]) -> Text {
       :asking(question) => {
         out.add("open ({question.choices.map(choice => choice.reading.name).join(" or ")})\n")
       }
+    }
+  }
+
+  out + ruling_lines(rulings)
+}
+
+fn ruling_lines(columns: [List<Ruling>]) -> Text {
+  var out = ""
+  for index, rulings in columns {
+    for ruling in rulings {
+      out.add(
+        "MISSING {index + 1} {if ruling.is_marker { "yes" } else { "no" }} {quote(ruling.text)}\n"
+      )
     }
   }
 
@@ -211,6 +226,7 @@ pub fn help() -> Text {
     HELP ANSWER column-number reading
     HELP ANSWER separator comma|semicolon|tab|bar
     HELP ANSWER recipe keep|forget
+    HELP MISSING column-number|all yes|no text: says whether that text means "no value" there
     HELP STATUS: lists the columns, and repeats the question
     HELP CONFIRM: returns the records and the rejected rows, and saves the recipe
     HELP RECIPES: lists the saved recipes
@@ -235,6 +251,11 @@ pub fn table_error(error: TableError) -> Text {
     :long_name => "ERR header A column's name is over {sheets.max_name_bytes} bytes.\n"
     :too_many_cells => "ERR too-large The table has over {sheets.max_cells.with_commas()} cells.\n"
   }
+}
+
+pub fn too_many_markers() -> Text {
+  "ERR quota A column can have {markers.max_other_markers} markers beyond the usual ones. "
+    + "Remove one with MISSING first.\n"
 }
 
 pub table save_error(error: state.SaveError) -> Str {

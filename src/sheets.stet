@@ -1,5 +1,6 @@
 // Splits a table's lines into a header and records. Lines are numbered from 1.
 import csv
+import ./markers { Ruling }
 
 // These limits bound the memory of one import.
 pub const max_columns = 1_000
@@ -247,6 +248,22 @@ pub fn column_names(header: Record) -> List<Text> fails TableError {
   }
 
   names
+}
+
+// Returns the sheet with each column's markers emptied, so that no later rule can tell them from
+// cells that were sent empty.
+pub fn Sheet.without_markers(take self, rulings: [List<Ruling>]) -> Sheet {
+  require rulings.size == @names.size
+
+  for edit record in @records {
+    if edit record.content is :cells(cells) {
+      for index, edit cell in cells {
+        if markers.is_marker(rulings[index], cell) { cell.clear() }
+      }
+    }
+  }
+
+  self
 }
 
 // One column of the records that have cells. `lines[i]` is the line of the record with `cells[i]`.

@@ -124,6 +124,7 @@ fn OpenImport.take_answer(edit self, answer: Answer) -> Text {
       sheets.TableError(reason) => return replies.table_error(reason)
       dialogue.NoSuchTopic(_) =>
         return "ERR topic There's no such thing to answer now. Try STATUS.\n"
+      dialogue.TooManyMarkers(_) => return replies.too_many_markers()
       listener.EndReason(reason) => fail reason
     }
   }

@@ -1,0 +1,57 @@
+// A marker is a text that the caller has said means "no value" in one column.
+
+pub type MarkerText = Text where 1 <= it.size <= 64
+
+// The caller's decision about one text in one column.
+pub data Ruling { text: MarkerText, is_marker: Bool }
+
+// The texts that exports usually write for "no value".
+pub const candidates: List<MarkerText> = [
+  "NULL",
+  "null",
+  `\N`,
+  "NA",
+  "N/A",
+  "n/a",
+  "#N/A",
+  "NaN",
+  "nan",
+  "None",
+  "-",
+]
+
+// How many markers a column can have beyond the candidates.
+pub const max_other_markers = 10
+
+// The columns that a ruling is about. They're numbered from 1.
+pub type Scope = all | columns(List<Int>)
+
+pub fn Scope.has(self, number: Int) -> Bool {
+  match self {
+    :all => true
+    :columns(numbers) => numbers.has(number)
+  }
+}
+
+pub fn is_marker(rulings: [Ruling], cell: Str) -> Bool {
+  rulings.any(ruling => ruling.is_marker and ruling.text == cell)
+}
+
+pub fn is_over_quota(rulings: [Ruling]) -> Bool {
+  rulings.count(ruling => not candidates.has(ruling.text)) > max_other_markers
+}
+
+// Returns each column's rulings after one more.
+pub fn after(columns: [List<Ruling>], scope: Scope, latest: Ruling) -> List<List<Ruling>> {
+  List.filled_by(columns.size, index => {
+    if scope.has(index + 1) { with_ruling(columns[index], latest) } else { columns[index] }
+  })
+}
+
+// A `no` is only kept for a candidate, since nothing else would be asked about. The rulings are in
+// the order of their bytes, so that the order in which they were made leaves no trace.
+fn with_ruling(rulings: [Ruling], latest: Ruling) -> List<Ruling> {
+  var kept = rulings.filter(ruling => ruling.text != latest.text)
+  if latest.is_marker or candidates.has(latest.text) { kept.push(latest) }
+  kept.sorted_by(ruling => ruling.text[..])
+}
