@@ -121,7 +121,10 @@ decision, such as `MISSING 2 yes "NULL"`.
 
 After each decision, your answers about columns stand, and the other columns are decided afresh. So is
 the recipe, unless you've answered about it. An answer about the separator discards this import's
-decisions.
+decisions. `keep` and `forget` don't, but `forget` sets aside the saved ones.
+
+`CONFIRM` saves each column's decisions under its name, and `RECIPE` shows them. They last through files
+that don't have the text, and count towards a conflict. A column with only markers teaches no reading.
 
 ## Recipes
 A column is asked about when its saved reading stops fitting, with that reading as the first choice.

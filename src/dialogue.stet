@@ -2,7 +2,7 @@
 import ./columns { Decision }
 import ./drift
 import ./loading
-import ./markers { Ruling, Scope }
+import ./markers { Ruling, Rulings, Scope }
 import ./readings { Reading }
 import ./recipes { Recipe, RecipeColumn, RecipeName }
 import ./separators
@@ -26,7 +26,7 @@ pub type Dialogue {
   pub readonly saved: Recipe?,  // The recipe of that name, as it was when the table arrived.
   pub readonly lines: Frozen<List<Line>>,
   pub readonly stage: Stage,
-  pub readonly rulings: List<List<Ruling>>,  // for each column, once the table is split
+  all_rulings: Rulings,  // It has no columns until the table is split.
   recipe_choice: RecipeChoice? = none,
   pub readonly answers: ProofOnly<List<Answer>> = proof_only([]),  // all that have been accepted
 }
@@ -34,9 +34,9 @@ pub type Dialogue {
 
   // **The sheet is the table that was sent,** with its markers emptied.
   claim if @stage.sheet() is some(sheet) {
-    @rulings.size == sheet.names.size
+    @rulings().size == sheet.names.size
       and Sheet(@lines.value, sheet.separator) returns written
-      and written.without_markers(@rulings) == sheet.value
+      and written.without_markers(@rulings()) == sheet.value
   }
 
   // **Each column is decided by its own answer,** or else by its own cells and saved reading.
@@ -99,6 +99,9 @@ pub fn is_tentative(saved: Recipe?, name: Str) -> Bool {
   saved is some(recipe) and recipe.is_tentative(name)
 }
 
+// Each column's rulings, with the saved ones unless the caller said to forget the recipe.
+pub fn Dialogue.rulings(self) -> [List<Ruling>] { @all_rulings.in_force(@recipe_choice == :forget) }
+
 spec fn Dialogue.separator(self) -> Separator? { @stage.sheet()?.separator }
 
 pub fn Dialogue.new(name: RecipeName, saved: Recipe?, lines: Frozen<List<Line>>) -> Dialogue
@@ -112,15 +115,15 @@ pub fn Dialogue.new(name: RecipeName, saved: Recipe?, lines: Frozen<List<Line>>)
 
   match separators.decide(lines.value, saved) {
     :decided(separator) => {
-      (stage, rulings) = split_with(separator, lines.value, saved, none)
-      Dialogue { name, saved, lines, stage, rulings }
+      (stage, all_rulings) = split_with(separator, lines.value, saved, none)
+      Dialogue { name, saved, lines, stage, all_rulings }
     }
     :asking(question) => Dialogue {
       name,
       saved,
       lines,
       stage: :choosing_separator(question),
-      rulings: [],
+      all_rulings: Rulings([]),
     }
   }
 }
@@ -164,13 +167,14 @@ pub fn Dialogue.after(self, answer: Answer) -> Dialogue
       if @recipe_choice == :keep { next.recipe_choice = none }
       (stage, rulings) = split_with(separator, @lines.value, @saved, next.recipe_choice)
       next.stage = stage
-      next.rulings = rulings
+      next.all_rulings = rulings
     }
     :recipe(choice) => {
       if @saved is none { fail NoSuchTopic {} }
       sheet = @stage.sheet() else fail NoSuchTopic {}
       next.recipe_choice = choice
-      next.stage = judge(sheet, @saved, choice, [])
+      rulings = @all_rulings.in_force(choice is :forget)
+      next.stage = judge(@sheet_under(rulings, sheet), @saved, choice, [])
     }
     :column(number, reading) => {
       :reading_columns(sheet, decisions) = @stage else fail NoSuchTopic {}
@@ -185,8 +189,9 @@ pub fn Dialogue.after(self, answer: Answer) -> Dialogue
         fail NoSuchTopic {}
       }
 
-      next.rulings = markers.after(@rulings, scope, ruling)
-      next.stage = judge(@sheet_under(next.rulings, sheet), @saved, @recipe_choice, decisions)
+      next.all_rulings = @all_rulings.after(scope, ruling)
+      rulings = next.all_rulings.in_force(@recipe_choice == :forget)
+      next.stage = judge(@sheet_under(rulings, sheet), @saved, @recipe_choice, decisions)
     }
   }
 
@@ -198,7 +203,7 @@ pub fn Dialogue.after(self, answer: Answer) -> Dialogue
 fn Dialogue.sheet_under(self, rulings: [List<Ruling>], current: Frozen<Sheet>) -> Frozen<Sheet>
     fails TableError | TooManyMarkers {
   if rulings.any(column => markers.is_over_quota(column)) { fail TooManyMarkers {} }
-  if rulings == @rulings { return current }
+  if rulings == @rulings() { return current }
   Frozen.of(Sheet(@lines.value, current.separator).without_markers(rulings))
 }
 
@@ -250,6 +255,11 @@ pub fn Dialogue.recipe(self) -> Recipe? {
     }
   }
 
+  // It has each column's rulings, whether or not this table had their texts.
+  claim if result is some(recipe) and @stage is :reading_columns(sheet, _) {
+    every i in 0..sheet.names.size { recipe.rulings_of(sheet.names[i]) == @rulings()[i] }
+  }
+
   :reading_columns(sheet, decisions) = @stage else return none
   var remembered = List<RecipeColumn>()
   for index, decision in decisions {
@@ -258,6 +268,7 @@ pub fn Dialogue.recipe(self) -> Recipe? {
       name: sheet.names[index],
       reading: decision.lesson(),
       is_tentative: decision.is_tentative(),
+      rulings: @rulings()[index],
     })
   }
 
@@ -271,9 +282,11 @@ fn split_with(
   lines: [Line],
   saved: Recipe?,
   choice: RecipeChoice?,
-) -> (Stage, List<List<Ruling>>) fails TableError {
-  sheet = Frozen.of(Sheet(lines, separator))
-  (judge(sheet, saved, choice, []), List.filled(sheet.names.size, List<Ruling>()))
+) -> (Stage, Rulings) fails TableError {
+  written = Sheet(lines, separator)
+  rulings = Rulings(written.names.map(name => saved?.rulings_of(name) else []))
+  sheet = Frozen.of(written.without_markers(rulings.in_force(choice == :forget)))
+  (judge(sheet, saved, choice, []), rulings)
 }
 
 // Judges the recipe, unless the caller has answered about it, and then the columns. Of the

@@ -396,3 +396,45 @@ test "a waived question stays so after a decision, until its record is no longer
   expect answered.after_command("MISSING 1 yes ?").last_line() == answered.last_line()
   expect answered.after_command("MISSING 1 yes Total").last_line() == "ASK 2 integer text"
 }
+
+fn recipe_after(table: Str, commands: [Str], saved: Recipe? = none) -> Recipe {
+  var dialogue = begin(table, saved)
+  for command in commands { dialogue = dialogue.after_command(command) }
+  dialogue.recipe() else panic("a question is open")
+}
+
+test "decisions are saved by name, and last through a file that doesn't have their text" {
+  first = recipe_after("a;b\n?;?", ["MISSING 1 yes ?", "MISSING 2 no NA"])
+  expect first.reading_of("a") is none
+
+  second = recipe_after("b;a\nx;y", [], first)
+  expect begin("b;a\n?;?", second).ruling_lines() == [`1 no "NA"`, `2 yes "?"`]
+  expect begin("b;a\n?;?", second).first_record() == "?|"
+  expect begin("c,a\n?,?", second).after(:recipe(:keep)).first_record() == "?|"
+}
+
+test "a saved marker doesn't outgrow a reading, turn a column or contradict a neighbor" {
+  recipe = recipe_after("a;b;c\n13/04/2026;14/04/2026;x", ["MISSING all yes 12/31/9999"])
+  later = begin("a;b;c\n03/04/2026;12/31/9999;12/31/9999", recipe)
+  expect later.first_record() == "2026-04-03||" and later.recipe() == recipe
+}
+
+test "forget sets the saved decisions aside, and keep brings back those that weren't overruled" {
+  recipe = recipe_after("a;b;c\nx;y;z", ["MISSING all yes ?"])
+  forgotten = begin("a;b;c\n?;?;?", recipe).after_command("MISSING 1 yes ?").after(:recipe(:forget))
+  expect forgotten.first_record() == "|?|?"
+  expect forgotten.recipe()?.rulings_of("b") == []
+  expect forgotten.after_command("MISSING 2 no ?").after(:recipe(:keep)).first_record() == "|?|"
+  expect forgotten.after(:separator(:semicolon)).first_record() == "?|?|?"
+}
+
+test "saved markers count towards the quota unless they're set aside, and keep can't exceed it" {
+  var dialogue = begin("a\nx")
+  for n in 1..=10 { dialogue = dialogue.after_command("MISSING 1 yes m{n}") }
+  later = begin("a\nx", dialogue.recipe())
+  expect later.after_command("MISSING 1 yes x") fails TooManyMarkers {}
+
+  forgotten = later.after(:recipe(:forget)).after_command("MISSING 1 yes x")
+  expect forgotten.after(:recipe(:keep)) fails TooManyMarkers {}
+  expect forgotten.after_command("MISSING 1 no m1").after(:recipe(:keep)).ruling_lines().size == 10
+}

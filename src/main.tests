@@ -629,6 +629,25 @@ test "a marker is matched unquoted and trimmed, is never the header, and shows i
   })
 }
 
+test "of two callers who confirm at once, one gets a conflict unless their decisions are the same" {
+  (commands, are_same) = each(
+    ("MISSING 1 no NA\nMISSING 1 yes ?\n", true),
+    ("MISSING 1 yes ?\n", false),
+    ("MISSING 1 yes ?\nMISSING 1 yes NA\n", false),
+  )
+  with_server(() => {
+    table = "IMPORT t\na\nx\n.\n"
+    _ = send("bo", "{table}MISSING 1 yes ?\nMISSING 1 no NA\n")
+    _ = send("cy", "{table}{commands}")
+    shown = ["bo", "cy"].map(caller => lines_with("MISSING", send(caller, "STATUS\n")))
+    replies = simulate(only: [], () => tasks.map(["bo", "cy"], caller => send(caller, "CONFIRM\n")))
+
+    winner = replies.find_where(reply => reply.starts_with("RECORD ")) else panic("nobody won")
+    expect replies[1 - winner].starts_with(if are_same { "RECORD " } else { "ERR conflict " })
+    expect lines_with("MISSING", send("ann", "RECIPE t\n")) == shown[winner]
+  })
+}
+
 // ## Shared recipes, against a plain model
 
 type Caller = ann | bo

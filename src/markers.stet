@@ -41,8 +41,24 @@ pub fn is_over_quota(rulings: [Ruling]) -> Bool {
   rulings.count(ruling => not candidates.has(ruling.text)) > max_other_markers
 }
 
-// Returns each column's rulings after one more.
-pub fn after(columns: [List<Ruling>], scope: Scope, latest: Ruling) -> List<List<Ruling>> {
+// An import's rulings for each of its columns, both with the saved ones and without them, since the
+// caller can forget the recipe and keep it again. A later ruling is applied to both.
+pub type Rulings { own: List<List<Ruling>>, with_saved: List<List<Ruling>> }
+  claim @own.size == @with_saved.size
+
+pub fn Rulings.new(take saved: List<List<Ruling>>) -> Rulings {
+  Rulings { own: List.filled(saved.size, List<Ruling>()), with_saved: saved }
+}
+
+pub fn Rulings.in_force(self, is_recipe_forgotten: Bool) -> [List<Ruling>] {
+  if is_recipe_forgotten { @own } else { @with_saved }
+}
+
+pub fn Rulings.after(self, scope: Scope, latest: Ruling) -> Rulings {
+  Rulings { own: applied(@own, scope, latest), with_saved: applied(@with_saved, scope, latest) }
+}
+
+fn applied(columns: [List<Ruling>], scope: Scope, latest: Ruling) -> List<List<Ruling>> {
   List.filled_by(columns.size, index => {
     if scope.has(index + 1) { with_ruling(columns[index], latest) } else { columns[index] }
   })

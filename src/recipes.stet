@@ -1,4 +1,5 @@
 // A recipe records how a confirmed table was read, so that the next file can be read the same way.
+import ./markers { Ruling }
 import ./readings { Reading }
 import ./sheets { Separator }
 
@@ -12,7 +13,13 @@ fn is_recipe_name(text: Str) -> Bool {
 // A column that has always been empty has no reading yet. Text is tentative if it was only
 // inferred, and not from a leading zero. Text that was saved before recipes had this field isn't
 // tentative.
-pub data RecipeColumn { name: Text, reading: Reading?, is_tentative: Bool = false }
+pub data RecipeColumn {
+  name: Text,
+  reading: Reading?,
+  is_tentative: Bool = false,
+  rulings: List<Ruling> = [],
+}
+
 pub data Recipe { separator: Separator, columns: List<RecipeColumn> }
 
 // Columns are matched by name, so they can move.
@@ -27,6 +34,10 @@ pub fn Recipe.reading_of(self, name: Str) -> Reading? {
 
 pub fn Recipe.is_tentative(self, name: Str) -> Bool {
   @columns.any(column => column.name == name and column.is_tentative)
+}
+
+pub fn Recipe.rulings_of(self, name: Str) -> List<Ruling> {
+  (@columns.first_where(column => column.name == name) else return []).rulings
 }
 
 pub fn Recipe.has_columns(self, names: [Text]) -> Bool {

@@ -23,7 +23,7 @@ pub fn status(dialogue: Dialogue) -> Text {
     :doubting_recipe(_, changes) => recipe_question(changes)
     :reading_columns(sheet, decisions) => {
       question = next_question(sheet.value, decisions, dialogue.lines.value)
-      overview(sheet.value, decisions, dialogue.rulings) + (question else ready(dialogue))
+      overview(sheet.value, decisions, dialogue.rulings()) + (question else ready(dialogue))
     }
   }
 }
@@ -211,7 +211,7 @@ pub fn recipe(recipe: Recipe) -> Text {
     out.add("COLUMN {index + 1} {quote(column.name)} {column.reading?.name else "unknown"}\n")
   }
 
-  out
+  out + ruling_lines(recipe.columns.map(column => column.rulings))
 }
 
 pub fn recipe_names(names: [RecipeName]) -> Text {
