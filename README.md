@@ -61,6 +61,7 @@ The next `IMPORT orders` uses that recipe, and asks nothing while it fits. This 
 | `ANSWER 2 dmy` | Gives a column any reading, whether or not it was asked about |
 | `ANSWER separator semicolon` | Or `comma`, `tab` or `bar` |
 | `ANSWER recipe keep` | Or `forget`, to infer every column again |
+| `ANSWER missing yes` | Or `no`, about the candidate that's in question |
 | `MISSING 2 yes not set` | Says that the rest of the line means "no value" in column 2, or with `no` that it doesn't. `all` stands for every column |
 | `STATUS` | Lists the columns, and repeats the question |
 | `CONFIRM` | Saves the recipe, returns the records and ends the import |
@@ -112,6 +113,17 @@ every rule about columns and recipes, and loads as `null` under any reading. Rej
 what was written.
 
 The usual candidates are `NULL`, `null`, `\N`, `NA`, `N/A`, `n/a`, `#N/A`, `NaN`, `nan`, `None` and `-`.
+After the separator and the recipe, you're asked about each one that's in a column where it's undecided:
+
+    QUESTION Does "NULL" mean that a value is missing?
+    FOUND 2 "signed": 1 cell, first on line 3
+    CHOICE yes: load these cells as null
+    CHOICE no: read them like any other cell
+    ROW 3 "008;NULL;9,90" yes=null no="NULL"
+    ASK missing yes no
+
+The answer is for just the columns that are named. Until then, `CONFIRM` is refused, and an `ANSWER`
+about a column gets `ERR topic`.
 
 `MISSING` decides any text of 1 to 64 bytes, even a date or a number, whether or not the table has it.
 A column can have ten markers beyond the candidates, and the next gets `ERR quota`. `no` overrules a

@@ -5,7 +5,7 @@ import ./readings { Reading }
 import ./sheets { Column }
 
 // A question shows this many rows, or more if it takes more to tell all of its choices apart.
-const usual_examples = 3
+pub const usual_examples = 3
 
 // A question is waived while its answer can't change what's loaded.
 pub type Decision = decided(reading: Reading, basis: Basis) | asking(Question) | waived(Question)

@@ -1,4 +1,5 @@
 // One import, from its table to the point where it can be confirmed. Nothing here waits.
+import ./candidates
 import ./columns { Decision }
 import ./drift
 import ./loading
@@ -13,11 +14,12 @@ import ./waivers
 pub type Stage =
   | choosing_separator(separators.Question)
   | doubting_recipe(sheet: Frozen<Sheet>, changes: List<drift.Change>)
+  | asking_missing(sheet: Frozen<Sheet>, decisions: List<Decision>, question: candidates.Question)
   | reading_columns(sheet: Frozen<Sheet>, decisions: List<Decision>)
 
 table Stage.sheet(self) -> Frozen<Sheet>? {
-  :choosing_separator(_)                                   => none
-  :doubting_recipe(sheet, _) or :reading_columns(sheet, _) => sheet
+  :choosing_separator(_) => none
+  :doubting_recipe(sheet, _) or :asking_missing(sheet, _, _) or :reading_columns(sheet, _) => sheet
 }
 
 // The large parts are frozen, so that a dialogue is cheap to pass to another thread and back.
@@ -40,7 +42,7 @@ pub type Dialogue {
   }
 
   // **Each column is decided by its own answer,** or else by its own cells and saved reading.
-  claim if @stage is :reading_columns(sheet, decisions) {
+  claim if @stage is :asking_missing(sheet, decisions, _) | :reading_columns(sheet, decisions) {
     decisions.size == sheet.names.size and every i in 0..decisions.size {
       match answer_for(@answers, i + 1) {
         some(reading) => decisions[i] == :decided(reading, :answered)
@@ -62,9 +64,10 @@ pub type Dialogue {
   }
 
   // **A recipe that's in doubt is never applied** until the caller has answered about it.
-  claim if @stage is :reading_columns(sheet, _) and @saved is some(recipe) {
-    recipe_answer(@answers) is not none or drift.changes(recipe, sheet.value).is_empty()
-  }
+  claim if @stage is :asking_missing(sheet, _, _) | :reading_columns(sheet, _)
+      and @saved is some(recipe) {
+        recipe_answer(@answers) is not none or drift.changes(recipe, sheet.value).is_empty()
+      }
 
 // The latest answer about a column, unless one about the separator or the recipe came after it.
 pub spec fn answer_for(answers: [Answer], number: Int) -> Reading? {
@@ -133,9 +136,22 @@ pub type Answer =
   | separator(Separator)
   | recipe(RecipeChoice)
   | column(number: Int, reading: Reading)
+  | missing(is_marker: Bool)  // about the candidate that's in question
   | ruling(Scope, Ruling)
 
 pub type RecipeChoice = keep | forget
+
+// An answer about a candidate is a ruling for just the columns that its question named.
+spec fn Dialogue.meaning_of(self, answer: Answer) -> Answer {
+  if answer is :missing(is_marker) and @stage is :asking_missing(_, _, question) {
+    :ruling(:columns(question.found.map(found => found.number)), Ruling {
+      text: question.text,
+      is_marker,
+    })
+  } else {
+    answer
+  }
+}
 
 pub data NoSuchTopic {}
 pub data TooManyMarkers {}
@@ -148,7 +164,7 @@ pub fn Dialogue.after(self, answer: Answer) -> Dialogue
     result.name == @name
       and result.saved == @saved
       and result.lines == @lines
-      and result.answers == @answers + [answer]
+      and result.answers == @answers + [@meaning_of(answer)]
   }
 
   // Only an answer about the separator splits the table again.
@@ -174,7 +190,7 @@ pub fn Dialogue.after(self, answer: Answer) -> Dialogue
       sheet = @stage.sheet() else fail NoSuchTopic {}
       next.recipe_choice = choice
       rulings = @all_rulings.in_force(choice is :forget)
-      next.stage = judge(@sheet_under(rulings, sheet), @saved, choice, [])
+      next.stage = judge(@sheet_under(rulings, sheet), rulings, @saved, choice, [])
     }
     :column(number, reading) => {
       :reading_columns(sheet, decisions) = @stage else fail NoSuchTopic {}
@@ -183,19 +199,33 @@ pub fn Dialogue.after(self, answer: Answer) -> Dialogue
       answered[number - 1] = :decided(reading, :answered)
       next.stage = :reading_columns(sheet, waivers.review(sheet.value, answered))
     }
-    :ruling(scope, ruling) => {
-      :reading_columns(sheet, decisions) = @stage else fail NoSuchTopic {}
-      if scope is :columns(numbers) and not numbers.all(number => 1 <= number <= decisions.size) {
-        fail NoSuchTopic {}
-      }
-
-      next.all_rulings = @all_rulings.after(scope, ruling)
-      rulings = next.all_rulings.in_force(@recipe_choice == :forget)
-      next.stage = judge(@sheet_under(rulings, sheet), @saved, @recipe_choice, decisions)
+    :missing(is_marker) => {
+      :asking_missing(_, _, question) = @stage else fail NoSuchTopic {}
+      scope = Scope.columns(question.found.map(found => found.number))
+      return @after_ruling(scope, Ruling { text: question.text, is_marker })
     }
+    :ruling(scope, ruling) => return @after_ruling(scope, ruling)
   }
 
   next
+}
+
+fn Dialogue.after_ruling(self, scope: Scope, ruling: Ruling) -> Dialogue
+    fails TableError | NoSuchTopic | TooManyMarkers {
+  :asking_missing(sheet, decisions, _) | :reading_columns(sheet, decisions) = @stage
+    else fail NoSuchTopic {}
+  if scope is :columns(numbers) and not numbers.all(number => 1 <= number <= decisions.size) {
+    fail NoSuchTopic {}
+  }
+
+  all_rulings = @all_rulings.after(scope, ruling)
+  rulings = all_rulings.in_force(@recipe_choice == :forget)
+  Dialogue {
+    ..self,
+    stage: judge(@sheet_under(rulings, sheet), rulings, @saved, @recipe_choice, decisions),
+    all_rulings,
+    answers: proof_only(@answers + [Answer.ruling(scope, ruling)]),
+  }
 }
 
 // The sheet as it would be under other rulings. The table is split again, since keeping a second
@@ -285,14 +315,15 @@ fn split_with(
 ) -> (Stage, Rulings) fails TableError {
   written = Sheet(lines, separator)
   rulings = Rulings(written.names.map(name => saved?.rulings_of(name) else []))
-  sheet = Frozen.of(written.without_markers(rulings.in_force(choice == :forget)))
-  (judge(sheet, saved, choice, []), rulings)
+  in_force = rulings.in_force(choice == :forget)
+  (judge(Frozen.of(written.without_markers(in_force)), in_force, saved, choice, []), rulings)
 }
 
-// Judges the recipe, unless the caller has answered about it, and then the columns. Of the
-// `earlier` decisions, the caller's answers stand.
+// Judges the recipe, unless the caller has answered about it, and then the columns and the
+// candidates. Of the `earlier` decisions, the caller's answers stand.
 fn judge(
   sheet: Frozen<Sheet>,
+  rulings: [List<Ruling>],
   saved: Recipe?,
   choice: RecipeChoice?,
   earlier: [Decision],
@@ -302,8 +333,12 @@ fn judge(
     if not changes.is_empty() { return :doubting_recipe(sheet, changes) }
   }
 
-  decisions = decide_columns(sheet.value, if choice == :forget { none } else { saved }, earlier)
-  :reading_columns(sheet, waivers.review(sheet.value, decisions))
+  in_use = if choice == :forget { none } else { saved }
+  decisions = waivers.review(sheet.value, decide_columns(sheet.value, in_use, earlier))
+  match candidates.question(sheet.value, rulings) {
+    some(question) => :asking_missing(sheet, decisions, question)
+    none => :reading_columns(sheet, decisions)
+  }
 }
 
 fn decide_columns(sheet: Sheet, recipe: Recipe?, earlier: [Decision]) -> List<Decision> {

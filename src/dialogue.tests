@@ -6,8 +6,15 @@ fn begin(table: Str, saved: Recipe? = none) -> Dialogue {
   Dialogue("test", saved, Frozen.of(lines_of(table)))
 }
 
+// Begins an import, and answers no about each candidate, so that n/a is an ordinary cell.
+fn begin_unmarked(table: Str, saved: Recipe? = none) -> Dialogue {
+  var dialogue = begin(table, saved)
+  while dialogue.stage is :asking_missing(_, _, _) { dialogue = dialogue.after(:missing(false)) }
+  dialogue
+}
+
 fn recipe_from(table: Str, answers: [Answer] = []) -> Recipe {
-  var dialogue = begin(table)
+  var dialogue = begin_unmarked(table)
   for answer in answers { dialogue = dialogue.after(answer) }
   dialogue.recipe() else panic("a question is open")
 }
@@ -107,7 +114,7 @@ test "if one column changes its convention, an ambiguous one beside it isn't rea
 }
 
 test "a stray word only puts its own column in question" {
-  expect begin("id;day;fee\n1;01/02/2027;1,5\n2;;n/a", orders()).last_line()
+  expect begin_unmarked("id;day;fee\n1;01/02/2027;1,5\n2;;n/a", orders()).last_line()
     == "ASK 3 decimal_comma text"
 }
 
@@ -146,7 +153,8 @@ fn is_doubted(saved: [Reading?], rows: [Str]) -> Bool {
     columns: List.filled_by(saved.size, i => RecipeColumn { name: names[i], reading: saved[i] }),
   }
 
-  begin("{names.join(";")}\n{rows.join("\n")}", recipe).last_line() == "ASK recipe keep forget"
+  begin_unmarked("{names.join(";")}\n{rows.join("\n")}", recipe).last_line()
+    == "ASK recipe keep forget"
 }
 
 test "whatever a neighbor is saved as, it can contradict an order, unless that's an order or text" {
@@ -240,7 +248,7 @@ test "outgrown text is the first choice, and the answer is what's saved" {
     ("1;52,000\n2;61,500\n3;48,25", "ASK 2 text decimal_point decimal_comma"),
     ("1;12.50\n2;7", "OK ready: CONFIRM will load 2 and reject 0"),
   ] {
-    expect begin("id;paid\n{cells}", recipe).last_line() == question
+    expect begin_unmarked("id;paid\n{cells}", recipe).last_line() == question
   }
 
   answered = begin("id;paid\n1;13/04/2026", recipe).after(:column(2, :dmy))
@@ -271,10 +279,10 @@ test "a column of text is asked about just when it matters, until its text is ch
   for file in files.first_items(4) {
     (a, b, c) = file.cells
     table = "a;b\n{a.written};x\n{b.written};x\n{c.written};x"
-    as_written = begin(table).after(:column(1, :text)).plan()?.load()
-    matters = begin(table).plan()?.load() != as_written
+    as_written = begin_unmarked(table).after(:column(1, :text)).plan()?.load()
+    matters = begin_unmarked(table).plan()?.load() != as_written
 
-    var later = begin(table, recipe)
+    var later = begin_unmarked(table, recipe)
     is_asked = later.last_line().starts_with("ASK 1 text ")
     expect is_asked == (matters and not is_chosen and not is_code)
     if is_asked or file.insists {
@@ -319,28 +327,34 @@ test "keeping a recipe under one separator doesn't keep it under another" {
 const with_totals = "id;count\n1;5\n2;6\nTotal;n/a"
 
 test "a column isn't asked about if its choices only differ on records that are rejected anyway" {
-  answered = begin(with_totals).after(:column(1, :integer))
+  answered = begin_unmarked(with_totals).after(:column(1, :integer))
   expect answered.last_line() == "OK ready: CONFIRM will load 2 and reject 1"
   expect answered.first_record() == "1|5"
 }
 
 test "a question that was waived comes back with its record, and teaches the recipe nothing" {
-  answered = begin(with_totals).after(:column(1, :integer))
+  answered = begin_unmarked(with_totals).after(:column(1, :integer))
   expect replies.status(answered)
     .contains(`COLUMN 2 "count" text (its readings only differ on records that are rejected)`)
   expect answered.after(:column(1, :text)).last_line() == "ASK 2 integer text"
   expect answered.recipe()?.columns == [
     RecipeColumn { name: "id", reading: :integer },
-    RecipeColumn { name: "count", reading: none },
+    RecipeColumn {
+      name: "count",
+      reading: none,
+      rulings: [Ruling { text: "n/a", is_marker: false }],
+    },
   ]
 }
 
 test "a question isn't waived if one record that's loaded depends on it, or its recipe is outgrown" {
-  expect begin("{with_totals}\n3;n/a").after(:column(1, :integer)).last_line()
+  expect begin_unmarked("{with_totals}\n3;n/a").after(:column(1, :integer)).last_line()
     == "ASK 2 integer text"
-  expect begin("id;day\n1;03/04/2026\nTotal;n/a").after(:column(1, :integer)).last_line()
+  expect begin_unmarked("id;day\n1;03/04/2026\nTotal;n/a").after(:column(1, :integer)).last_line()
     == "ASK 2 dmy mdy text"
-  expect begin(with_totals, recipe_from("id;count\n1;5")).after(:column(1, :integer)).last_line()
+  expect begin_unmarked(with_totals, recipe_from("id;count\n1;5"))
+      .after(:column(1, :integer))
+      .last_line()
     == "ASK 2 integer text"
 }
 
@@ -437,4 +451,15 @@ test "saved markers count towards the quota unless they're set aside, and keep c
   forgotten = later.after(:recipe(:forget)).after_command("MISSING 1 yes x")
   expect forgotten.after(:recipe(:keep)) fails TooManyMarkers {}
   expect forgotten.after_command("MISSING 1 no m1").after(:recipe(:keep)).ruling_lines().size == 10
+}
+
+test "a candidate is asked about under any reading, and the answer is for just the columns named" {
+  recipe = recipe_from("a;b;c\nx;y;z", [Answer.column(1, :text)])
+  begun = begin("a;b;c\nNone;None;z", recipe)
+  expect begun.after_command("MISSING 2 no None").after(:missing(true)).ruling_lines()
+    == [`1 yes "None"`, `2 no "None"`]
+  expect begun.after(:missing(true)).first_record() == "||z"
+  expect begun.after(:missing(false)).first_record() == "None|None|z"
+  expect begun.after(:missing(true)).after(:separator(:semicolon)).last_line()
+    == "ASK missing yes no"
 }

@@ -5,7 +5,7 @@ pub type MarkerText = Text where 1 <= it.size <= 64
 // The caller's decision about one text in one column.
 pub data Ruling { text: MarkerText, is_marker: Bool }
 
-// The texts that exports usually write for "no value".
+// The texts that exports usually write for "no value", in the order that they're asked about.
 pub const candidates: List<MarkerText> = [
   "NULL",
   "null",

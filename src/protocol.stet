@@ -53,6 +53,7 @@ fn parse_answer(topic: Str, choice: Str) -> Answer? {
   name = choice.lower_ascii()
   if topic.equals_no_case_ascii("separator") { return :separator(try Separator.from_name(name)) }
   if topic.equals_no_case_ascii("recipe") { return :recipe(try RecipeChoice.from_name(name)) }
+  if topic.equals_no_case_ascii("missing") { return :missing(try parse_yes_or_no(choice)) }
   :column(try topic.parse_digits(10), try Reading.from_name(name))
 }
 

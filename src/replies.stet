@@ -1,6 +1,7 @@
 // Words the replies. Each ends with one line that starts with OK, ASK or ERR. Whatever came from a
 // table is written as a JSON string, so it can't pass for a line of the protocol.
 import json { quote }
+import ./candidates
 import ./columns { Basis, Decision, Example }
 import ./dialogue { Answer, Dialogue, Plan }
 import ./drift { Change }
@@ -21,23 +22,19 @@ pub fn status(dialogue: Dialogue) -> Text {
   match dialogue.stage {
     :choosing_separator(question) => separator_question(question, dialogue.lines.value)
     :doubting_recipe(_, changes) => recipe_question(changes)
-    :reading_columns(sheet, decisions) => {
-      question = next_question(sheet.value, decisions, dialogue.lines.value)
-      overview(sheet.value, decisions, dialogue.rulings()) + (question else ready(dialogue))
-    }
+    :asking_missing(sheet, decisions, _) | :reading_columns(sheet, decisions) => overview(
+      sheet.value,
+      decisions,
+      dialogue.rulings(),
+    ) + (next_question(dialogue) else ready(dialogue))
   }
 }
 
 // Asks the next question. The columns are only listed again after an answer about the separator or
 // the recipe, or once they're all decided.
 pub fn after_answer(answer: Answer, dialogue: Dialogue) -> Text {
-  if answer is :column(_, _) | :ruling(_, _)
-      and dialogue.stage is :reading_columns(sheet, decisions)
-      and next_question(sheet.value, decisions, dialogue.lines.value) is some(question) {
-    return question
-  }
-
-  status(dialogue)
+  if answer is :separator(_) | :recipe(_) { return status(dialogue) }
+  next_question(dialogue) else status(dialogue)
 }
 
 fn overview(sheet: Sheet, decisions: [Decision], rulings: [List<Ruling>]) -> Text {
@@ -88,7 +85,14 @@ fn explain(basis: Basis) -> Text {
 
 // ## Questions
 
-fn next_question(sheet: Sheet, decisions: [Decision], lines: [Line]) -> Text? {
+// The question about a candidate or a column, if one is open.
+fn next_question(dialogue: Dialogue) -> Text? {
+  lines = dialogue.lines.value
+  if dialogue.stage is :asking_missing(sheet, _, question) {
+    return missing_question(question, sheet.names, lines)
+  }
+
+  :reading_columns(sheet, decisions) = dialogue.stage else return none
   for index, decision in decisions {
     if decision is :asking(question) {
       return column_question(index + 1, sheet.names[index], question, lines)
@@ -96,6 +100,19 @@ fn next_question(sheet: Sheet, decisions: [Decision], lines: [Line]) -> Text? {
   }
 
   none
+}
+
+fn missing_question(question: candidates.Question, names: [Text], lines: [Line]) -> Text {
+  text = quote(question.text)
+  var out = "QUESTION Does {text} mean that a value is missing?\n"
+  for found in question.found {
+    out.add("FOUND {found.number} {quote(names[found.number - 1])}: ")
+    out.add("{found.count.with_noun("cell", "cells")}, first on line {found.first_line}\n")
+  }
+
+  out.add("CHOICE yes: load these cells as null\nCHOICE no: read them like any other cell\n")
+  for line in question.examples { out.add("{row(line, lines)} yes=null no={text}\n") }
+  out + "ASK missing yes no\n"
 }
 
 fn column_question(number: Int, name: Str, question: columns.Question, lines: [Line]) -> Text {
@@ -150,7 +167,7 @@ fn describe_change(change: Change) -> Text {
 fn rows(examples: [Example], choice_names: [Str], lines: [Line]) -> Text {
   var out = ""
   for example in examples {
-    out.add("ROW {example.line} {preview(lines[example.line - 1].utf8_lossy())}")
+    out.add(row(example.line, lines))
     for index, value in example.values {
       out.add(
         " {choice_names[index]}={if value is some(text) { preview(text) } else { "rejected" }}"
@@ -162,6 +179,8 @@ fn rows(examples: [Example], choice_names: [Str], lines: [Line]) -> Text {
 
   out
 }
+
+fn row(line: Int, lines: [Line]) -> Text { "ROW {line} {preview(lines[line - 1].utf8_lossy())}" }
 
 fn preview(text: Str) -> Text {
   if text.size <= preview_bytes { quote(text) } else { quote("{text.first_bytes(preview_bytes)}…") }
@@ -226,6 +245,7 @@ pub fn help() -> Text {
     HELP ANSWER column-number reading
     HELP ANSWER separator comma|semicolon|tab|bar
     HELP ANSWER recipe keep|forget
+    HELP ANSWER missing yes|no
     HELP MISSING column-number|all yes|no text: says whether that text means "no value" there
     HELP STATUS: lists the columns, and repeats the question
     HELP CONFIRM: returns the records and the rejected rows, and saves the recipe

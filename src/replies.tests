@@ -106,6 +106,10 @@ test "whatever has been answered, the next question can change what's loaded" (
 ) {
   body = rows.first_items(4).map(((a, b, c)) => "{a.written};{b.written};{c.written}\n")
   var current = Dialogue("test", none, Frozen.of(lines_of("a;b;c\n" + body.join(""))))
+  if current.stage is :asking_missing(_, _, _) {
+    current = current.after(:missing(each(false, true)))
+  }
+
   while asked_column(current) is some((number, choices)) {
     outcomes = choices.map(choice => loaded_with_text(current.after(:column(number, choice))))
     expect outcomes.any(outcome => outcome != outcomes[0])
