@@ -131,9 +131,10 @@ candidate, and just removes any other marker. The latest decision wins. While th
 recipe is in question, `MISSING` gets `ERR topic`. The list of columns ends with a line for each
 decision, such as `MISSING 2 yes "NULL"`.
 
-After each decision, your answers about columns stand, and the other columns are decided afresh. So is
-the recipe, unless you've answered about it. An answer about the separator discards this import's
-decisions. `keep` and `forget` don't, but `forget` sets aside the saved ones.
+After each decision, your answers about columns stand, and the other columns are decided afresh. Unless
+you've answered about the recipe, it's judged afresh too, and may now be questioned. An answer about the
+separator discards this import's decisions. `keep` and `forget` don't, but `forget` sets aside the saved
+ones.
 
 `CONFIRM` saves each column's decisions under its name, and `RECIPE` shows them. They last through files
 that don't have the text, and count towards a conflict. A column with only markers teaches no reading.
@@ -163,6 +164,13 @@ The same goes for marks.
 These hold for every table, recipe and series of answers. They say nothing of a call that panics or
 runs out of memory, and they rely on Stet's libraries for CSV, dates and storage.
 
+- **Markers.** A cell loads as no value exactly when it's empty, or its text is a marker of its column:
+  by the caller's latest decision since any answer about the separator, or else by a recipe that isn't
+  forgotten. The recipe is judged, and the columns are decided and loaded, from the table that was sent
+  with just those cells emptied. So below, a marker counts as an empty cell. No record is sent while a
+  column has a candidate that's undecided there. A question names exactly the columns where its
+  candidate is undecided, and its answer is for those. A confirmed recipe has each column's decisions
+  under its name.
 - **Columns.** What's loaded for a column is its own cell in each record, under its reading. That
   reading is the caller's latest answer, or else the one saved for the column's name if the recipe
   isn't forgotten, or else is inferred from its cells in every record that has the right number of
@@ -207,6 +215,9 @@ runs out of memory, and they rely on Stet's libraries for CSV, dates and storage
   handing a dialogue the right table, saved recipe and answers.
 - The text of the replies, including the JSON of each record, and that `CONFIRM` sends each record
   once and leaves none out.
+- Which texts are candidates, the order of their questions, and the counts and rows that those show.
+  That a `no` to a candidate is remembered, and nothing else decides one unasked. When `MISSING` is
+  accepted, its quota, and the order in which decisions are listed.
 - Finding the separator, and the question about it, and so that no amount is split at its comma.
 - That each question about a column, when it's asked, can still change the records that are loaded.
 - That a column isn't asked about when its date or number readings agree on enough evidence, and

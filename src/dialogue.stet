@@ -41,6 +41,27 @@ pub type Dialogue {
       and written.without_markers(@rulings()) == sheet.value
   }
 
+  // **A marker is the caller's word,** in this import or else in its recipe.
+  claim if @stage.sheet() is some(sheet) {
+    @all_rulings.own.size == sheet.names.size and every i in 0..sheet.names.size {
+      every text: Text {
+        markers.marks(@all_rulings.own[i], text) == (ruling_for(@answers, i + 1, text) == true)
+          and markers.marks(@all_rulings.with_saved[i], text)
+            == (ruling_for(@answers, i + 1, text)
+              else is_saved_marker(@saved, sheet.names[i], text))
+      }
+    }
+  }
+
+  // **No candidate goes unasked,** and a question names just the columns where one is undecided.
+  claim if @stage is :reading_columns(sheet, _) {
+    candidates.are_all_decided(sheet.value, @rulings())
+  }
+
+  claim if @stage is :asking_missing(sheet, _, question) {
+    candidates.is_due(question, sheet.value, @rulings())
+  }
+
   // **Each column is decided by its own answer,** or else by its own cells and saved reading.
   claim if @stage is :asking_missing(sheet, decisions, _) | :reading_columns(sheet, decisions) {
     decisions.size == sheet.names.size and every i in 0..decisions.size {
@@ -76,6 +97,20 @@ pub spec fn answer_for(answers: [Answer], number: Int) -> Reading? {
     some(:separator(_) | :recipe(_)) | none => none
     else => answer_for(answers[..answers.size - 1], number)
   }
+}
+
+// Whether the latest ruling on this text in this column made it a marker, if there's been one since
+// the last answer about the separator.
+pub spec fn ruling_for(answers: [Answer], number: Int, text: Str) -> Bool? {
+  match answers.last() {
+    some(:ruling(scope, ruling)) if scope.has(number) and ruling.text == text => ruling.is_marker
+    some(:separator(_)) | none => none
+    else => ruling_for(answers[..answers.size - 1], number, text)
+  }
+}
+
+pub spec fn is_saved_marker(saved: Recipe?, name: Str, text: Str) -> Bool {
+  saved is some(recipe) and markers.marks(recipe.rulings_of(name), text)
 }
 
 // The latest answer about the recipe. One about the separator undoes `keep`, which was said of
@@ -167,7 +202,7 @@ pub fn Dialogue.after(self, answer: Answer) -> Dialogue
       and result.answers == @answers + [@meaning_of(answer)]
   }
 
-  // Only an answer about the separator splits the table again.
+  // Only an answer about the separator changes how the table is split.
   claim if succeeds {
     result.separator() == if answer is :separator(chosen) { some(chosen) } else { @separator() }
   }

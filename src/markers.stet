@@ -33,7 +33,14 @@ pub fn Scope.has(self, number: Int) -> Bool {
   }
 }
 
+// Whether these rulings say that this very text means "no value".
+pub spec fn marks(rulings: [Ruling], text: Str) -> Bool {
+  any ruling in rulings { ruling.is_marker and ruling.text == text }
+}
+
 pub fn is_marker(rulings: [Ruling], cell: Str) -> Bool {
+  claim result == marks(rulings, cell)
+
   rulings.any(ruling => ruling.is_marker and ruling.text == cell)
 }
 
@@ -43,7 +50,10 @@ pub fn is_over_quota(rulings: [Ruling]) -> Bool {
 
 // An import's rulings for each of its columns, both with the saved ones and without them, since the
 // caller can forget the recipe and keep it again. A later ruling is applied to both.
-pub type Rulings { own: List<List<Ruling>>, with_saved: List<List<Ruling>> }
+pub type Rulings {
+  pub readonly own: List<List<Ruling>>,
+  pub readonly with_saved: List<List<Ruling>>,
+}
   claim @own.size == @with_saved.size
 
 pub fn Rulings.new(take saved: List<List<Ruling>>) -> Rulings {
@@ -59,6 +69,19 @@ pub fn Rulings.after(self, scope: Scope, latest: Ruling) -> Rulings {
 }
 
 fn applied(columns: [List<Ruling>], scope: Scope, latest: Ruling) -> List<List<Ruling>> {
+  // **The latest decision wins,** and changes no other text or column.
+  claim result.size == columns.size
+  claim every i in 0..columns.size {
+    every text: Text {
+      marks(result[i], text)
+        == if scope.has(i + 1) and text == latest.text {
+          latest.is_marker
+        } else {
+          marks(columns[i], text)
+        }
+    }
+  }
+
   List.filled_by(columns.size, index => {
     if scope.has(index + 1) { with_ruling(columns[index], latest) } else { columns[index] }
   })
@@ -67,6 +90,10 @@ fn applied(columns: [List<Ruling>], scope: Scope, latest: Ruling) -> List<List<R
 // A `no` is only kept for a candidate, since nothing else would be asked about. The rulings are in
 // the order of their bytes, so that the order in which they were made leaves no trace.
 fn with_ruling(rulings: [Ruling], latest: Ruling) -> List<Ruling> {
+  claim every text: Text {
+    marks(result, text) == if text == latest.text { latest.is_marker } else { marks(rulings, text) }
+  }
+
   var kept = rulings.filter(ruling => ruling.text != latest.text)
   if latest.is_marker or candidates.has(latest.text) { kept.push(latest) }
   kept.sorted_by(ruling => ruling.text[..])

@@ -1,7 +1,10 @@
 // What a caller can rely on after any dialogue, whatever its table, recipe and answers were. These
 // lemmas join up the claims of the other modules. Nothing here runs.
 import ./dates
-import ./dialogue { Dialogue, Plan, answer_for, is_tentative, reading_in_use }
+import ./dialogue {
+  Dialogue, Plan, answer_for, is_saved_marker, is_tentative, reading_in_use, recipe_answer,
+  ruling_for,
+}
 import ./inference
 import ./numbers
 import ./readings { Kind, Reading }
@@ -9,12 +12,67 @@ import ./recipes { Recipe }
 import ./sheets { Sheet }
 import ./waivers
 
+// Whether the caller has said that this text means "no value" in this column: by the latest ruling
+// on it, or if there's none, in a recipe that isn't forgotten.
+spec fn means_no_value(dialogue: Dialogue, column: Int, name: Str, text: Str) -> Bool {
+  ruling_for(dialogue.answers, column + 1, text)
+    else (recipe_answer(dialogue.answers) != :forget
+      and is_saved_marker(dialogue.saved, name, text))
+}
+
+// **The table that's judged and loaded** is the one that was sent, with the caller's markers empty.
+pub proof fn only_markers_are_emptied(dialogue: Dialogue, plan: Plan, sent: Sheet, row: Int) {
+  require dialogue.plan() == plan, 0 <= row < plan.sheet.records.size
+  require Sheet(dialogue.lines.value, plan.sheet.separator) == sent
+
+  claim sent.names == plan.sheet.names and sent.records.size == plan.sheet.records.size
+  claim sent.records[row].line == plan.sheet.records[row].line
+  claim match sent.records[row].content {
+    :flawed(flaw) => plan.sheet.records[row].content == :flawed(flaw)
+    :cells(written) => plan.sheet.records[row].content is :cells(cells)
+      and cells.size == written.size
+      and every i in 0..cells.size {
+        if means_no_value(dialogue, i, sent.names[i], written[i]) {
+          cells[i].is_empty()
+        } else {
+          cells[i] == written[i]
+        }
+      }
+  }
+}
+
+// **A cell loads as null** exactly when it was sent empty, or the caller said that its text means
+// "no value" in its column.
+pub proof fn null_is_the_callers_word(
+  dialogue: Dialogue,
+  plan: Plan,
+  sent: Sheet,
+  row: Int,
+  column: Int,
+) {
+  require dialogue.plan() == plan,
+    0 <= row < plan.sheet.records.size,
+    0 <= column < plan.readings.size
+  require Sheet(dialogue.lines.value, plan.sheet.separator) == sent
+
+  claim if plan.load()[row].outcome is :loaded(values) {
+    sent.records[row].content is :cells(written)
+      and values[column].is_empty()
+        == (written[column].is_empty()
+          or means_no_value(dialogue, column, sent.names[column], written[column]))
+  }
+
+  only_markers_are_emptied(dialogue, plan, sent, row)
+  loads_own_cells(dialogue, plan, row)
+}
+
 // **What's loaded for a column** is that column's own cell in that record of the table that was
-// sent, under the column's reading.
+// sent, or nothing if that's a marker, under the column's reading.
 pub proof fn loads_own_cells(dialogue: Dialogue, plan: Plan, row: Int) {
   require dialogue.plan() == plan, 0 <= row < plan.sheet.records.size
 
-  claim Sheet(dialogue.lines.value, plan.sheet.separator) == plan.sheet.value
+  claim Sheet(dialogue.lines.value, plan.sheet.separator).without_markers(dialogue.rulings())
+    == plan.sheet.value
   claim plan.load().size == plan.sheet.records.size
   claim plan.load()[row].line == plan.sheet.records[row].line
   claim if plan.load()[row].outcome is :loaded(values) {

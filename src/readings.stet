@@ -85,6 +85,9 @@ pub fn Reading.read(self, cell: Str) -> Text? {
   claim if numbers.is_digits(cell) and result is some(value) { value == cell }
   claim if self is :text { result is some(value) and value == cell }
 
+  // **No reading empties a cell,** so none loads one as null.
+  claim if result is some(value) { value.is_empty() == cell.is_empty() }
+
   // **Dates.** The value is the day that the cell names under the reading's order and century.
   claim if @kind is :date and not cell.is_empty() {
     match dates.read(cell, @order(), @century()) {

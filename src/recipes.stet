@@ -37,6 +37,11 @@ pub fn Recipe.is_tentative(self, name: Str) -> Bool {
 }
 
 pub fn Recipe.rulings_of(self, name: Str) -> List<Ruling> {
+  claim match @columns.find_where(column => column.name == name) {
+    some(at) => result == @columns[at].rulings
+    none => result.is_empty()
+  }
+
   (@columns.first_where(column => column.name == name) else return []).rulings
 }
 

@@ -250,20 +250,55 @@ pub fn column_names(header: Record) -> List<Text> fails TableError {
   names
 }
 
+// Whether `record` is `written` with each cell that's a marker of its column emptied.
+pub spec fn is_emptied(record: Record, written: Record, rulings: [List<Ruling>]) -> Bool {
+  record.line == written.line and record.last_line == written.last_line and match written.content {
+    :flawed(_) => record.content == written.content
+    :cells(sent) => record.content is :cells(cells)
+      and cells.size == sent.size == rulings.size
+      and every i in 0..sent.size {
+        if markers.marks(rulings[i], sent[i]) { cells[i].is_empty() } else { cells[i] == sent[i] }
+      }
+  }
+}
+
 // Returns the sheet with each column's markers emptied, so that no later rule can tell them from
 // cells that were sent empty.
 pub fn Sheet.without_markers(take self, rulings: [List<Ruling>]) -> Sheet {
   require rulings.size == @names.size
 
-  for edit record in @records {
-    if edit record.content is :cells(cells) {
-      for index, edit cell in cells {
-        if markers.is_marker(rulings[index], cell) { cell.clear() }
-      }
-    }
+  // **Every marker is emptied,** and nothing else changes.
+  claim result.separator == old @separator
+    and result.names == old @names
+    and result.header_last_line == old @header_last_line
+    and result.records.size == (old @records).size
+  claim every row in 0..result.records.size {
+    is_emptied(result.records[row], (old @records)[row], rulings)
+  }
+
+  for row, edit record in @records {
+    invariant every done in 0..row { is_emptied(@records[done], (old @records)[done], rulings) }
+
+    empty_markers(edit record, rulings)
   }
 
   self
+}
+
+fn empty_markers(edit record: Record, rulings: [List<Ruling>]) {
+  require if record.content is :cells(cells) { cells.size == rulings.size }
+  claim is_emptied(record, old record, rulings)
+
+  if edit record.content is :cells(cells) {
+    spec sent = cells
+    for index, edit cell in cells {
+      invariant every i in 0..index {
+        if markers.marks(rulings[i], sent[i]) { cells[i].is_empty() } else { cells[i] == sent[i] }
+      }
+
+      if markers.is_marker(rulings[index], cell) { cell.clear() }
+    }
+  }
 }
 
 // One column of the records that have cells. `lines[i]` is the line of the record with `cells[i]`.
