@@ -78,6 +78,38 @@ fn contradict_marks(port: net.Port) {
   }
 }
 
+// As many cells as a table can have, half of them NULL, and as many markers as a recipe can have.
+fn mark_missing(port: net.Port) {
+  caller = net.connect("127.0.0.1", port)
+  names = List.filled_by(1_000, i => "c{i}").join(";")
+  table = "{names}\n{"{"NULL;7;".repeat(499)}NULL;7\n".repeat(2_000)}"
+  if ask(caller, "IMPORT nulls\n{table}.\n", _ => {}) != "ASK missing yes no" {
+    panic("a candidate wasn't asked about")
+  }
+
+  _ = ask(caller, "ANSWER missing yes\n", _ => {})
+  for n in 0..10 {
+    _ = ask(caller, "MISSING all yes {n.zero_pad(64)}\n", _ => {})
+  }
+
+  if not ask(caller, "MISSING all yes 7\n", _ => {}).starts_with("ERR quota ") {
+    panic("an eleventh marker was accepted")
+  }
+
+  cells = List.filled_by(1_000, i => "\"c{i}\":{if i % 2 == 0 { "null" } else { `"7"` }}").join(",")
+  for is_saved in [false, true] {
+    if is_saved {
+      _ = ask(caller, "IMPORT nulls\n{table}.\n", _ => {})
+    }
+
+    summary = ask(caller, "CONFIRM\n", line => {
+      if not line.ends_with(" \{{cells}}") { panic("wrong record") }
+    })
+
+    if summary != "OK loaded 2000, rejected 0, saved recipe nulls" { panic("wrong summary") }
+  }
+}
+
 fn expect_too_large(port: net.Port, table: Str) {
   reply = ask(net.connect("127.0.0.1", port), "IMPORT large\n{table}.\n", _ => {})
   if not reply.starts_with("ERR too-large ") { panic("a table over the limit wasn't refused") }
@@ -126,6 +158,7 @@ fn main() {
   _ = tasks.map_index(5, i => import_largest(port, "caller-{i}", table))
   outgrow_text(port, table)
   contradict_marks(port)
+  mark_missing(port)
 
   expect_turns(port)
 
