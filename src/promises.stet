@@ -62,6 +62,7 @@ pub proof fn null_is_the_callers_word(
           or means_no_value(dialogue, column, sent.names[column], written[column]))
   }
 
+  // Only a marker is emptied before it's read, and no reading empties a cell.
   only_markers_are_emptied(dialogue, plan, sent, row)
   loads_own_cells(dialogue, plan, row)
 }

@@ -276,11 +276,7 @@ pub fn Sheet.without_markers(take self, rulings: [List<Ruling>]) -> Sheet {
     is_emptied(result.records[row], (old @records)[row], rulings)
   }
 
-  for row, edit record in @records {
-    invariant every done in 0..row { is_emptied(@records[done], (old @records)[done], rulings) }
-
-    empty_markers(edit record, rulings)
-  }
+  for edit record in @records { empty_markers(edit record, rulings) }
 
   self
 }
@@ -290,12 +286,7 @@ fn empty_markers(edit record: Record, rulings: [List<Ruling>]) {
   claim is_emptied(record, old record, rulings)
 
   if edit record.content is :cells(cells) {
-    spec sent = cells
     for index, edit cell in cells {
-      invariant every i in 0..index {
-        if markers.marks(rulings[i], sent[i]) { cells[i].is_empty() } else { cells[i] == sent[i] }
-      }
-
       if markers.is_marker(rulings[index], cell) { cell.clear() }
     }
   }
