@@ -1,12 +1,12 @@
 # Notes
 
 ## Open questions
-- **What should `keep` do if the saved markers no longer fit the quota?** After `forget`, a column can
-  be given ten new markers, and `keep` would add its saved ones to those. We refuse that `keep` with
-  `ERR quota`, until some are removed. The alternative is to count the saved ones while they're set aside.
-- **Should a new marker put a saved order or mark in question?** We say no. If only `31/12/9999` taught
-  a recipe `dmy`, and a later import makes it a marker, `dmy` stays saved until `forget` or `ANSWER`,
-  since a recipe doesn't record its evidence. The alternative is to ask about such a column again.
+- **Should a column that mixes currency signs be asked about?** We say no, since each of its cells counts
+  as a number. So `$5` and `€5` both load as `5`, and nothing in the records tells them apart. Nor does
+  a recipe notice if a later file has another sign. `ANSWER` with `text` keeps the signs.
+- **Does one currency sign show that its whole column holds amounts?** We say that it only speaks for
+  its own cell. So `$5` beside `+4915112345678` or `1 200` is still asked about, as `5` would be. The
+  alternative is to settle that column, as a comma, a minus sign or a fraction in any cell does.
 
 ## Rules that must always hold
 1. A date that could mean two different days is never resolved by a silent guess.
@@ -25,6 +25,9 @@
     that column, now or in its recipe.
 12. A table with my markers loads the same values as it would with those cells empty, given the same
     answers. A marker is never evidence for an order or a mark.
+13. A currency sign never decides which decimal mark is used.
+14. The rules for currency signs change nothing about a table that has none.
+15. Text that I chose keeps its currency signs.
 
 ## Other rules
 - The first line that isn't empty is always the header. A blank or repeated name gets its column's
@@ -39,12 +42,15 @@
   can't be used. It only drops out if another finds over twice as many columns.
 - If a name has a comma and a space, as in `fee, EUR`, and at least half of the cells with a comma are
   numbers, then the separator that keeps them whole is used or offered, even if it finds one column.
+  An amount such as `9,90 €` counts as a number there.
 - A column is judged by every record that has the right number of cells, even one that another
   column will reject. But its question is dropped for as long as the answers reject every record that
   its choices differ on. It's then loaded as it's written, and the recipe learns nothing about it.
 - If no date or number reading fits a column, it's asked about when at least half of its filled cells
   are dates, or are numbers. Otherwise it's text. So is a column whose numbers are all plain digits,
-  if any has a leading zero.
+  if any has a leading zero. `$5` isn't plain digits, so `007` beside it is asked about.
+- The only space that a currency sign allows is between it and the number, so `- $5` and `( $5 )` aren't
+  numbers. Nor is `$(5)`. A zero keeps its minus sign, so `($0.00)` loads as `-0.00`.
 - A column of dates is asked about if it would rewrite a cell whose year has a leading zero.
 - Thin evidence adds no choices to a question that's asked for another reason. `03/04/26`, `05/06/26`
   and `15/04/26` are asked about for their century, and only day first is offered.
@@ -70,6 +76,7 @@
   about. The reply to `ANSWER missing` is like the reply to `MISSING`.
 - The text of `MISSING` is taken as it's typed, so quotes are part of it. A saved marker that `no` has
   removed isn't brought back by `keep`. What `forget` has set aside is gone once `CONFIRM` succeeds.
+- Saved markers don't count towards the quota while `forget` has set them aside.
 - Markers play no part in finding the separator. In a table of one column, a marker loads as `null`,
   though an empty line is rejected.
 - `CONFIRM` gets `ERR conflict` if someone else has changed or deleted the recipe since the table
