@@ -134,10 +134,14 @@ decision, such as `MISSING 2 yes "NULL"`.
 After each decision, your answers about columns stand, and the other columns are decided afresh. Unless
 you've answered about the recipe, it's judged afresh too, and may now be questioned. An answer about the
 separator discards this import's decisions. `keep` and `forget` don't, but `forget` sets aside the saved
-ones.
+ones. `keep` then gets `ERR quota` if they no longer fit beside the new ones, until you remove some.
 
 `CONFIRM` saves each column's decisions under its name, and `RECIPE` shows them. They last through files
 that don't have the text, and count towards a conflict. A column with only markers teaches no reading.
+
+A recipe doesn't record which cells taught it an order or a mark, so a new marker doesn't put that
+lesson in question. If only `31/12/9999` taught it `dmy`, and a later import makes that text a marker,
+`dmy` is still saved and used. `ANSWER recipe forget`, or an `ANSWER` about the column, overrules it.
 
 ## Recipes
 A column is asked about when its saved reading stops fitting, with that reading as the first choice.

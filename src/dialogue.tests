@@ -433,6 +433,18 @@ test "a saved marker doesn't outgrow a reading, turn a column or contradict a ne
   expect later.first_record() == "2026-04-03||" and later.recipe() == recipe
 }
 
+test "a saved order or mark outlasts making a marker of the cell that taught it, until it's overruled" {
+  (taught_by, ambiguous, as_saved, other, as_other) = each(
+    ("31/12/9999", "03/04/2026", "2026-04-03", "mdy", "2026-03-04"),
+    ("-9,99", "1,250", "1.250", "decimal_point", "1250"),
+  )
+  marked = begin("a\n{ambiguous}\n{taught_by}", recipe_from("a\n{taught_by}"))
+    .after_command("MISSING 1 yes {taught_by}")
+  expect marked.first_record() == as_saved
+  expect marked.after_command("ANSWER 1 {other}").first_record() == as_other
+  expect marked.after_command("ANSWER recipe forget").last_line().starts_with("ASK 1 ")
+}
+
 test "forget sets the saved decisions aside, and keep brings back those that weren't overruled" {
   recipe = recipe_after("a;b;c\nx;y;z", ["MISSING all yes ?"])
   forgotten = begin("a;b;c\n?;?;?", recipe).after_command("MISSING 1 yes ?").after(:recipe(:forget))
