@@ -1,5 +1,6 @@
 // Reads numbers as spreadsheets write them. A value stays a string of digits from start to finish,
 // so it can have any length and is never rounded.
+import ./currency
 
 pub table Mark | symbol: Ascii | group_symbol: Str {
   point        | '.'           | ","
@@ -27,9 +28,18 @@ pub fn is_integer(cell: Str) -> Bool {
 
 spec fn digits_of(text: [u8]) -> [u8] { text.filter(c => c.is_digit()) }
 
-// Returns the number with no grouping and a point for its mark, as in -1234.50, or none if the cell
-// isn't a number under this mark.
+// Returns the number with no grouping or currency sign and a point for its mark, as in -1234.50, or
+// none if the cell isn't a number under this mark.
 pub fn read(cell: Str, mark: Mark) -> Text? {
+  // A cell of digits is a number unless it's zero-padded, and then it keeps every digit.
+  claim if is_digits(cell) { (result is none) == is_zero_padded(cell) }
+  claim if is_digits(cell) and result is some(value) { value == cell }
+
+  read_bare(cell, mark) else read_bare(try currency.without_sign(cell), mark)
+}
+
+// Reads a number that has no currency sign.
+fn read_bare(cell: Str, mark: Mark) -> Text? {
   // **Exact amounts.** The value has the cell's sign, the digits before its mark, and everything
   // after it. The only digit that's ever added is the zero of 0.5.
   claim if result is some(value) {
@@ -40,10 +50,6 @@ pub fn read(cell: Str, mark: Mark) -> Text? {
         + (if whole.size == 0 { "0".bytes } else { whole })
         + (if at == cell.size { "".bytes } else { ".".bytes + cell.bytes[at + 1..] })
   }
-
-  // A cell of digits is a number unless it's zero-padded, and then it keeps every digit.
-  claim if is_digits(cell) { (result is none) == is_zero_padded(cell) }
-  claim if is_digits(cell) and result is some(value) { value == cell }
 
   (before, after) = cell.cut(mark.symbol)
   whole = before.strip_prefix("-") else before.trim_prefix("+")

@@ -46,7 +46,6 @@ test "these aren't numbers under either mark" {
     "1,23,456",
     "1,234 567.5",
     "1.234,5,6",
-    "$5",
     "(5)",
     "5%",
     "١٢",
@@ -94,4 +93,49 @@ test "no symbol is dropped from a number unless it separates thousands" {
       expect (read(cell, mark) is not none) == is_spelled_as_number(cell, mark)
     }
   }
+}
+
+// ## Currency signs
+
+test "an amount has its number's values, whichever sign it has and wherever that stands" {
+  (sign, space) = (each("$", "€", "£", "¥"), each("", " ", "\u{a0}", "\u{202f}"))
+  for number in ["0", "80", "12.50", "9,90", "1,234", "1.234,50", "1 234", ".5", "007", "1.", ""] {
+    for lead in ["", "-", "+"] {
+      for cell in [
+        "{lead}{sign}{space}{number}",
+        "{sign}{space}{lead}{number}",
+        "{lead}{number}{space}{sign}",
+      ] {
+        for mark in Mark.all { expect read(cell, mark) == read("{lead}{number}", mark) }
+      }
+    }
+  }
+}
+
+expect read("-$1,234.50", :point) == "-1234.50" and read("9,90 €", :comma) == "9.90"
+expect read_with_either_mark("¥1200") == "1200" and read_with_either_mark("£1,234") is none
+expect not is_integer("¥1200")
+
+test "these aren't amounts under either mark" {
+  cell = each(
+    "$$5",
+    "$5$",
+    "$5 €",
+    "5$5",
+    "$5k",
+    "US$5",
+    "5 EUR",
+    "₹5",
+    "$  5",
+    "5 \u{a0}€",
+    "$\t5",
+    "$'5",
+    "- $5",
+    "$- 5",
+    "-$-5",
+    "+$-5",
+    "$5-",
+    "5-€",
+  )
+  expect read(cell, each(Mark.all)) is none
 }

@@ -61,6 +61,12 @@ test "amounts under a name such as fee, EUR aren't split at their commas unasked
   expect offered_for("name;fee, EUR;note\nAnn;1,50\nBo;2,50") == [Separator.comma, :semicolon]
 }
 
+test "nor are amounts that have a currency sign" {
+  expect offered_for("fee, net\n9,90 €\n12,05 €") == [Separator.comma, :tab]
+  expect offered_for("fee, net\n$1,234.50\n$7") == [Separator.comma, :tab]
+  expect offered_for("id, fee\n1,$5\n2,$7.50") == [Separator.comma]
+}
+
 test "a table with commas isn't asked about unless both a name and its amounts could hold them" {
   text = each("x,y\n1,50", "x, y\n1, 50", "id, name\n1,Ann", "a, b;c\n1,x", "a, b")
   expect offered_for(text) == [Separator.comma]
