@@ -6,15 +6,23 @@ const signs: List<Text> = ["$", "€", "£", "¥"]
 // One of these may stand between a sign and its number: a space, a no-break space or a narrow one.
 const spaces: List<Text> = [" ", "\u{a0}", "\u{202f}"]
 
-// Returns the cell as it would be written with no currency sign, as -3.10 for -$3.10, or none if it
-// has no sign where an amount would. What's left may not be a number: -$-3 gives --3.
+// Returns the cell as it would be written with no currency sign, as -3.10 for ($3.10), or none if
+// it has no sign where an amount would. What's left may not be a number: (-$3) gives --3.
 pub fn without_sign(cell: Str) -> Text? {
-  (lead, rest) = cut_plus_or_minus(cell)
+  if cell.strip_prefix("(") is some(rest) and rest.strip_suffix(")") is some(amount) {
+    return "-" + try drop_sign(amount)
+  }
+
+  drop_sign(cell)
+}
+
+fn drop_sign(amount: Str) -> Text? {
+  (lead, rest) = cut_plus_or_minus(amount)
   if strip_any_prefix(rest, signs) is some(after) {
     return lead + (strip_any_prefix(after, spaces) else after)
   }
 
-  before = try strip_any_suffix(cell, signs)
+  before = try strip_any_suffix(amount, signs)
   strip_any_suffix(before, spaces) else before
 }
 

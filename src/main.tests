@@ -766,6 +766,86 @@ test "of two callers who confirm at once, one gets a conflict unless their decis
   })
 }
 
+// ## Currency signs
+
+// Confirms a table of two columns, and lists what's loaded for the second.
+fn confirmed_amounts() -> Text {
+  confirmed_records().map(record => copy record.cut_last(':').1 else "").join(" ").replace("}", "")
+}
+
+test "dollars load as plain numbers, and their recipe keeps the mark" {
+  with_server(() => {
+    reply = import_table(
+      "us",
+      "id;total / 007;$1,234.50 / 008;-$12.00 / 009;($0.99) / 010;$-3.10 / 011;7.25",
+    )
+    expect reply.contains(`COLUMN 2 "total" decimal_point (inferred`)
+    expect last_line(reply).starts_with("OK ready")
+    expect confirmed_amounts() == `"1234.50" "-12.00" "-0.99" "-3.10" "7.25"`
+
+    expect last_line(import_table("us", "id;total / 012;$2,500")).starts_with("OK ready")
+    expect confirmed_records() == [`RECORD 2 {"id":"012","total":"2500"}`]
+  })
+}
+
+test "euros load as plain numbers, with any of the three spaces" {
+  rows = ["1;1.234,50 €", "2;-9,90€", "3;€ 5,00", "4;(2,00 €)"].join("\n")
+  table = "id;total / " + rows.replace(" ", each(" ", "\u{a0}", "\u{202f}"))
+  with_server(() => {
+    reply = import_table("eu", table)
+    expect reply.contains(`COLUMN 2 "total" decimal_comma (inferred`)
+    expect last_line(reply).starts_with("OK ready")
+    expect confirmed_amounts() == `"1234.50" "-9.90" "5.00" "-2.00"`
+  })
+}
+
+test "a pound sign doesn't choose the decimal point" {
+  with_server(() => {
+    expect last_line(import_table("uk", "id;fee / 1;£1,234 / 2;£52,000"))
+      == "ASK 2 decimal_point decimal_comma text"
+    _ = say("ANSWER 2 decimal_point")
+    expect confirmed_amounts() == `"1234" "52000"`
+  })
+}
+
+test "cells that only resemble amounts are text, and are rejected as numbers" {
+  with_server(() => {
+    reply = import_table(
+      "odd",
+      "id;fee / 1;$5.00 / 2;$ / 3;$$5 / 4;$5$ / 5;(-$5) / 6;$007 / 7;(5.00) / 8;$5k / 9;US$5",
+    )
+    expect reply.contains(`COLUMN 2 "fee" text (inferred)`)
+    expect last_line(reply).starts_with("OK ready")
+
+    _ = say("ANSWER 2 decimal_point")
+    records = confirmed_records()
+    expect records.size == 9 and records[0] == `RECORD 2 {"id":"1","fee":"5.00"}`
+    for line in 3..=10 { expect records[line - 2].starts_with("REJECT {line} ") }
+  })
+}
+
+test "an amount outgrows text that nobody chose, and text that's chosen keeps its sign" {
+  with_server(() => {
+    confirm_table("plans", "id;price / 1;free")
+    table = "id;price / 2;$9.99"
+    expect last_line(import_table("plans", table)) == "ASK 2 text decimal_point"
+    _ = say("ANSWER 2 text")
+    expect confirmed_records() == [`RECORD 2 {"id":"2","price":"$9.99"}`]
+
+    expect last_line(import_table("plans", table)).starts_with("OK ready")
+    expect confirmed_records() == [`RECORD 2 {"id":"2","price":"$9.99"}`]
+  })
+}
+
+test "a marker matches an amount as it's written" {
+  with_server(() => {
+    expect last_line(import_table("dues", "id;due / 1;$0.00 / 2;0.00 / 3;$4.50"))
+      .starts_with("OK ready")
+    _ = say("MISSING 2 yes $0.00")
+    expect confirmed_amounts() == `null "0.00" "4.50"`
+  })
+}
+
 // ## Shared recipes, against a plain model
 
 type Caller = ann | bo

@@ -115,6 +115,8 @@ test "an amount has its number's values, whichever sign it has and wherever that
 expect read("-$1,234.50", :point) == "-1234.50" and read("9,90 €", :comma) == "9.90"
 expect read_with_either_mark("¥1200") == "1200" and read_with_either_mark("£1,234") is none
 expect not is_integer("¥1200")
+expect read("($12.00)", :point) == "-12.00" and read("(2,00 €)", :comma) == "-2.00"
+expect read("($0.00)", :point) == "-0.00"
 
 test "these aren't amounts under either mark" {
   cell = each(
@@ -136,6 +138,48 @@ test "these aren't amounts under either mark" {
     "+$-5",
     "$5-",
     "5-€",
+    "(12.00)",
+    "(-$5)",
+    "($-5)",
+    "(+$5)",
+    "(+5 €)",
+    "-($5)",
+    "$(5)",
+    "(5) €",
+    "( $5 )",
+    "(($5))",
+    "($5",
+    "5 €)",
+    "($)",
+    "()",
   )
   expect read(cell, each(Mark.all)) is none
+}
+
+// A slow model of every way to write a number as an amount.
+fn amounts_for(lead: Str, digits: Str) -> List<Text> {
+  var cells: List<Text> = ["{lead}{digits}"]
+  for space in ["", " "] {
+    cells += ["{lead}€{space}{digits}", "€{space}{lead}{digits}", "{lead}{digits}{space}€"]
+    if lead == "-" { cells += ["(€{space}{digits})", "({digits}{space}€)"] }
+  }
+
+  cells
+}
+
+test "a sign, a space and parentheses are only dropped where an amount has them" {
+  var values = Map<Text, Text>()
+  for lead in ["", "-", "+"] {
+    for digits in ["5", "55", "555", "5555", "5 555", "55555", "55 555", "555555"] {
+      value = lead.trim_prefix("+") + digits.replace(" ", "")
+      for cell in amounts_for(lead, digits) { values[cell] = value }
+    }
+  }
+
+  mark = each(Mark.all)
+  var cells: List<Text> = [""]
+  for _ in 0..6 {
+    cells = cells.flat_map(cell => ["5", "€", " ", "-", "+", "(", ")"].map(next => "{cell}{next}"))
+    for cell in cells { expect read(cell, mark) == values.get(cell) }
+  }
 }
