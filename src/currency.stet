@@ -16,6 +16,8 @@ pub fn without_sign(cell: Str) -> Text? {
   drop_sign(cell)
 }
 
+pub fn has_sign(cell: Str) -> Bool { without_sign(cell) is not none }
+
 fn drop_sign(amount: Str) -> Text? {
   (lead, rest) = cut_plus_or_minus(amount)
   if strip_any_prefix(rest, signs) is some(after) {

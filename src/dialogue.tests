@@ -219,6 +219,23 @@ test "each neighbor that contradicts a saved order is listed once, by its first 
   ]
 }
 
+test "amounts count as numbers when a recipe is judged" {
+  expect begin("fee\n$5", recipe_from("fee\n5")).last_line() == "ASK 1 integer decimal text"
+  expect begin("a;b\n$2.50;1,250 €", recipe_from("a;b\n1,5 €;2,5 €")).changes()
+    == [`column "a" was decimal_comma, but "$2.50" on line 2 is decimal_point`]
+
+  neighbor = each("", "3", "free")
+  expect begin("a;b\n1,250 €;($2.50)", recipe_from("a;b\n1,5;{neighbor}")).changes() == [
+    `column "b" has "($2.50)" on line 2, which doesn't fit the decimal_comma that's saved for "a"`,
+  ]
+}
+
+test "a saved mark is used whichever sign an amount has" {
+  cell = each("$1,250", "1,250 €")
+  expect begin("fee\n{cell}", recipe_from("fee\n9,90 €")).first_record() == "1.250"
+  expect begin("fee\n{cell}", recipe_from("fee\n$9.90")).first_record() == "1250"
+}
+
 test "a shorter year in the same order only puts its own column in question" {
   recipe = recipe_from("sent;paid\n13/04/2026;14/04/2026")
   expect begin("sent;paid\n25/04/26;03/04/2026", recipe).last_line()

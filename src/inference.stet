@@ -1,4 +1,5 @@
 // Decides from its cells whether a column has one reading, or needs a question.
+import ./currency
 import ./numbers
 import ./readings { Kind, Reading }
 
@@ -173,9 +174,10 @@ fn might_rewrite_identifiers(reading: Reading, cells: [Str]) -> Bool {
   match reading.kind {
     // Whole numbers such as +4915112345678 and 12.345.678 may be phone or tax numbers, whose
     // punctuation would be lost. A comma, a minus sign or a fraction shows that they're amounts.
+    // A cell with a currency sign is an amount itself, so it may be rewritten.
     :number => not cells.any(cell => cell.has(','))
       and cells.all(cell => cell.is_empty() or numbers.is_digits(reading.read(cell) else ""))
-      and not reading.agrees_with(:text, cells)
+      and cells.any(cell => not currency.has_sign(cell) and reading.read(cell) != cell)
 
     // A year with a leading zero, as in 01-13-0042, is likelier to be part of an account code.
     :date => cells.any(cell => {

@@ -61,6 +61,49 @@ test "identifiers" {
   }
 }
 
+test "amounts with a currency sign" {
+  for (column, verdict) in [
+    ("¥1200|¥80", "decimal"),
+    ("¥1200|80|", "decimal"),
+    ("+$5|1 200 €", "decimal"),
+    ("12.345.678 €|23.456.789 €", "decimal_comma"),
+    ("$5|€5", "decimal"),
+    ("$1.234", "ask decimal_point decimal_comma text"),
+    ("$52,000|$61,500|$48,25", "ask decimal_point decimal_comma text"),
+    ("$5|$6|free", "ask decimal text"),
+    ("$5|free|soon", "text"),
+    ("$5|$6|007", "ask decimal text"),
+    ("$5|+4915112345678", "ask decimal text"),
+  ] {
+    expect verdict_on(column) == verdict
+  }
+}
+
+// The values that a column could end up with as numbers, and whether it's settled.
+fn outcomes_of(cells: [Str]) -> (List<List<Text?>>, Bool) {
+  (choices, is_settled) = match infer(cells) {
+    :settled(reading) => (List.filled(1, reading), true)
+    :open(offered) => (copy offered, false)
+  }
+
+  as_numbers = choices.filter(choice => choice.kind is :number)
+  (as_numbers.map(choice => cells.map(cell => choice.read(cell))), is_settled)
+}
+
+test "currency signs change neither the marks that are offered, nor the one that's inferred" {
+  bare: List<Text> = ["42", "12.50", "12,50", "1,234", "-1.234", "1,234.50", "1.234,50"]
+  (before, after) = each(("$", ""), ("£ ", ""), ("", "¥"), ("", " €"))
+  for a in bare {
+    for b in bare {
+      for c in bare {
+        as_bare = outcomes_of([a, b, c])
+        expect outcomes_of(["{before}{a}{after}", "{before}{b}{after}", "{before}{c}{after}"])
+          == as_bare
+      }
+    }
+  }
+}
+
 test "the order of the rows doesn't matter" (column: List<Cell>) {
   cells = column.map(cell => cell.written)
   expect infer(cells) == infer(cells.reversed())

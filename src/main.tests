@@ -808,6 +808,19 @@ test "a pound sign doesn't choose the decimal point" {
   })
 }
 
+test "whole amounts aren't taken for identifiers, and aren't integers" {
+  with_server(() => {
+    table = "id;fee / 1;¥1200 / 2;¥80"
+    reply = import_table("jp", table)
+    expect reply.contains(`COLUMN 2 "fee" decimal (inferred)`)
+    expect last_line(reply).starts_with("OK ready")
+    expect confirmed_amounts() == `"1200" "80"`
+
+    _ = import_table("jp", table)
+    expect say("ANSWER 2 integer") == "OK ready: CONFIRM will load 0 and reject 2"
+  })
+}
+
 test "cells that only resemble amounts are text, and are rejected as numbers" {
   with_server(() => {
     reply = import_table(

@@ -12,6 +12,8 @@ pub table Cell    | written: Str {
   point           | "12.50"
   comma           | "12,50"
   either_mark     | "1,234"
+  whole_amount    | "¥80"
+  either_amount   | "($1,234)"
   iso             | "2026-03-04"
   day_first       | "13/04/2026"
   month_first     | "04/13/2026"
