@@ -90,7 +90,25 @@ and `50`. `ANSWER separator tab` overrules that, and the recipe remembers it.
 | `dmy`, `mdy` | `3/4/2026`, with `/`, `.` or `-`. Every date reading takes `2026-04-03` as year, month, day | `2026-04-03`, `2026-03-04` |
 | `date` | either of those, but not `3/4/2026`, which could be two days | |
 | `dmy_20xx`, `mdy_19xx`, `date_20xx`, … | the same, and `3/4/26` in that century | |
-| `text` | anything, including `007`, `$5`, `3 Apr 2026` and times of day | what was written |
+| `text` | anything, including `007`, `5 EUR`, `3 Apr 2026` and times of day | what was written |
+
+`decimal_point`, `decimal_comma` and `decimal` also read a number with one currency sign, `$`, `€`, `£`
+or `¥`, before or after it, and load it without the sign. One space may stand between them, whether
+ordinary, no-break or narrow no-break.
+
+| Written | Loads as |
+|-|-|
+| `$1,234.50`, `1.234,50 €` | `1234.50` |
+| `-$3.10`, `$-3.10`, `-3,10€` | `-3.10` |
+| `($12.00)`, `(12,00 €)` | `-12.00` |
+
+Parentheses only make an amount negative if it has a currency sign, and no `-` or `+`. So `(12.00)` and
+`(-$5)` aren't numbers, and nor are `US$5`, `5 EUR` and `$007`. `integer` takes no currency sign.
+
+These amounts count as numbers when a column is inferred or its recipe is judged, and numbers with no
+sign may stand among them. A sign never decides the mark, so `£1,234` is asked about as `1,234` is. A
+cell that has one is never taken for an identifier. Signs aren't compared, so `$5` and `€5` both load as
+`5`, even in one column. Choose `text` to keep them.
 
 A column is settled without a question if the date or number readings that fit all its cells agree.
 You're asked if they disagree, if a year has two digits, if a few cells spoil a column of dates or
@@ -108,9 +126,9 @@ as 52.000 and 48.25, and its recipe learns the decimal comma. `ANSWER` overrules
 
 ## Markers
 A marker is a text that you've said means "no value" in one column. It matches a whole cell exactly,
-case included, after unquoting and trimming, and never the header. A matching cell counts as empty in
-every rule about columns and recipes, and loads as `null` under any reading. Rejected rows still show
-what was written.
+case and currency sign included, after unquoting and trimming, and never the header. A matching cell
+counts as empty in every rule about columns and recipes, and loads as `null` under any reading. Rejected
+rows still show what was written.
 
 The usual candidates are `NULL`, `null`, `\N`, `NA`, `N/A`, `n/a`, `#N/A`, `NaN`, `nan`, `None` and `-`.
 After the separator and the recipe, you're asked about each one that's in a column where it's undecided:

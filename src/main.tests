@@ -859,6 +859,20 @@ test "a marker matches an amount as it's written" {
   })
 }
 
+test "HELP gives the spellings of an amount, and a question's choices don't" {
+  with_server(() => {
+    help = send("ann", "HELP\n")
+    for spelling in ["$, €, £ or ¥", "9,90 €", "-$3.10", "$-3.10", "($3.10)"] {
+      expect help.contains(spelling)
+    }
+
+    expect lines_with("CHOICE", import_table("t", "fee / 1.234")) == [
+      "CHOICE decimal_point: a number with a decimal point, as in 1,234.50; rejects 0",
+      "CHOICE decimal_comma: a number with a decimal comma, as in 1.234,50; rejects 0",
+    ]
+  })
+}
+
 // ## Shared recipes, against a plain model
 
 type Caller = ann | bo

@@ -256,7 +256,13 @@ pub fn help() -> Text {
 
     """
   readings = Reading.all.map(reading => "READING {reading.name}: {reading.meaning}\n")
-  commands + readings.join("") + "OK help\n"
+  amounts = """
+    HELP decimal_point, decimal_comma and decimal also read one $, €, £ or ¥ before or after a number
+    HELP One space may stand between them, and the sign is dropped, as in $1,234.50 and 9,90 €
+    HELP -$3.10, $-3.10 and ($3.10) all load as -3.10
+
+    """
+  commands + readings.join("") + amounts + "OK help\n"
 }
 
 pub table bad_line(reason: protocol.BadLine) -> Str {
