@@ -9,6 +9,9 @@ const spaces: List<Text> = [" ", "\u{a0}", "\u{202f}"]
 // Returns the cell as it would be written with no currency sign, as -3.10 for ($3.10), or none if
 // it has no sign where an amount would. What's left may not be a number: (-$3) gives --3.
 pub fn without_sign(cell: Str) -> Text? {
+  // Every cell is read many times, so one that plainly has no sign is turned away first.
+  if not cell.bytes.any(c => c == '$' or c >= 0x80) { return none }
+
   if cell.strip_prefix("(") is some(rest) and rest.strip_suffix(")") is some(amount) {
     return "-" + try drop_sign(amount)
   }

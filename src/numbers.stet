@@ -35,7 +35,11 @@ pub fn read(cell: Str, mark: Mark) -> Text? {
   claim if is_digits(cell) { (result is none) == is_zero_padded(cell) }
   claim if is_digits(cell) and result is some(value) { value == cell }
 
-  read_bare(cell, mark) else read_bare(try currency.without_sign(cell), mark)
+  if currency.without_sign(cell) is some(bare) {
+    read_bare(bare, mark)
+  } else {
+    read_bare(cell, mark)
+  }
 }
 
 // Reads a number that has no currency sign.
