@@ -110,6 +110,26 @@ fn mark_missing(port: net.Port) {
   }
 }
 
+// As many cells as a table can have, each of them an amount with a currency sign.
+fn import_amounts(port: net.Port) {
+  caller = net.connect("127.0.0.1", port)
+  names = List.filled_by(10, i => "c{i}").join(";")
+  table = "{names}\n{"{"($1.5);9,90€;".repeat(4)}($1.5);9,90€\n".repeat(record_count)}"
+  if not ask(caller, "IMPORT amounts\n{table}.\n", _ => {}).starts_with("OK ready") {
+    panic("amounts were asked about")
+  }
+
+  cells =
+    List.filled_by(10, i => "\"c{i}\":\"{if i % 2 == 0 { "-1.5" } else { "9.90" }}\"").join(",")
+  summary = ask(caller, "CONFIRM\n", line => {
+    if not line.ends_with(" \{{cells}}") { panic("wrong record") }
+  })
+
+  if summary != "OK loaded {record_count}, rejected 0, saved recipe amounts" {
+    panic("wrong summary")
+  }
+}
+
 fn expect_too_large(port: net.Port, table: Str) {
   reply = ask(net.connect("127.0.0.1", port), "IMPORT large\n{table}.\n", _ => {})
   if not reply.starts_with("ERR too-large ") { panic("a table over the limit wasn't refused") }
@@ -159,6 +179,7 @@ fn main() {
   outgrow_text(port, table)
   contradict_marks(port)
   mark_missing(port)
+  import_amounts(port)
 
   expect_turns(port)
 
