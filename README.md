@@ -208,8 +208,11 @@ runs out of memory, and they rely on Stet's libraries for CSV, dates and storage
   reading rejects no cell. That a code with punctuation isn't taken for a date or a number is only
   tested.
 - **Amounts.** A number keeps its sign, every digit before its mark, and everything after it, and the
-  mark is the one that the reading's name says. Which spellings count as numbers, and so that only a
-  separator of thousands is dropped, is only tested.
+  mark is the one that the reading's name says. An amount with a currency sign is read, under either
+  mark, just as the number that's left without the sign and its space, with a `-` for its parentheses.
+  No digit is lost, and a number loads with a `-` exactly when its cell has a `-` or a parenthesis.
+  Which spellings count as numbers or amounts, and so that only a separator of thousands is dropped from
+  a number, is only tested.
 - **Records.** The header begins at the first line that isn't empty, and its columns get names that
   all differ. Each line after it is in exactly one record. A record has several lines exactly when a
   quote that's left open on its first is closed as CSV allows. It has the cells of the CSV row that
@@ -245,7 +248,7 @@ runs out of memory, and they rely on Stet's libraries for CSV, dates and storage
 - That a column isn't asked about when its date or number readings agree on enough evidence, and
   that both orders or marks are offered when it's thin. Which columns are asked about when no reading
   fits, or when cells may be identifiers. The rows that a question shows, and the changes that a
-  question about a recipe lists.
+  question about a recipe lists. That a currency sign raises no question about identifiers.
 - Saving recipes through crashes, disk faults and simultaneous callers. That recipes from earlier
   versions still open is checked by Stet at each build, against the layouts in saved/.
 - The limits on sizes, times and the number of recipes, waiting for memory, `ERR busy`, and that

@@ -165,6 +165,7 @@ fn weigh_evidence(chosen: Reading, cells: [Str]) -> Verdict {
   if showing >= ambiguous { return :settled(chosen) }
 
   both = Reading.all.filter(reading => reading == chosen or reading == other)
+  prove both.has(chosen)
   :open(distinct_choices(none, both, cells))
 }
 

@@ -1,6 +1,6 @@
 // Reads numbers as spreadsheets write them. A value stays a string of digits from start to finish,
 // so it can have any length and is never rounded.
-import ./currency
+import ./currency { digits_of, shows_debt }
 
 pub table Mark | symbol: Ascii | group_symbol: Str {
   point        | '.'           | ","
@@ -26,16 +26,31 @@ pub fn is_integer(cell: Str) -> Bool {
   is_digits(digits) and not is_zero_padded(digits)
 }
 
-spec fn digits_of(text: [u8]) -> [u8] { text.filter(c => c.is_digit()) }
+// Whether the value has just the cell's digits, and perhaps the zero of 0.5.
+spec fn has_digits_of(cell: [u8], value: [u8]) -> Bool {
+  digits_of(value) == digits_of(cell) or digits_of(value) == "0".bytes + digits_of(cell)
+}
 
 // Returns the number with no grouping or currency sign and a point for its mark, as in -1234.50, or
 // none if the cell isn't a number under this mark.
 pub fn read(cell: Str, mark: Mark) -> Text? {
+  // **A currency sign decides nothing.** Under either mark, an amount is read just as its number
+  // is.
+  claim match currency.without_sign(cell) {
+    some(bare) => currency.is_amount_for(cell.bytes, bare.bytes) and result == read_bare(bare, mark)
+    none => result == read_bare(cell, mark)
+  }
+
+  // **No digit is lost or made up, and no debt becomes a credit** or the other way round.
+  claim if result is some(value) { has_digits_of(cell.bytes, value.bytes) }
+  claim if result is some(value) { value.starts_with("-") == shows_debt(cell.bytes) }
+
   // A cell of digits is a number unless it's zero-padded, and then it keeps every digit.
   claim if is_digits(cell) { (result is none) == is_zero_padded(cell) }
   claim if is_digits(cell) and result is some(value) { value == cell }
 
   if currency.without_sign(cell) is some(bare) {
+    proof currency.amount_says_what_its_number_does(cell.bytes, bare.bytes)
     read_bare(bare, mark)
   } else {
     read_bare(cell, mark)
@@ -55,6 +70,9 @@ fn read_bare(cell: Str, mark: Mark) -> Text? {
         + (if at == cell.size { "".bytes } else { ".".bytes + cell.bytes[at + 1..] })
   }
 
+  claim if result is some(value) { has_digits_of(cell.bytes, value.bytes) }
+  claim if result is some(value) { value.starts_with("-") == shows_debt(cell.bytes) }
+
   (before, after) = cell.cut(mark.symbol)
   whole = before.strip_prefix("-") else before.trim_prefix("+")
   if not (is_whole_part(whole, mark) or (whole.is_empty() and after is not none)) { return none }
@@ -66,6 +84,13 @@ fn read_bare(cell: Str, mark: Mark) -> Text? {
   if after is some(fraction) {
     value.add(".")
     value.add(fraction)
+  }
+
+  proof filter_all(digits.bytes, c => c.is_digit())
+  prove digits_of(digits.bytes) == digits.bytes
+  if after is some(fraction) {
+    prove cell.bytes == before.bytes + [mark.symbol] + fraction.bytes
+    prove digits_of(cell.bytes) == digits.bytes + digits_of(fraction.bytes)
   }
 
   value
@@ -98,6 +123,8 @@ fn keep_digits(text: Str) -> Text {
 }
 
 fn is_whole_part(text: Str, mark: Mark) -> Bool {
+  claim if result { not shows_debt(text.bytes) }
+
   if is_digits(text) { return not is_zero_padded(text) }
   is_grouped(text, mark.group_symbol)
     or neutral_group_symbols.any(symbol => is_grouped(text, symbol))
@@ -105,10 +132,30 @@ fn is_whole_part(text: Str, mark: Mark) -> Bool {
 
 // Whether this is written as 12,345,678 is, with `symbol` in place of the commas.
 fn is_grouped(text: Str, symbol: Str) -> Bool {
+  claim if result and shows_debt(text.bytes) { shows_debt(symbol.bytes) }
+
   (first, after_first) = text.cut_text(symbol)
   rest = after_first else return false
+  proof groups_show_no_debt(rest.bytes, symbol.bytes)
   is_digits(first)
     and first.size <= 3
     and first[0] != '0'
     and rest.split_text(symbol).all(group => group.size == 3 and is_digits(group))
+}
+
+// ## Proofs
+
+proof fn groups_show_no_debt(text: [u8], symbol: [u8]) {
+  decreases text.size
+  claim if shows_debt(text) and not shows_debt(symbol) {
+    any group in text.text_parts(symbol) { shows_debt(group) }
+  }
+
+  spec at = first_split_index(text, symbol, 0)
+  if symbol.size > 0 and at >= 0 {
+    spec rest = text[at + symbol.size..]
+    groups_show_no_debt(rest, symbol)
+    prove text == text[..at] + symbol + rest
+    prove text.text_parts(symbol) == [text[..at]] + rest.text_parts(symbol)
+  }
 }
