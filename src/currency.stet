@@ -103,11 +103,9 @@ pub proof fn amount_says_what_its_number_does(cell: [u8], bare: [u8]) {
   if cell.size >= 2 and cell[0] == '(' and cell[cell.size - 1] == ')' {
     spec inner = cell[1..cell.size - 1]
     sign_says_nothing(inner, bare[1..])
-    prove cell == ['('] + inner + [')']
     prove bare == ['-'] + bare[1..]
-    prove digits_of(['('] + inner + [')']) == digits_of(inner)
-    prove digits_of(['-'] + bare[1..]) == digits_of(bare[1..])
   } else {
+    // With no parentheses, the sign and its space are all that differ.
     sign_says_nothing(cell, bare)
   }
 }
@@ -122,8 +120,6 @@ proof fn sign_says_nothing(amount: [u8], bare: [u8]) {
   claim digits_of(amount) == digits_of(bare) and shows_debt(amount) == shows_debt(bare)
 
   spec is_same = digits_of(amount) == digits_of(bare) and shows_debt(amount) == shows_debt(bare)
-  prove every sign in signs { says_nothing(sign.bytes) }
-  prove every space in spaces { says_nothing(space.bytes) }
   prove every sign in signs {
     if is_joined(amount, bare, sign.bytes, []) { is_same }
   } by {
@@ -147,9 +143,5 @@ proof fn joining_says_nothing(amount: [u8], bare: [u8], sign: [u8], gap: [u8]) {
   }
 
   filter_none(sign, c => c.is_digit())
-  filter_none(gap, c => c.is_digit())
-  if bare.size >= 1 {
-    prove bare == bare[..1] + bare[1..]
-    filter_join(bare[..1], bare[1..], c => c.is_digit())
-  }
+  filter_none(gap, c => c.is_digit())  // Nor does the space add a digit.
 }

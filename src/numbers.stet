@@ -155,7 +155,5 @@ proof fn groups_show_no_debt(text: [u8], symbol: [u8]) {
   if symbol.size > 0 and at >= 0 {
     spec rest = text[at + symbol.size..]
     groups_show_no_debt(rest, symbol)
-    prove text == text[..at] + symbol + rest
-    prove text.text_parts(symbol) == [text[..at]] + rest.text_parts(symbol)
   }
 }
