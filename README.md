@@ -210,7 +210,7 @@ runs out of memory, and they rely on Stet's libraries for CSV, dates and storage
 - **Amounts.** A number keeps its sign, every digit before its mark, and everything after it, and the
   mark is the one that the reading's name says. An amount with a currency sign is read, under either
   mark, just as the number that's left without the sign and its space, with a `-` for its parentheses.
-  No digit is lost, and a number loads with a `-` exactly when its cell has a `-` or a parenthesis.
+  No digit is lost, and a number loads with a `-` exactly when its cell has a `-` or a `(`.
   Which spellings count as numbers or amounts, and so that only a separator of thousands is dropped from
   a number, is only tested.
 - **Records.** The header begins at the first line that isn't empty, and its columns get names that
