@@ -75,7 +75,7 @@ bytes or lines, so that the rest of a table isn't run as commands.
 A table is UTF-8 with a header, quoted as CSV is. Its lines are numbered from 1, counting the header.
 Each value comes back as a JSON string, so that nothing rounds it, or as `null` if the cell is empty
 or is a marker. The server keeps only recipes, and not records. A table can have 16 MiB, 200,000 lines,
-1,000 columns and 2,000,000 cells. The largest take up to 5 seconds and about 350 MB, so give the
+1,000 columns and 2,000,000 cells. The largest take up to 8 seconds and about 350 MB, so give the
 server at least 512 MB.
 
 A lone column headed `fee,EUR`, with no space, is read as two columns, and so `12,50` under it as `12`
