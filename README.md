@@ -186,50 +186,51 @@ The same goes for marks.
 These hold for every table, recipe and series of answers. They say nothing of a call that panics or
 runs out of memory, and they rely on Stet's libraries for CSV, dates and storage.
 
-- **Markers.** A cell loads as no value exactly when it's empty, or its text is a marker of its column:
-  by the caller's latest decision since any answer about the separator, or else by a recipe that isn't
-  forgotten. The recipe is judged, and the columns are decided and loaded, from the table that was sent
-  with just those cells emptied. So below, a marker counts as an empty cell. No record is sent while a
-  column has a candidate that's undecided there. A question names exactly the columns where its
+Two jobs that they depend on are only tested. One is finding the separator: the rules are about the
+cells that it makes, so they don't stop `12,50` from being split in two. The other is telling which
+spellings count as a date, a number or an amount.
+
+- **Markers.** A cell loads as `null` exactly when it's empty or is a marker of its column. The caller's
+  latest decision since any answer about the separator says whether it's a marker. If there's none, the
+  recipe does, unless it's forgotten. Every rule below treats a marker as an empty cell. No record is
+  sent while a column has an undecided candidate. A question names exactly the columns where its
   candidate is undecided, and its answer is for those. A confirmed recipe has each column's decisions
   under its name.
-- **Columns.** What's loaded for a column is its own cell in each record, under its reading. That
-  reading is the caller's latest answer, or else the one saved for the column's name if the recipe
-  isn't forgotten, or else is inferred from its cells in every record that has the right number of
-  them. If inference leaves it open and nobody answers, each choice would have loaded the same values.
+- **Columns.** Each value comes from its own record and column, under that column's reading. The reading
+  is the caller's latest answer. Failing that, it's the one saved for the column's name, unless the
+  recipe is forgotten. Failing that, it's inferred from every record that has the right number of
+  cells. A column's question is only dropped if each of its choices would have loaded the same values.
+- **No guessing.** Inference never settles a column if a date or number reading that fits all of it would
+  load something else. It never assumes a century, and a reading that it settles on rejects no cell.
 - **Dates.** With no answer or saved reading, a cell that could be two days is only loaded as a
-  date if another cell of its column rules out the other order. A column is never settled by
-  inference if a date or number reading that fits all of it would load something else, nor by
-  assuming a century. A loaded date is the day that its cell's three numbers name, in the order and
-  century that the reading's name says. That every spelling of a date is recognized is only tested.
+  date if another cell of its column rules out the other order. A loaded date is the day that its
+  cell's three numbers name, in the order and century that the reading's name says.
 - **Evidence.** If a column's order or mark is inferred from this table, the cells that rule out the
   opposite one are at least as many as those that could be two days or two amounts.
-- **Identifiers.** Every reading loads a cell of digits exactly as it is, or rejects it. An inferred
-  reading rejects no cell. That a code with punctuation isn't taken for a date or a number is only
-  tested.
-- **Amounts.** A number keeps its sign, every digit before its mark, and everything after it, and the
-  mark is the one that the reading's name says. An amount with a currency sign is read, under either
-  mark, just as the number that's left without the sign and its space, with a `-` for its parentheses.
-  No digit is lost, and a number loads with a `-` exactly when its cell has a `-` or a `(`.
-  Which spellings count as numbers or amounts, and so that only a separator of thousands is dropped from
-  a number, is only tested.
+- **Identifiers.** Every reading loads a cell of plain digits exactly as it is, or rejects it. A code with
+  punctuation has no such promise: `+49.1511234` is taken for a number, and loses its `+`.
+- **Amounts.** A number keeps every digit, and its fraction begins at the mark that the reading's name
+  says. It loads with a `-` exactly when its cell has a `-` or a `(`. A currency sign never decides the
+  mark: under either one, an amount is read just as its number is, with a `-` for its parentheses.
+  That the number itself only loses a `+` and its separators of thousands is only tested.
 - **Records.** The header begins at the first line that isn't empty, and its columns get names that
   all differ. Each line after it is in exactly one record. A record has several lines exactly when a
-  quote that's left open on its first is closed as CSV allows. It has the cells of the CSV row that
-  its lines begin with, or else a flaw that's really there. That nothing follows that row is only
-  tested. Each record is loaded, or else rejected for its flaw or a cell that doesn't fit, under its
-  own line number.
+  quote that's left open on its first is closed as CSV allows. Its cells are those of the first CSV row
+  in its lines. That those lines never hold a second row is only tested. Each record is loaded or
+  rejected under its own line number, and is only rejected for a fault that it really has.
 - **Questions.** A question about an inferred column has at least two choices. Any two choices for a
   column differ on one of its cells, and the outcome of every reading that fits is among them. No
   record is sent while a question is open.
-- **Text.** Text is saved as open to question exactly when nobody answered about it, and it either
-  already was, or has just been inferred from cells with no leading zero. Such text is kept exactly
-  when inference would ask nothing and rewrite no cell. Other saved text is never questioned.
-- **Recipes.** Any other saved reading is kept if it fits every cell, and is questioned otherwise.
-  No saved reading is used until the caller has answered about the recipe, if the separator or the
-  names have changed, one column has turned to the other order or mark while another would keep its
-  own, or a neighbor contradicts it. A confirmed recipe has each column's reading under its name,
-  unless that was inferred from an empty column or its question was dropped.
+- **Text.** `text` loads a cell as it's written, with any currency sign. It's saved as open to question
+  exactly when nobody answered about it, and it was open already or has just been inferred from a
+  column with no cell such as `007`. A later file keeps such text exactly when inference would ask
+  nothing and rewrite no cell. Other saved text is never questioned.
+- **Recipes.** A saved date or number reading is kept if it fits every cell, and is questioned otherwise.
+  The whole recipe is questioned if the separator or the names have changed, if one column has turned to
+  the other order or mark while another would keep its own, or if a neighbor contradicts it. No saved
+  reading is then used until the caller has answered about the recipe. A confirmed recipe has just its
+  table's columns. Each has its reading, unless that was inferred from an empty column or its question
+  was dropped.
 - **Saving.** Only the code for `CONFIRM` and `DELETE` changes recipes. A save or a delete leaves the
   other recipes alone. A save is refused as a conflict exactly when the stored recipe is neither the
   one that the import began with nor the one being saved, which includes its having been deleted.
@@ -243,7 +244,7 @@ runs out of memory, and they rely on Stet's libraries for CSV, dates and storage
 - Which texts are candidates, the order of their questions, and the counts and rows that those show.
   That a `no` to a candidate is remembered, and nothing else decides one unasked. When `MISSING` is
   accepted, its quota, and the order in which decisions are listed.
-- Finding the separator, and the question about it, and so that no amount is split at its comma.
+- The question about the separator.
 - That each question about a column, when it's asked, can still change the records that are loaded.
 - That a column isn't asked about when its date or number readings agree on enough evidence, and
   that both orders or marks are offered when it's thin. Which columns are asked about when no reading
