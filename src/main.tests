@@ -873,6 +873,58 @@ test "HELP gives the spellings of an amount, and a question's choices don't" {
   })
 }
 
+// ## Several currencies
+
+fn restart() {
+  power_loss()
+  start([])
+  hang_up("ann")
+}
+
+test "a column that mixes currencies is asked about, and so is a later one that adds another" {
+  with_server(() => {
+    table = "id;total / 1;$12.00 / 2;€12.00 / 3;¥12"
+    expect last_line(import_table("mixed", table)) == "ASK 2 decimal_point text"
+    _ = say("ANSWER 2 decimal_point")
+    expect confirmed_amounts() == `"12.00" "12.00" "12"`
+
+    expect last_line(import_table("mixed", "id;total / 4;€5.00")).starts_with("OK ready")
+    expect confirmed_amounts() == `"5.00"`
+    confirm_table("mixed", table)
+
+    expect last_line(import_table("mixed", "id;total / 5;£5.00")) == "ASK 2 decimal_point text"
+    _ = say("ANSWER 2 text")
+    expect confirmed_amounts() == `"£5.00"`
+  })
+}
+
+test "euros aren't read with the mark that dollars taught, even after a restart" {
+  with_server(() => {
+    confirm_table("turns", "id;total / 1;$1,234.50")
+    confirm_table("turns", "id;total / 2;7.25")
+    restart()
+    expect last_line(import_table("turns", "id;total / 3;1.234 € / 4;52.000 €"))
+      == "ASK 2 decimal_point decimal_comma text"
+    _ = say("ANSWER 2 decimal_comma")
+    expect confirmed_amounts() == `"1234" "52000"`
+
+    expect last_line(import_table("turns", "id;total / 5;$1,234"))
+      == "ASK 2 decimal_comma decimal_point text"
+  })
+}
+
+test "a recipe with no signs takes one unasked but not two, and a marker's sign doesn't count" {
+  with_server(() => {
+    confirm_table("plain", "id;total / 1;7.25")
+    expect last_line(import_table("plain", "id;total / 2;$12.00 / 3;€0 / 4;1.50"))
+      == "ASK 2 decimal_point text"
+    expect say("MISSING 2 yes €0").starts_with("OK ready")
+    expect confirmed_amounts() == `"12.00" null "1.50"`
+
+    expect last_line(import_table("plain", "id;total / 5;€3.00")) == "ASK 2 decimal_point text"
+  })
+}
+
 // ## Shared recipes, against a plain model
 
 type Caller = ann | bo
