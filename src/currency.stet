@@ -1,7 +1,7 @@
 // Takes the currency sign off an amount. Nothing here knows about decimal marks, so no sign can
 // decide one.
 
-const signs: List<Text> = ["$", "€", "£", "¥"]
+pub const signs: List<Text> = ["$", "€", "£", "¥"]
 
 // One of these may stand between a sign and its number: a space, a no-break space or a narrow one.
 const spaces: List<Text> = [" ", "\u{a0}", "\u{202f}"]

@@ -492,3 +492,54 @@ test "a candidate is asked about under any reading, and the answer is for just t
   expect begun.after(:missing(true)).after(:separator(:semicolon)).last_line()
     == "ASK missing yes no"
 }
+
+// ## Several currencies
+
+// Only a sign can put a column of these in question. The last is a marker.
+table Money   | written: Str | sign: Str? {
+  bare        | "5.00"       | none
+  dollars     | "$5.00"      | "$"
+  euros       | "5.00 €"     | "€"
+  pounds_owed | "(£5.00)"    | "£"
+  yen         | "-¥5.00"     | "¥"
+  blank       | ""           | none
+  no_value    | "€0"         | none
+}
+
+data Payments { cells: (Money, Money, Money), forgets: Bool, answer: Reply }
+type Reply = numbers_if_asked | numbers_anyway | text_if_asked
+
+test "file after file, a column is asked about just when it mixes or changes currencies" (
+  files: List<Payments>,
+) {
+  var saved: Recipe? = none, known = Set<Str>(), is_text = false
+  for file in files.first_items(5) {
+    (a, b, c) = file.cells
+    var current = begin("id;fee\n1;{a.written}\n2;{b.written}\n3;{c.written}", saved)
+    if file.forgets and saved is not none {
+      current = current.after(:recipe(:forget))
+      known.clear()
+      is_text = false
+    }
+
+    current = current.after_command("MISSING 2 yes €0")
+    found = Set.of([a, b, c].filter_map(cell => cell.sign))
+    is_due = not is_text
+      and if known.is_empty() { found.size > 1 } else { not known.has_all(found) }
+    expect current.last_line()
+      == if is_due {
+        "ASK 2 decimal_point text"
+      } else {
+        "OK ready: CONFIRM will load 3 and reject 0"
+      }
+
+    if is_due or file.answer is :numbers_anyway {
+      is_text = file.answer is :text_if_asked
+      current = current.after(:column(2, if is_text { :text } else { :decimal_point }))
+    }
+
+    if is_text { known.clear() } else if not known.has_all(found) { known = found }
+
+    saved = current.recipe() else panic("a question is open")
+  }
+}

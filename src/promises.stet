@@ -1,5 +1,6 @@
 // What a caller can rely on after any dialogue, whatever its table, recipe and answers were. These
 // lemmas join up the claims of the other modules. Nothing here runs.
+import ./currency
 import ./dates
 import ./dialogue {
   Dialogue, Plan, answer_for, is_saved_marker, is_tentative, reading_in_use, recipe_answer,
@@ -296,4 +297,31 @@ pub proof fn amounts_are_kept(dialogue: Dialogue, plan: Plan, row: Int, column: 
       or numbers.read(cells[column], :point) == values[column]
       or numbers.read(cells[column], :comma) == values[column]
   }
+}
+
+spec fn has_currency(cells: [Str], sign: Str) -> Bool {
+  currency.signs.has(sign) and any cell in cells { cell.contains(sign) }
+}
+
+// **Currencies aren't mixed unasked.** A column that's inferred as numbers has at most one sign.
+pub proof fn currencies_are_not_mixed(
+  dialogue: Dialogue,
+  plan: Plan,
+  column: Int,
+  one: Str,
+  other: Str,
+) {
+  require dialogue.plan() == plan, 0 <= column < plan.readings.size
+  require answer_for(dialogue.answers, column + 1) is none
+  require reading_in_use(dialogue.saved, dialogue.answers, plan.sheet.names[column]) is none
+  require inference.infer(plan.sheet.column(column).cells) returns _  // as it did for this dialogue
+
+  spec cells = plan.sheet.column(column).cells
+  claim if plan.readings[column].kind is :number
+      and has_currency(cells, one)
+      and has_currency(cells, other) {
+    one == other
+  }
+
+  readings_are_grounded(dialogue, plan, column)
 }
