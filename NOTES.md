@@ -1,9 +1,6 @@
 # Notes
 
 ## Open questions
-- **Should a column that mixes currency signs be asked about?** We say no, since each of its cells counts
-  as a number. So `$5` and `€5` both load as `5`, and nothing in the records tells them apart. Nor does
-  a recipe notice if a later file has another sign. `ANSWER` with `text` keeps the signs.
 - **Does one currency sign show that its whole column holds amounts?** We say that it only speaks for
   its own cell. So `$5` beside `+4915112345678` or `1 200` is still asked about, as `5` would be. The
   alternative is to settle that column, as a comma, a minus sign or a fraction in any cell does.
@@ -28,6 +25,7 @@
 13. A currency sign never decides which decimal mark is used.
 14. The rules for currency signs change nothing about a table that has none.
 15. Text that I chose keeps its currency signs.
+16. A column never mixes or changes currencies, and loads them as numbers, unless I was asked.
 
 ## Other rules
 - The first line that isn't empty is always the header. A blank or repeated name gets its column's
@@ -51,6 +49,12 @@
   if any has a leading zero. `$5` isn't plain digits, so `007` beside it is asked about.
 - The only space that a currency sign allows is between it and the number, so `- $5` and `( $5 )` aren't
   numbers. Nor is `$(5)`. A zero keeps its minus sign, so `($0.00)` loads as `-0.00`.
+- A recipe learns the signs of the cells that their column's reading can read, even in records that
+  another column rejects. It drops them with any reading that isn't of numbers, and with `forget`.
+- An answer about a column is also an answer about its signs, even if it wasn't asked for, or a later
+  decision about a marker uncovers another.
+- A new sign only puts its own column in question. When the whole recipe is judged, that column still
+  counts as keeping a mark that fits it.
 - A column of dates is asked about if it would rewrite a cell whose year has a leading zero.
 - Thin evidence adds no choices to a question that's asked for another reason. `03/04/26`, `05/06/26`
   and `15/04/26` are asked about for their century, and only day first is offered.

@@ -107,8 +107,11 @@ Parentheses only make an amount negative if it has a currency sign, and no `-` o
 
 These amounts count as numbers when a column is inferred or its recipe is judged, and numbers with no
 sign may stand among them. A sign never decides the mark, so `£1,234` is asked about as `1,234` is. A
-cell that has one is never taken for an identifier. Signs aren't compared, so `$5` and `€5` both load as
-`5`, even in one column. Choose `text` to keep them.
+cell that has one is never taken for an identifier. Choose `text` to keep the signs.
+
+A column of numbers that has two different signs is asked about, since `$5` and `€5` would both load as
+`5`. The question names the signs, shows a row with each, and offers `text` last. Markers and numbers
+with no sign don't count.
 
 A column is settled without a question if the date or number readings that fit all its cells agree.
 You're asked if they disagree, if a year has two digits, if a few cells spoil a column of dates or
@@ -163,6 +166,14 @@ lesson in question. If only `31/12/9999` taught it `dmy`, and a later import mak
 
 ## Recipes
 A column is asked about when its saved reading stops fitting, with that reading as the first choice.
+
+A recipe remembers the currency signs of a column that's read as numbers, though `RECIPE` doesn't show
+them. A file with another sign is asked about in the same way, and `CONFIRM` then saves that file's signs
+in place of the old. A file with no new sign leaves them alone.
+
+A saved reading with no signs takes one without a question, but not two. That includes every recipe from
+before signs were saved. So if dollars taught such a recipe its decimal point, and its next file has only
+euros, `52.000 €` still loads as `52.000`. To close that gap, confirm a file with the usual sign first.
 
 Text that was only inferred stays open to question. It stops fitting when a later file's column would,
 with no recipe, be asked about or have a cell rewritten. Text is never questioned if you chose it, if
@@ -225,12 +236,15 @@ spellings count as a date, a number or an amount.
   exactly when nobody answered about it, and it was open already or has just been inferred from a
   column with no cell such as `007`. A later file keeps such text exactly when inference would ask
   nothing and rewrite no cell. Other saved text is never questioned.
-- **Recipes.** A saved date or number reading is kept if it fits every cell, and is questioned otherwise.
-  The whole recipe is questioned if the separator or the names have changed, if one column has turned to
-  the other order or mark while another would keep its own, or if a neighbor contradicts it. No saved
-  reading is then used until the caller has answered about the recipe. A confirmed recipe has just its
-  table's columns. Each has its reading, unless that was inferred from an empty column or its question
-  was dropped.
+- **Currencies.** If you haven't answered about a column and it's read as numbers, each of its signs is
+  one that its recipe has. If the recipe has none or is forgotten, the column has at most one. A
+  confirmed recipe keeps a column's signs, unless its amounts have a new one, and then it has just theirs.
+- **Recipes.** A saved date or number reading is kept if it fits every cell and currency sign, and is
+  questioned otherwise. The whole recipe is questioned if the separator or the names have changed, if
+  one column has turned to the other order or mark while another would keep its own, or if a neighbor
+  contradicts it. No saved reading is then used until the caller has answered about the recipe. A
+  confirmed recipe has just its table's columns. Each has its reading, unless that was inferred from an
+  empty column or its question was dropped.
 - **Saving.** Only the code for `CONFIRM` and `DELETE` changes recipes. A save or a delete leaves the
   other recipes alone. A save is refused as a conflict exactly when the stored recipe is neither the
   one that the import began with nor the one being saved, which includes its having been deleted.

@@ -1,10 +1,11 @@
 // What's been decided about a column, or else the question to ask about it.
+import ./currency
 import ./inference
 import ./numbers
 import ./readings { Reading }
 import ./sheets { Column }
 
-// A question shows this many rows, or more if it takes more to tell all of its choices apart.
+// A question shows this many rows, or more if it takes more to show all of its choices and signs.
 pub const usual_examples = 3
 
 // A question is waived while its answer can't change what's loaded.
@@ -15,8 +16,17 @@ pub type Basis = inferred(evidence: Evidence?) | all_empty | recipe(is_tentative
 pub data Evidence { line: Int, cell: Text, rules_out: Reading }
 
 // `outgrown` is the recipe's reading, if the question is asked because that stopped fitting.
-pub data Question { choices: List<Choice>, examples: List<Example>, outgrown: Reading? }
+pub data Question {
+  choices: List<Choice>,
+  examples: List<Example>,
+  outgrown: Reading?,
+  currencies: Currencies?,
+}
+
 pub data Choice { reading: Reading, rejects: Size }
+
+// The signs of a column that mixes or changes currencies, and those that its recipe has.
+pub data Currencies { found: List<Text>, saved: List<Text> }
 
 // `values` has what each choice would load, or none where it would reject the record.
 pub data Example { line: Int, values: List<Text?> }
@@ -42,8 +52,9 @@ pub table Decision.is_tentative(self) -> Bool {
 }
 
 // Text fits anything, so if it's tentative it only lasts while inference would change nothing.
-spec fn is_outgrown(saved: Reading, is_tentative: Bool, cells: [Str]) -> Bool {
+spec fn is_outgrown(saved: Reading, is_tentative: Bool, signs: [Text], cells: [Str]) -> Bool {
   not saved.fits(cells)
+    or (saved.kind is :number and not currency.are_expected(cells, signs))
     or (is_tentative
       and not (inference.infer(cells) is :settled(reading)
         and every cell in cells { reading.read(cell) == cell }))
@@ -55,13 +66,14 @@ pub spec fn is_warranted(
   cells: [Str],
   saved: Reading?,
   is_tentative: Bool,
+  signs: [Text],
 ) -> Bool {
   match (decision, saved) {
     (:decided(reading, basis), some(kept)) => reading == kept
-      and not is_outgrown(kept, is_tentative, cells)
+      and not is_outgrown(kept, is_tentative, signs, cells)
       and basis == :recipe(is_tentative)
     (:asking(question), some(kept)) =>
-      is_outgrown(kept, is_tentative, cells) and question.outgrown == kept
+      is_outgrown(kept, is_tentative, signs, cells) and question.outgrown == kept
     (:waived(_), some(_)) => false
     (:decided(reading, basis), none) => inference.infer(cells) == :settled(reading)
       and if cells.all(cell => cell.is_empty()) {
@@ -76,12 +88,18 @@ pub spec fn is_warranted(
   }
 }
 
-// `saved` is the reading that a recipe has for this column, and `is_tentative` marks inferred text.
-pub fn decide(column: Column, saved: Reading?, is_tentative: Bool = false) -> Decision {
-  // **A saved reading** is kept exactly when it fits every cell, and is otherwise questioned.
-  // Tentative text is also questioned if inference would ask, or would rewrite a cell.
+// `saved` and `signs` are what a recipe has for this column, and `is_tentative` marks inferred
+// text.
+pub fn decide(
+  column: Column,
+  saved: Reading?,
+  is_tentative: Bool = false,
+  signs: [Text] = [],
+) -> Decision {
+  // **A saved reading** is kept exactly when it fits every cell and currency sign, and is otherwise
+  // questioned. Tentative text is also questioned if inference would ask, or would rewrite a cell.
   claim if saved is some(reading) {
-    if is_outgrown(reading, is_tentative, column.cells) {
+    if is_outgrown(reading, is_tentative, signs, column.cells) {
       result is :asking(_)
     } else {
       result == :decided(reading, :recipe(is_tentative))
@@ -97,7 +115,7 @@ pub fn decide(column: Column, saved: Reading?, is_tentative: Bool = false) -> De
     }
   }
 
-  claim is_warranted(result, column.cells, saved, is_tentative)
+  claim is_warranted(result, column.cells, saved, is_tentative, signs)
 
   // A question has just the choices that inference found.
   claim if result is :asking(question) {
@@ -110,17 +128,19 @@ pub fn decide(column: Column, saved: Reading?, is_tentative: Bool = false) -> De
 
   if saved is some(reading) {
     if reading.fits(column.cells)
+        and not reading.meets_unexpected_signs(column.cells, signs)
         and (not is_tentative or inference.leaves_as_written(column.cells)) {
       return :decided(reading, :recipe(is_tentative))
     }
 
-    return :asking(question_among(inference.choices_against(reading, column.cells), column, saved))
+    readings = inference.choices_against(reading, column.cells)
+    return :asking(question_among(readings, column, saved, signs))
   }
 
   match inference.infer(column.cells) {
     :settled(reading) if column.cells.all(cell => cell.is_empty()) => :decided(reading, :all_empty)
     :settled(reading) => :decided(reading, :inferred(evidence_for(reading, column)))
-    :open(readings) => :asking(question_among(readings, column, none))
+    :open(readings) => :asking(question_among(readings, column, none, []))
   }
 }
 
@@ -133,19 +153,37 @@ fn evidence_for(reading: Reading, column: Column) -> Evidence? {
   Evidence { line: column.lines[at], cell: column.cells[at], rules_out }
 }
 
-fn question_among(readings: [Reading], column: Column, outgrown: Reading?) -> Question {
+fn question_among(
+  readings: [Reading],
+  column: Column,
+  outgrown: Reading?,
+  saved_signs: [Text],
+) -> Question {
   choices = readings.map(reading => Choice {
     reading,
     rejects: column.cells.count(cell => not reading.can_read(cell)),
   })
 
-  Question { choices, examples: examples_among(readings, column), outgrown }
+  found = currency.signs.filter(sign => first_row_with(sign, readings, column) is not none)
+  currencies: Currencies? = if currency.is_unexpected(found, saved_signs) {
+    Currencies { found, saved: saved_signs }
+  } else {
+    none
+  }
+
+  examples = examples_among(readings, column, currencies?.found else [])
+  Question { choices, examples, outgrown, currencies }
 }
 
-// Picks rows on which the readings disagree. They include one that each reading would reject, and
-// one for each pair of readings.
-fn examples_among(readings: [Reading], column: Column) -> List<Example> {
-  var rows = List<Int>()
+// The first amount with this sign that one of the readings would load as a number.
+fn first_row_with(sign: Str, readings: [Reading], column: Column) -> Int? {
+  column.cells.find_where(cell => readings.any(reading => reading.drops_sign(cell, sign)))
+}
+
+// Picks rows on which the readings disagree. They include one for each of these currency signs, one
+// that each reading would reject, and one for each pair of readings.
+fn examples_among(readings: [Reading], column: Column, signs: [Text]) -> List<Example> {
+  var rows = signs.filter_map(sign => first_row_with(sign, readings, column))
   for reading in readings {
     if column.cells.find_where(cell => not reading.can_read(cell)) is some(row) {
       rows.push_unique(row)

@@ -46,6 +46,42 @@ pub fn without_sign(cell: Str) -> Text? {
 
 pub fn has_sign(cell: Str) -> Bool { without_sign(cell) is not none }
 
+pub spec fn is_among(sign: Str, cells: [Str]) -> Bool {
+  any cell in cells { cell.contains(sign) }
+}
+
+pub spec fn are_mixed(cells: [Str]) -> Bool {
+  any one in signs {
+    any other in signs {
+      one != other and is_among(one, cells) and is_among(other, cells)
+    }
+  }
+}
+
+// Whether each sign in these cells is among the saved ones. If there are none, any one will do.
+pub spec fn are_expected(cells: [Str], saved: [Text]) -> Bool {
+  if saved.size == 0 { return not are_mixed(cells) }
+  every sign in signs {
+    if is_among(sign, cells) { saved.has(sign) }
+  }
+}
+
+// Whether a column whose amounts have these signs mixes currencies, or changes those of its recipe.
+pub fn is_unexpected(found: [Text], saved: [Text]) -> Bool {
+  claim result
+    == if saved.is_empty() {
+      any one in found {
+        any other in found { one != other }
+      }
+    } else {
+      any sign in found { not saved.has(sign) }
+    }
+
+  has_new_sign(found, if saved.is_empty() { found.first_items(1) } else { saved })
+}
+
+pub fn has_new_sign(found: [Text], saved: [Text]) -> Bool { found.any(sign => not saved.has(sign)) }
+
 fn drop_sign(amount: Str) -> Text? {
   claim if result is some(bare) { adds_sign(amount.bytes, bare.bytes) }
 

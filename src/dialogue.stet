@@ -1,6 +1,7 @@
 // One import, from its table to the point where it can be confirmed. Nothing here waits.
 import ./candidates
 import ./columns { Decision }
+import ./currency
 import ./drift
 import ./loading
 import ./markers { Ruling, Rulings, Scope }
@@ -72,6 +73,7 @@ pub type Dialogue {
           sheet.column(i).cells,
           reading_in_use(@saved, @answers, sheet.names[i]),
           is_tentative(@saved, sheet.names[i]),
+          signs_in_use(@saved, @answers, sheet.names[i]),
         )
       }
     }
@@ -130,6 +132,15 @@ pub spec fn reading_in_use(saved: Recipe?, answers: [Answer], name: Str) -> Read
     recipe.reading_of(name)
   } else {
     none
+  }
+}
+
+// The same, for its currency signs.
+pub spec fn signs_in_use(saved: Recipe?, answers: [Answer], name: Str) -> [Text] {
+  if saved is some(recipe) and recipe_answer(answers) != :forget {
+    recipe.signs_of(name)
+  } else {
+    []
   }
 }
 
@@ -325,19 +336,43 @@ pub fn Dialogue.recipe(self) -> Recipe? {
     every i in 0..sheet.names.size { recipe.rulings_of(sheet.names[i]) == @rulings()[i] }
   }
 
+  // A column of numbers keeps its saved currency signs, unless it has a new one and so has its own.
+  claim if result is some(recipe) and @stage is :reading_columns(sheet, decisions) {
+    every i in 0..decisions.size {
+      saved = signs_in_use(@saved, @answers, sheet.names[i])
+      if decisions[i].lesson() is some(reading) and reading.kind is :number {
+        found = reading.signs_in(sheet.column(i).cells)
+        recipe.signs_of(sheet.names[i])
+          == if every sign in found { saved.has(sign) } { saved } else { found }
+      } else {
+        recipe.signs_of(sheet.names[i]).is_empty()
+      }
+    }
+  }
+
   :reading_columns(sheet, decisions) = @stage else return none
+  in_use = if @recipe_choice == :forget { none } else { @saved }
   var remembered = List<RecipeColumn>()
   for index, decision in decisions {
     if decision is :asking(_) { return none }
+    name = sheet.names[index]
     remembered.push(RecipeColumn {
-      name: sheet.names[index],
+      name,
       reading: decision.lesson(),
       is_tentative: decision.is_tentative(),
       rulings: @rulings()[index],
+      signs: signs_to_save(decision, sheet.value, index, in_use?.signs_of(name) else []),
     })
   }
 
   Recipe { separator: sheet.separator, columns: remembered }
+}
+
+fn signs_to_save(decision: Decision, sheet: Sheet, index: Int, saved: [Text]) -> List<Text> {
+  reading = decision.lesson() else return []
+  if reading.kind is not :number { return [] }
+  found = reading.signs_in(sheet.column(index).cells)
+  if currency.has_new_sign(found, saved) { found } else { saved }
 }
 
 pub fn Plan.load(self) -> List<loading.Entry> { loading.load(@sheet.value, @readings) }
@@ -383,6 +418,7 @@ fn decide_columns(sheet: Sheet, recipe: Recipe?, earlier: [Decision]) -> List<De
     }
 
     name = sheet.names[index]
-    columns.decide(sheet.column(index), recipe?.reading_of(name), is_tentative(recipe, name))
+    signs = recipe?.signs_of(name) else []
+    columns.decide(sheet.column(index), recipe?.reading_of(name), is_tentative(recipe, name), signs)
   })
 }

@@ -230,10 +230,17 @@ test "amounts count as numbers when a recipe is judged" {
   ]
 }
 
-test "a saved mark is used whichever sign an amount has" {
-  cell = each("$1,250", "1,250 €")
-  expect begin("fee\n{cell}", recipe_from("fee\n9,90 €")).first_record() == "1.250"
-  expect begin("fee\n{cell}", recipe_from("fee\n$9.90")).first_record() == "1250"
+test "a saved mark is used whichever sign an amount has, unless the recipe has another" {
+  (cell, sign, other) = each(("$1,250", "$", "€"), ("1,250 €", "€", "$"))
+  for (first, value, choices) in [
+    ("9,90", "1.250", "decimal_comma decimal_point"),
+    ("9.90", "1250", "decimal_point decimal_comma"),
+  ] {
+    expect begin("fee\n{cell}", recipe_from("fee\n{first}")).first_record() == value
+    expect begin("fee\n{cell}", recipe_from("fee\n{sign}{first}")).first_record() == value
+    expect begin("fee\n{cell}", recipe_from("fee\n{other}{first}")).last_line()
+      == "ASK 1 {choices} text"
+  }
 }
 
 test "a shorter year in the same order only puts its own column in question" {
@@ -494,6 +501,40 @@ test "a candidate is asked about under any reading, and the answer is for just t
 }
 
 // ## Several currencies
+
+test "a question about currencies names them, and shows a row with each, however far down it is" {
+  table = "fee\n$1\n$2\n$3\n$4\n5 €"
+  expect replies.status(begin(table)).lines()[2..] == [
+    `QUESTION How should column 1 "fee" be read? It has amounts in $ and €.`,
+    "CHOICE decimal: a number with either mark, if it can only mean one amount; rejects 0",
+    "CHOICE text: text, kept as it's written; rejects 0",
+    `ROW 2 "$1" decimal="1" text="$1"`,
+    `ROW 3 "$2" decimal="2" text="$2"`,
+    `ROW 6 "5 €" decimal="5" text="5 €"`,
+    "ASK 1 decimal text",
+  ]
+  expect replies.status(begin(table, recipe_from("fee\n£1")))
+    .contains("decimal no longer fits. It has amounts in $ and €. The recipe has £.\n")
+}
+
+test "a recipe doesn't learn a sign from a cell that its column's reading rejects" {
+  rejected = each("9,90 €", "€ to follow")
+  recipe = recipe_from("fee\n$1.50\n{rejected}", [Answer.column(1, :decimal_point)])
+  expect begin("fee\n52.000 €", recipe).last_line() == "ASK 1 decimal_point decimal_comma text"
+}
+
+test "each column has its own signs, which move with it and outlast keeping the recipe" {
+  recipe = recipe_from("a;b\n$1.50;€1.50")
+  expect begin("b;a\n€2.50;$2.50", recipe).first_record() == "2.50|2.50"
+  expect begin("b,a\n€2.50,€2.50", recipe).after(:recipe(:keep)).last_line()
+    == "ASK 2 decimal_point text"
+}
+
+test "text isn't asked about for its signs, until it has outgrown what was only inferred" {
+  table = "fee\n$5\n€5"
+  expect begin(table, recipe_from("fee\n£5", [Answer.column(1, :text)])).first_record() == "$5"
+  expect begin(table, recipe_from("fee\nfree")).last_line() == "ASK 1 text decimal"
+}
 
 // Only a sign can put a column of these in question. The last is a marker.
 table Money   | written: Str | sign: Str? {

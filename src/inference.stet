@@ -29,6 +29,11 @@ spec fn has_enough_evidence(chosen: Reading, cells: [Str]) -> Bool {
     >= cells.count(cell => other.read(cell) is not none and other.read(cell) != chosen.read(cell))
 }
 
+pub spec fn mixes_currencies(reading: Reading, cells: [Str]) -> Bool {
+  opaque
+  reading.kind is :number and currency.are_mixed(cells)
+}
+
 pub fn infer(cells: [Str]) -> Verdict {
   // **No silent guess.** Without a question, no cell is rejected and no century is assumed, and
   // every reading as a date or a number that fits the column would have loaded the same values.
@@ -46,6 +51,9 @@ pub fn infer(cells: [Str]) -> Verdict {
 
   // **No thin evidence.** An order or a mark is never settled by cells that are outnumbered.
   claim if result is :settled(chosen) { has_enough_evidence(chosen, cells) }
+
+  // **No mixed currencies.** A column is never settled as numbers if it has two signs.
+  claim if result is :settled(chosen) { not mixes_currencies(chosen, cells) }
 
   // **No idle question.** Each choice loads something different.
   claim if result is :open(choices) { all_differ(choices, cells) }
@@ -79,19 +87,52 @@ pub fn infer(cells: [Str]) -> Verdict {
     }
   }
 
+  if agreed_reading(fitting, cells) is some(chosen) {
+    verdict = weigh_evidence(chosen, cells)
+    if verdict is :open(choices) {
+      prove every other in fitting { offers(choices, other, cells) } by {
+        same_outcome_is_offered(choices, chosen, other, cells)
+      }
+    }
+
+    return verdict
+  }
+
+  offered = distinct_choices(none, fitting, cells)
+  prove every reading in fitting { offers(offered, reading, cells) }
+  :open(offered)
+}
+
+// The reading that stands for all those that fit, if they agree and it's safe to assume.
+fn agreed_reading(fitting: [Reading], cells: [Str]) -> Reading? {
+  proved require fitting.size > 0, is_in_order(fitting)
+  proved require every reading: Reading {
+    fitting.has(reading)
+      == (reading != :text and every cell in cells { reading.read(cell) is not none })
+  }
+
+  claim if result is some(chosen) {
+    fitting.has(chosen)
+      and not chosen.assumes_century()
+      and not is_moot(chosen, cells)
+      and every other in fitting { load_alike(other, chosen, cells) }
+  }
+
+  claim if result is none {
+    any reading in fitting { not load_alike(reading, :text, cells) }
+  }
+
   if weakest_assumption(fitting) is some(chosen)
       and not chosen.assumes_century()
       and fitting.all(other => other == chosen or other.agrees_with(chosen, cells))
       and not might_rewrite_identifiers(chosen, cells) {
     prove every other in fitting { load_alike(other, chosen, cells) }
     prove if chosen.opposite() is some(other) { other != :text and not other.fits(cells) }
-    prove not is_moot(chosen, cells)
-    return weigh_evidence(chosen, cells)
+    return chosen
   }
 
   proof unchanged_column_needs_no_assumption(fitting, cells)
-  prove any reading in fitting { not load_alike(reading, :text, cells) }
-  :open(distinct_choices(none, fitting, cells))
+  none
 }
 
 // Whether a column with no recipe would be loaded just as it's written, with no question.
@@ -146,12 +187,15 @@ fn weakest_assumption(fitting: [Reading]) -> Reading? {
 }
 
 // Settles a column on the reading that fits it, unless fewer cells show that order or mark than
-// could be read two ways. Those few may be typos, so the opposite one is then offered too.
+// could be read two ways. Those few may be typos, so the opposite one is then offered too. So is
+// text if the column has two currency signs, since $5 and €5 would both load as 5.
 fn weigh_evidence(chosen: Reading, cells: [Str]) -> Verdict {
-  proved require not is_moot(chosen, cells)
+  proved require not is_moot(chosen, cells), chosen.fits(cells)
   claim match result {
-    :settled(reading) => reading == chosen and has_enough_evidence(chosen, cells)
-    :open(choices) => not has_enough_evidence(chosen, cells)
+    :settled(reading) => reading == chosen
+      and has_enough_evidence(chosen, cells)
+      and not mixes_currencies(chosen, cells)
+    :open(choices) => (not has_enough_evidence(chosen, cells) or mixes_currencies(chosen, cells))
       and all_differ(choices, cells)
       and choices.size >= 2
       and none_is_moot(choices, cells)
@@ -159,14 +203,24 @@ fn weigh_evidence(chosen: Reading, cells: [Str]) -> Verdict {
       and offers(choices, :text, cells)
   }
 
-  other = chosen.opposite() else return :settled(chosen)
-  showing = cells.count(cell => not other.can_read(cell))
-  ambiguous = cells.count(cell => chosen.opposite_changes(cell))
-  if showing >= ambiguous { return :settled(chosen) }
+  if chosen.opposite() is some(other) and is_outnumbered(chosen, other, cells) {
+    both = Reading.all.filter(reading => reading == chosen or reading == other)
+    prove both.has(chosen)
+    offered = distinct_choices(none, both, cells)
+    prove offers(offered, chosen, cells)
+    return :open(offered)
+  }
 
-  both = Reading.all.filter(reading => reading == chosen or reading == other)
-  prove both.has(chosen)
-  :open(distinct_choices(none, both, cells))
+  if chosen.meets_unexpected_signs(cells, saved: []) { return :open([chosen, :text]) }
+  :settled(chosen)
+}
+
+fn is_outnumbered(chosen: Reading, other: Reading, cells: [Str]) -> Bool {
+  proved require chosen.opposite() == other
+  claim result == not has_enough_evidence(chosen, cells)
+
+  showing = cells.count(cell => not other.can_read(cell))
+  showing < cells.count(cell => chosen.opposite_changes(cell))
 }
 
 fn might_rewrite_identifiers(reading: Reading, cells: [Str]) -> Bool {
@@ -298,6 +352,12 @@ proof fn neutral_agrees(reading: Reading, cells: [Str]) {
     if is_moot(reading, cells) { neutral(reading).read(cell) == reading.read(cell) }
   } by {
     neutral_reads_alike(reading, cell)
+  }
+}
+
+proof fn same_outcome_is_offered(choices: [Reading], one: Reading, other: Reading, cells: [Str]) {
+  claim if offers(choices, one, cells) and load_alike(other, one, cells) {
+    offers(choices, other, cells)
   }
 }
 

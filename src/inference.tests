@@ -65,9 +65,12 @@ test "amounts with a currency sign" {
   for (column, verdict) in [
     ("¥1200|¥80", "decimal"),
     ("¥1200|80|", "decimal"),
-    ("+$5|1 200 €", "decimal"),
+    ("+$5|1 200 $", "decimal"),
     ("12.345.678 €|23.456.789 €", "decimal_comma"),
-    ("$5|€5", "decimal"),
+    ("$5|€5", "ask decimal text"),
+    ("+$5|1 200 €", "ask decimal text"),
+    ("$52,000|$61,500|€48,25", "ask decimal_point decimal_comma text"),
+    ("$5|€5|free|soon|later", "text"),
     ("$1.234", "ask decimal_point decimal_comma text"),
     ("$52,000|$61,500|$48,25", "ask decimal_point decimal_comma text"),
     ("$5|$6|free", "ask decimal text"),

@@ -925,6 +925,20 @@ test "a recipe with no signs takes one unasked but not two, and a marker's sign 
   })
 }
 
+test "of two callers who give a recipe its first sign at once, one is saved and the other is told" {
+  with_server(() => {
+    confirm_table("t", "fee / 7.25")
+    signs: List<Text> = ["$", "€"]
+    for i, sign in signs { _ = send("caller-{i}", "IMPORT t\nfee\n{sign}1.50\n.\n") }
+    replies = simulate(only: [], () => tasks.map_index(2, i => send("caller-{i}", "CONFIRM\n")))
+
+    winner = replies.find_where(reply => reply.starts_with("RECORD ")) else panic("nobody won")
+    expect replies[1 - winner].starts_with("ERR conflict ")
+    expect last_line(import_table("t", "fee / {signs[1 - winner]}1.50"))
+      == "ASK 1 decimal_point text"
+  })
+}
+
 // ## Shared recipes, against a plain model
 
 type Caller = ann | bo

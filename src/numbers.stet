@@ -31,6 +31,10 @@ spec fn has_digits_of(cell: [u8], value: [u8]) -> Bool {
   digits_of(value) == digits_of(cell) or digits_of(value) == "0".bytes + digits_of(cell)
 }
 
+pub spec fn is_plain(value: [u8]) -> Bool {
+  every c in value { c.is_digit() or c is '-' | '.' }
+}
+
 // Returns the number with no grouping or currency sign and a point for its mark, as in -1234.50, or
 // none if the cell isn't a number under this mark.
 pub fn read(cell: Str, mark: Mark) -> Text? {
@@ -44,6 +48,7 @@ pub fn read(cell: Str, mark: Mark) -> Text? {
   // **No digit is lost or made up, and no debt becomes a credit** or the other way round.
   claim if result is some(value) { has_digits_of(cell.bytes, value.bytes) }
   claim if result is some(value) { value.starts_with("-") == shows_debt(cell.bytes) }
+  claim if result is some(value) { is_plain(value.bytes) }
 
   // A cell of digits is a number unless it's zero-padded, and then it keeps every digit.
   claim if is_digits(cell) { (result is none) == is_zero_padded(cell) }
@@ -72,6 +77,7 @@ fn read_bare(cell: Str, mark: Mark) -> Text? {
 
   claim if result is some(value) { has_digits_of(cell.bytes, value.bytes) }
   claim if result is some(value) { value.starts_with("-") == shows_debt(cell.bytes) }
+  claim if result is some(value) { is_plain(value.bytes) }
 
   (before, after) = cell.cut(mark.symbol)
   whole = before.strip_prefix("-") else before.trim_prefix("+")

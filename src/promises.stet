@@ -4,7 +4,7 @@ import ./currency
 import ./dates
 import ./dialogue {
   Dialogue, Plan, answer_for, is_saved_marker, is_tentative, reading_in_use, recipe_answer,
-  ruling_for,
+  ruling_for, signs_in_use,
 }
 import ./inference
 import ./numbers
@@ -299,29 +299,29 @@ pub proof fn amounts_are_kept(dialogue: Dialogue, plan: Plan, row: Int, column: 
   }
 }
 
-spec fn has_currency(cells: [Str], sign: Str) -> Bool {
-  currency.signs.has(sign) and any cell in cells { cell.contains(sign) }
-}
-
 // **Currencies aren't mixed unasked.** A column that's inferred as numbers has at most one sign.
-pub proof fn currencies_are_not_mixed(
-  dialogue: Dialogue,
-  plan: Plan,
-  column: Int,
-  one: Str,
-  other: Str,
-) {
+pub proof fn currencies_are_not_mixed(dialogue: Dialogue, plan: Plan, column: Int) {
   require dialogue.plan() == plan, 0 <= column < plan.readings.size
   require answer_for(dialogue.answers, column + 1) is none
   require reading_in_use(dialogue.saved, dialogue.answers, plan.sheet.names[column]) is none
   require inference.infer(plan.sheet.column(column).cells) returns _  // as it did for this dialogue
 
+  claim not inference.mixes_currencies(plan.readings[column], plan.sheet.column(column).cells)
+
+  readings_are_grounded(dialogue, plan, column)
+}
+
+// **Nor are they changed.** A saved reading of numbers is only used unasked if each of the column's
+// signs is saved with it. If none is, the column has at most one.
+pub proof fn currencies_are_not_changed(dialogue: Dialogue, plan: Plan, column: Int) {
+  require dialogue.plan() == plan, 0 <= column < plan.readings.size
+  require answer_for(dialogue.answers, column + 1) is none
+  require reading_in_use(dialogue.saved, dialogue.answers, plan.sheet.names[column]) is not none
+  require plan.readings[column].kind is :number
+
   spec cells = plan.sheet.column(column).cells
-  claim if plan.readings[column].kind is :number
-      and has_currency(cells, one)
-      and has_currency(cells, other) {
-    one == other
-  }
+  spec saved = signs_in_use(dialogue.saved, dialogue.answers, plan.sheet.names[column])
+  claim currency.are_expected(cells, saved)
 
   readings_are_grounded(dialogue, plan, column)
 }

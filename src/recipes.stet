@@ -12,12 +12,13 @@ fn is_recipe_name(text: Str) -> Bool {
 
 // A column that has always been empty has no reading yet. Text is tentative if it was only
 // inferred, and not from a leading zero. Text that was saved before recipes had this field isn't
-// tentative.
+// tentative. Only a column that's read as numbers has currency signs.
 pub data RecipeColumn {
   name: Text,
   reading: Reading?,
   is_tentative: Bool = false,
   rulings: List<Ruling> = [],
+  signs: List<Text> = [],
 }
 
 pub data Recipe { separator: Separator, columns: List<RecipeColumn> }
@@ -43,6 +44,15 @@ pub fn Recipe.rulings_of(self, name: Str) -> List<Ruling> {
   }
 
   (@columns.first_where(column => column.name == name) else return []).rulings
+}
+
+pub fn Recipe.signs_of(self, name: Str) -> List<Text> {
+  claim match @columns.find_where(column => column.name == name) {
+    some(at) => result == @columns[at].signs
+    none => result.is_empty()
+  }
+
+  (@columns.first_where(column => column.name == name) else return []).signs
 }
 
 pub fn Recipe.has_columns(self, names: [Text]) -> Bool {

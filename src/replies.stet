@@ -118,6 +118,11 @@ fn missing_question(question: candidates.Question, names: [Text], lines: [Line])
 fn column_question(number: Int, name: Str, question: columns.Question, lines: [Line]) -> Text {
   var out = "QUESTION How should column {number} {quote(name)} be read?"
   if question.outgrown is some(saved) { out.add(" The recipe's {saved.name} no longer fits.") }
+  if question.currencies is some(signs) {
+    out.add(" It has amounts in {signs.found.join(" and ")}.")
+    if not signs.saved.is_empty() { out.add(" The recipe has {signs.saved.join(" and ")}.") }
+  }
+
   out.add("\n")
   for choice in question.choices {
     out.add("CHOICE {choice.reading.name}: {choice.reading.meaning}; rejects {choice.rejects}\n")

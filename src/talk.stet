@@ -151,7 +151,8 @@ fn OpenImport.confirm(self, edit connection: listener.Connection) -> Text? {
   entries = @footprint.compute(() => Frozen.of(plan.load()))
   prove entries.value == plan.load()
 
-  recipe = @dialogue.recipe() else panic("no question is open")
+  recipe = @footprint.compute(() => @dialogue.recipe()) else panic("no question is open")
+  prove @dialogue.recipe() == recipe
   database.change(
     rules.no_caller(),
     (state, _) => state.save(@dialogue.name, @dialogue.saved, recipe),
