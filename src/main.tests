@@ -939,6 +939,35 @@ test "of two callers who give a recipe its first sign at once, one is saved and 
   })
 }
 
+// ## A separator that nothing has shown
+
+const fees = "fee, EUR / 12,50 / 9,90"
+
+test "amounts aren't split by the separator of a file that loaded no record, even after a restart" {
+  first = each("fee, EUR", "fee, EUR / 12 / 7")
+  with_server(() => {
+    confirm_table("fees", first)
+    restart()
+    expect last_line(import_table("fees", fees)) == "ASK separator comma tab"
+    expect say("ANSWER separator tab") == "ASK recipe keep forget"
+    _ = say("ANSWER recipe forget")
+    expect confirmed_records() == [`RECORD 2 {"fee, EUR":"12.50"}`, `RECORD 3 {"fee, EUR":"9.90"}`]
+  })
+}
+
+test "a separator that was chosen outlasts an empty export" {
+  with_server(() => {
+    _ = import_table("pairs", fees)
+    _ = say("ANSWER separator comma")
+    expect say("CONFIRM").starts_with("OK loaded 2")
+    confirm_table("pairs", "fee, EUR")
+
+    expect last_line(import_table("pairs", fees)).starts_with("OK ready")
+    expect confirmed_records()
+      == [`RECORD 2 {"fee":"12","EUR":"50"}`, `RECORD 3 {"fee":"9","EUR":"90"}`]
+  })
+}
+
 // ## Shared recipes, against a plain model
 
 type Caller = ann | bo
