@@ -584,3 +584,66 @@ test "file after file, a column is asked about just when it mixes or changes cur
     saved = current.recipe() else panic("a question is open")
   }
 }
+
+// ## What a recipe knows of its separator
+
+table Header | written: Str {
+  fee        | "fee, EUR"
+  net        | "net, EUR"
+  two_ways   | "id;fee, EUR"
+}
+
+table Row   | written: Str {
+  whole     | "12"
+  amount    | "12,50"
+  words     | "a, b"
+  both      | "1;9,90"
+  semicolon | "1;7"
+  blank     | ""
+}
+
+// The caller answers about the separator if it's asked, or if they insist. They may reject every
+// record by an answer.
+data Export {
+  header: Header,
+  rows: (Row?, Row?),
+  pick: Bool,
+  insists: Bool,
+  choice: RecipeChoice,
+  rejects_all: Bool,
+}
+
+// The separator that's used, or else those that are offered.
+fn Dialogue.separators(self) -> List<Separator> {
+  if @stage is :choosing_separator(question) { return question.choices.map(it => it.separator) }
+  [(@stage.sheet() else panic("the table is split")).separator]
+}
+
+test "a recipe only decides a separator that was chosen, or shown by a loaded record, for its header" (
+  exports: List<Export>,
+) {
+  var saved: Recipe? = none, known: (Header, Separator)? = none
+  for export in exports.first_items(5) {
+    rows = [export.rows.0, export.rows.1].filter_map(row => "{(try row).written}\n")
+    table = "{export.header.written}\n{rows.join("")}"
+    if known is some((header, _)) and header != export.header { known = none }
+
+    var current = begin(table, saved)
+    offered = current.separators()
+    expect offered
+      == if known is some((_, separator)) { [separator] } else { begin(table).separators() }
+
+    separator = if export.pick { offered[0] } else { offered[offered.size - 1] }
+    is_chosen = offered.size > 1 or export.insists
+    if is_chosen { current = current.after(:separator(separator)) }
+    if saved is not none { current = current.after(:recipe(export.choice)) }
+    :reading_columns(sheet, _) = current.stage else panic("only columns are in question")
+    for index, _ in sheet.names {
+      current = current.after(:column(index + 1, if export.rejects_all { :date } else { :text }))
+    }
+
+    entries = current.plan()?.load() else panic("a question is open")
+    if is_chosen or loading.count_loaded(entries) > 0 { known = (export.header, separator) }
+    saved = current.recipe()
+  }
+}
