@@ -36,6 +36,8 @@
 - The separator is one that splits the header. If several do, those under which at least half the
   records have the right number of cells are preferred, and a tie is asked about. A header that none
   splits is one column, and counts as separated by tabs.
+- What a recipe knows of its separator outlasts `forget` and files that load no record, but not other
+  column names. A change in it counts towards a conflict.
 - A separator that puts the table over a limit still counts in a tie, and the question says that it
   can't be used. It only drops out if another finds over twice as many columns.
 - If a name has a comma and a space, as in `fee, EUR`, and at least half of the cells with a comma are

@@ -175,6 +175,10 @@ A saved reading with no signs takes one without a question, but not two. That in
 before signs were saved. So if dollars taught such a recipe its decimal point, and its next file has only
 euros, `52.000 €` still loads as `52.000`. To close that gap, confirm a file with the usual sign first.
 
+A table with the recipe's column names gets its separator, unasked, if you chose that or a loaded record
+showed it. Otherwise, as after an export with only a header, the separator is found as if there were no
+recipe. A recipe from before the server told these apart is trusted if any of its columns has a reading.
+
 Text that was only inferred stays open to question. It stops fitting when a later file's column would,
 with no recipe, be asked about or have a cell rewritten. Text is never questioned if you chose it, if
 it was inferred from a column with a cell such as `007`, or if it was saved before the server told
@@ -258,7 +262,7 @@ spellings count as a date, a number or an amount.
 - Which texts are candidates, the order of their questions, and the counts and rows that those show.
   That a `no` to a candidate is remembered, and nothing else decides one unasked. When `MISSING` is
   accepted, its quota, and the order in which decisions are listed.
-- The question about the separator.
+- The question about the separator, and when a recipe's separator is used without one.
 - That each question about a column, when it's asked, can still change the records that are loaded.
 - That a column isn't asked about when its date or number readings agree on enough evidence, and
   that both orders or marks are offered when it's thin. Which columns are asked about when no reading

@@ -31,6 +31,7 @@ pub type Dialogue {
   pub readonly stage: Stage,
   all_rulings: Rulings,  // It has no columns until the table is split.
   recipe_choice: RecipeChoice? = none,
+  is_separator_chosen: Bool = false,
   pub readonly answers: ProofOnly<List<Answer>> = proof_only([]),  // all that have been accepted
 }
   claim @recipe_choice == recipe_answer(@answers)
@@ -227,6 +228,7 @@ pub fn Dialogue.after(self, answer: Answer) -> Dialogue
   match answer {
     :separator(separator) => {
       if @recipe_choice == :keep { next.recipe_choice = none }
+      next.is_separator_chosen = true
       (stage, rulings) = split_with(separator, @lines.value, @saved, next.recipe_choice)
       next.stage = stage
       next.all_rulings = rulings
@@ -365,7 +367,20 @@ pub fn Dialogue.recipe(self) -> Recipe? {
     })
   }
 
-  Recipe { separator: sheet.separator, columns: remembered }
+  Recipe {
+    separator: sheet.separator,
+    columns: remembered,
+    is_separator_known: @knows_separator(try @plan()),
+  }
+}
+
+// What a recipe knew of its separator only holds for its own header.
+fn Dialogue.knows_separator(self, plan: Plan) -> Bool {
+  was_known = @saved is some(recipe)
+    and recipe.knows_separator()
+    and recipe.separator == plan.sheet.separator
+    and recipe.has_columns(plan.sheet.names)
+  was_known or @is_separator_chosen or loading.loads_any(plan.sheet.value, plan.readings)
 }
 
 fn signs_to_save(decision: Decision, sheet: Sheet, index: Int, saved: [Text]) -> List<Text> {

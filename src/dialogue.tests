@@ -288,7 +288,8 @@ test "keeping a recipe doesn't choose its text" {
 test "text that was saved with no word on how it came about is never questioned" {
   recipe = Recipe { separator: :tab, columns: [RecipeColumn { name: "paid", reading: :text }] }
   later = begin("paid\n03/04/2026", recipe)
-  expect later.first_record() == "03/04/2026" and later.recipe() == recipe
+  expect later.first_record() == "03/04/2026"
+  expect later.recipe() == Recipe { ..recipe, is_separator_known: true }
 }
 
 // A later file's column, and whether the caller answers text although nothing is asked.
@@ -586,6 +587,19 @@ test "file after file, a column is asked about just when it mixes or changes cur
 }
 
 // ## What a recipe knows of its separator
+
+test "a separator that was saved with no word on how it came about is used if a column has a reading" {
+  (reading, expected) = each(
+    (some(Reading.integer), "OK ready: CONFIRM will load 1 and reject 0"),
+    (none, "ASK separator comma tab"),
+  )
+  recipe = Recipe {
+    separator: :comma,
+    columns: [RecipeColumn { name: "fee", reading }, RecipeColumn { name: "EUR", reading: none }],
+  }
+
+  expect begin("fee, EUR\n12,50", recipe).last_line() == expected
+}
 
 table Header | written: Str {
   fee        | "fee, EUR"

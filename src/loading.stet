@@ -56,6 +56,12 @@ fn outcome_of(content: Content, readings: [Reading]) -> Outcome {
   }
 }
 
+pub fn loads_any(sheet: Sheet, readings: [Reading]) -> Bool {
+  require readings.size == sheet.names.size
+
+  sheet.records.any(record => outcome_of(record.content, readings) is :loaded(_))
+}
+
 pub fn count_loaded(entries: [Entry]) -> Size {
   entries.count(entry => entry.outcome is :loaded(_))
 }

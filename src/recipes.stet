@@ -21,7 +21,18 @@ pub data RecipeColumn {
   signs: List<Text> = [],
 }
 
-pub data Recipe { separator: Separator, columns: List<RecipeColumn> }
+// A separator is known if the caller chose it, or a loaded record showed it. Otherwise it was
+// guessed from the header.
+pub data Recipe {
+  separator: Separator,
+  columns: List<RecipeColumn>,
+  is_separator_known: Bool? = none,  // It's none if it was saved before recipes had this field.
+}
+
+// An older recipe doesn't say, but one that has no reading at all has never loaded a value.
+pub fn Recipe.knows_separator(self) -> Bool {
+  @is_separator_known else @columns.any(column => column.reading is not none)
+}
 
 // Columns are matched by name, so they can move.
 pub fn Recipe.reading_of(self, name: Str) -> Reading? {

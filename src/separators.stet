@@ -20,7 +20,9 @@ data Trial {
 }
 
 pub fn decide(lines: [Line], saved: Recipe? = none) -> Decision fails sheets.TableError {
-  if saved is some(recipe) and has_header_of(recipe, lines) { return :decided(recipe.separator) }
+  if saved is some(recipe) and recipe.knows_separator() and has_header_of(recipe, lines) {
+    return :decided(recipe.separator)
+  }
 
   var candidates = List<Separator>()
   for separator in Separator.all {

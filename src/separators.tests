@@ -38,7 +38,8 @@ test "a separator that would run many names together into one that's too long is
   names = List.filled_by(100, i => "name{i}").join(";")
   lines = lines_of("{names};fee, EUR")
   expect decide(lines) == :decided(:semicolon)
-  expect decide(lines, Recipe { separator: :comma, columns: [] }) == :decided(:semicolon)
+  expect decide(lines, Recipe { separator: :comma, columns: [], is_separator_known: true })
+    == :decided(:semicolon)
 }
 
 test "a table that's over a limit isn't split at its decimal commas instead" {
