@@ -968,6 +968,27 @@ test "a separator that was chosen outlasts an empty export" {
   })
 }
 
+// ## Answers that stand
+
+test "text that was chosen outlasts a question about the recipe, whichever way that's answered" {
+  (choice, question, answer, day) = each(
+    ("keep", "ASK 1 dmy mdy text", "ANSWER 1 mdy", "2026-04-03"),
+    ("forget", "ASK 2 dmy mdy text", "ANSWER 2 mdy", "2026-03-04"),
+  )
+  with_server(() => {
+    confirm_table("kept", "a;b;fee / 13/04/2026;13/04/2026;$1")
+    _ = import_table("kept", "a;b;fee / 04/25/2026;03/04/2026;$5 / 04/26/2026;?;$7")
+    _ = say("ANSWER 3 text")
+    expect say("MISSING 2 yes ?") == "ASK recipe keep forget"
+    expect say("ANSWER recipe {choice}") == question
+    _ = say(answer)
+    expect confirmed_records() == [
+      "RECORD 2 \{\"a\":\"2026-04-25\",\"b\":\"{day}\",\"fee\":\"$5\"}",
+      `RECORD 3 {"a":"2026-04-26","b":null,"fee":"$7"}`,
+    ]
+  })
+}
+
 // ## Shared recipes, against a plain model
 
 type Caller = ann | bo
