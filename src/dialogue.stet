@@ -93,11 +93,11 @@ pub type Dialogue {
         recipe_answer(@answers) is not none or drift.changes(recipe, sheet.value).is_empty()
       }
 
-// The latest answer about a column, unless one about the separator or the recipe came after it.
+// The latest answer about a column, unless one about the separator came after it.
 pub spec fn answer_for(answers: [Answer], number: Int) -> Reading? {
   match answers.last() {
     some(:column(about, reading)) if about == number => reading
-    some(:separator(_) | :recipe(_)) | none => none
+    some(:separator(_)) | none => none
     else => answer_for(answers[..answers.size - 1], number)
   }
 }

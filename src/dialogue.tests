@@ -320,11 +320,15 @@ test "a column of text is asked about just when it matters, until its text is ch
   }
 }
 
-test "an answer about the separator or the recipe discards the answers about columns" {
-  again = each(Answer.separator(:semicolon), Answer.recipe(:keep), Answer.recipe(:forget))
+test "an answer about the separator discards the answers about columns, and one about the recipe doesn't" {
   begun = begin("id;day;fee\n120;01/02/2027;1,5", orders())
-  expect replies.status(begun.after(:column(2, :mdy)).after(again))
-    == replies.status(begun.after(again))
+  answered = begun.after(:column(2, :mdy))
+  expect replies.status(answered.after(:separator(:semicolon)))
+    == replies.status(begun.after(:separator(:semicolon)))
+
+  again = Answer.recipe(each(RecipeChoice.all))
+  expect replies.status(answered.after(again))
+    == replies.status(begun.after(again).after(:column(2, :mdy)))
 }
 
 test "there's no recipe to save, or to answer about, while the separator is in question" {

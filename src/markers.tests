@@ -123,7 +123,6 @@ fn Model.take_step(edit self, step: Step, is_recipe_in_question: Bool) -> Answer
     }
     :answer_recipe(choice) => {
       @choice = choice
-      @readings = [none, none]
       :recipe(choice)
     }
     :answer_separator => {
@@ -166,6 +165,7 @@ fn Model.check(self, current: Dialogue) {
   // The same readings, evidence, questions and records.
   expect current.stage == twin.stage
   plan = current.plan() else return
+  for column, answer in @readings { expect answer is none or answer == plan.readings[column] }
   for row, entry in plan.load() {
     :loaded(values) = entry.outcome else continue
     for column, value in values { expect value.is_empty() == @is_null(row, column) }
