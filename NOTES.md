@@ -26,6 +26,7 @@
 14. The rules for currency signs change nothing about a table that has none.
 15. Text that I chose keeps its currency signs.
 16. A column never mixes or changes currencies, and loads them as numbers, unless I was asked.
+17. My latest answer about a column is used, until I answer about the separator.
 
 ## Other rules
 - The first line that isn't empty is always the header. A blank or repeated name gets its column's
@@ -65,7 +66,7 @@
 - A recipe only learns an order or a mark that its file showed or the caller chose, and learns nothing
   from an empty column. Its columns are matched by name, so they may move.
 - Only `ANSWER` about a column chooses its text. `ANSWER recipe keep` doesn't, and nor does a leading
-  zero in a later file. `ANSWER recipe forget` forgets that it was chosen.
+  zero in a later file. `ANSWER recipe forget` forgets that an earlier import chose it.
 - The whole recipe is questioned if the separator or the column names change, or if a column turns to
   the opposite order or mark while another would go on using a saved one. A date such as `04/25/26`
   shows its order, even to a recipe that expects four-digit years.
@@ -73,9 +74,8 @@
   outgrown.
 - `keep` isn't remembered. A neighbor that's saved as `date` or `decimal` can put the recipe in question
   with every file, until `ANSWER` gives it an order or a mark.
-- An answer about the separator or the recipe discards the answers about columns, even if it was a
-  decision about a marker that raised the question. One about the separator also discards `keep` and
-  this import's decisions about markers, but `forget` holds until the caller says `keep`.
+- An answer about the separator discards the answers about columns, `keep` and this import's decisions
+  about markers, but `forget` holds until the caller says `keep`.
 - A recipe is judged with its saved markers empty. A candidate that's undecided is an ordinary cell,
   both there and in the list of columns that comes before the question about it.
 - The question about a candidate shows the first three records that have it in a column that's asked

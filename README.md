@@ -197,6 +197,9 @@ it, which is when all of these are so:
 
 The same goes for marks.
 
+This import's answers about columns stand after `keep` or `forget`. An answer about the separator
+discards them.
+
 ## What's proved
 These hold for every table, recipe and series of answers. They say nothing of a call that panics or
 runs out of memory, and they rely on Stet's libraries for CSV, dates and storage.
@@ -212,9 +215,10 @@ spellings count as a date, a number or an amount.
   candidate is undecided, and its answer is for those. A confirmed recipe has each column's decisions
   under its name.
 - **Columns.** Each value comes from its own record and column, under that column's reading. The reading
-  is the caller's latest answer. Failing that, it's the one saved for the column's name, unless the
-  recipe is forgotten. Failing that, it's inferred from every record that has the right number of
-  cells. A column's question is only dropped if each of its choices would have loaded the same values.
+  is the caller's latest answer since any about the separator. Failing that, it's the one saved for the
+  column's name, unless the recipe is forgotten. Failing that, it's inferred from every record that has
+  the right number of cells. A column's question is only dropped if each of its choices would have
+  loaded the same values.
 - **No guessing.** Inference never settles a column if a date or number reading that fits all of it would
   load something else. It never assumes a century, and a reading that it settles on rejects no cell.
 - **Dates.** With no answer or saved reading, a cell that could be two days is only loaded as a

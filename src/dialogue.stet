@@ -32,9 +32,11 @@ pub type Dialogue {
   all_rulings: Rulings,  // It has no columns until the table is split.
   recipe_choice: RecipeChoice? = none,
   is_separator_chosen: Bool = false,
+  answered: Map<Int, Reading> = Map(),                             // by the number of the column
   pub readonly answers: ProofOnly<List<Answer>> = proof_only([]),  // all that have been accepted
 }
   claim @recipe_choice == recipe_answer(@answers)
+  claim every number: Int { @answered.get(number) == answer_for(@answers, number) }
 
   // **The sheet is the table that was sent,** with its markers emptied.
   claim if @stage.sheet() is some(sheet) {
@@ -204,7 +206,7 @@ pub data NoSuchTopic {}
 pub data TooManyMarkers {}
 
 // Returns the dialogue after an answer, which may also overrule something that wasn't asked.
-// An answer about the separator or the recipe starts the columns' questions again.
+// An answer about the separator starts the columns' questions again.
 pub fn Dialogue.after(self, answer: Answer) -> Dialogue
     fails TableError | NoSuchTopic | TooManyMarkers {
   claim if succeeds {
@@ -229,6 +231,7 @@ pub fn Dialogue.after(self, answer: Answer) -> Dialogue
     :separator(separator) => {
       if @recipe_choice == :keep { next.recipe_choice = none }
       next.is_separator_chosen = true
+      next.answered.clear()
       (stage, rulings) = split_with(separator, @lines.value, @saved, next.recipe_choice)
       next.stage = stage
       next.all_rulings = rulings
@@ -238,14 +241,15 @@ pub fn Dialogue.after(self, answer: Answer) -> Dialogue
       sheet = @stage.sheet() else fail NoSuchTopic {}
       next.recipe_choice = choice
       rulings = @all_rulings.in_force(choice is :forget)
-      next.stage = judge(@sheet_under(rulings, sheet), rulings, @saved, choice, [])
+      next.stage = judge(@sheet_under(rulings, sheet), rulings, @saved, choice, @answered)
     }
     :column(number, reading) => {
       :reading_columns(sheet, decisions) = @stage else fail NoSuchTopic {}
       if not (1 <= number <= decisions.size) { fail NoSuchTopic {} }
-      var answered = copy decisions
-      answered[number - 1] = :decided(reading, :answered)
-      next.stage = :reading_columns(sheet, waivers.review(sheet.value, answered))
+      next.answered[number] = reading
+      var decided = copy decisions
+      decided[number - 1] = :decided(reading, :answered)
+      next.stage = :reading_columns(sheet, waivers.review(sheet.value, decided))
     }
     :missing(is_marker) => {
       :asking_missing(_, _, question) = @stage else fail NoSuchTopic {}
@@ -270,7 +274,7 @@ fn Dialogue.after_ruling(self, scope: Scope, ruling: Ruling) -> Dialogue
   rulings = all_rulings.in_force(@recipe_choice == :forget)
   Dialogue {
     ..self,
-    stage: judge(@sheet_under(rulings, sheet), rulings, @saved, @recipe_choice, decisions),
+    stage: judge(@sheet_under(rulings, sheet), rulings, @saved, @recipe_choice, @answered),
     all_rulings,
     answers: proof_only(@answers + [Answer.ruling(scope, ruling)]),
   }
@@ -401,17 +405,17 @@ fn split_with(
   written = Sheet(lines, separator)
   rulings = Rulings(written.names.map(name => saved?.rulings_of(name) else []))
   in_force = rulings.in_force(choice == :forget)
-  (judge(Frozen.of(written.without_markers(in_force)), in_force, saved, choice, []), rulings)
+  (judge(Frozen.of(written.without_markers(in_force)), in_force, saved, choice, Map()), rulings)
 }
 
 // Judges the recipe, unless the caller has answered about it, and then the columns and the
-// candidates. Of the `earlier` decisions, the caller's answers stand.
+// candidates. The caller's answers about columns stand.
 fn judge(
   sheet: Frozen<Sheet>,
   rulings: [List<Ruling>],
   saved: Recipe?,
   choice: RecipeChoice?,
-  earlier: [Decision],
+  answered: Map<Int, Reading>,
 ) -> Stage {
   if saved is some(recipe) and choice is none {
     changes = drift.changes(recipe, sheet.value)
@@ -419,18 +423,16 @@ fn judge(
   }
 
   in_use = if choice == :forget { none } else { saved }
-  decisions = waivers.review(sheet.value, decide_columns(sheet.value, in_use, earlier))
+  decisions = waivers.review(sheet.value, decide_columns(sheet.value, in_use, answered))
   match candidates.question(sheet.value, rulings) {
     some(question) => :asking_missing(sheet, decisions, question)
     none => :reading_columns(sheet, decisions)
   }
 }
 
-fn decide_columns(sheet: Sheet, recipe: Recipe?, earlier: [Decision]) -> List<Decision> {
+fn decide_columns(sheet: Sheet, recipe: Recipe?, answered: Map<Int, Reading>) -> List<Decision> {
   List.filled_by(sheet.names.size, index => {
-    if earlier.get(index) is some(:decided(reading, :answered)) {
-      return Decision.decided(reading, :answered)
-    }
+    if answered.get(index + 1) is some(reading) { return Decision.decided(reading, :answered) }
 
     name = sheet.names[index]
     signs = recipe?.signs_of(name) else []
