@@ -989,6 +989,32 @@ test "text that was chosen outlasts a question about the recipe, whichever way t
   })
 }
 
+// ## Spaces around quotes
+
+test "a space before a quote doesn't make up a record from a line of its cell" {
+  with_server(() => {
+    reply = import_table("homes", `id,address / 1, "Flat 2 / 5, High St / London" / 2,x`)
+    expect last_line(reply).starts_with("OK ready")
+    expect confirmed_records() == [
+      `RECORD 2 {"id":"1","address":"Flat 2\n5, High St\nLondon"}`,
+      `RECORD 5 {"id":"2","address":"x"}`,
+    ]
+  })
+}
+
+test "spaces around quotes are dropped, even in the header, and other stray quotes are rejected" {
+  with_server(() => {
+    table = `"id" , "name" / 007, "Smith, J" / 008, 5" pipe / 009, "a" b / "010" ,Lee`
+    expect last_line(import_table("names", table)).starts_with("OK ready")
+    records = confirmed_records()
+    expect records.size == 4
+    expect records[0] == `RECORD 2 {"id":"007","name":"Smith, J"}`
+    expect records[1].starts_with("REJECT 3 ") and records[1].ends_with(`"text":"008, 5\" pipe"}`)
+    expect records[2].starts_with("REJECT 4 ") and records[2].ends_with(`"text":"009, \"a\" b"}`)
+    expect records[3] == `RECORD 5 {"id":"010","name":"Lee"}`
+  })
+}
+
 // ## Shared recipes, against a plain model
 
 type Caller = ann | bo
