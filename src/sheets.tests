@@ -92,3 +92,49 @@ test "a record that has cells has nothing else on its lines" (pieces: List<Piece
     }
   }
 }
+
+// ## Spaces around quotes
+
+type Spaces = Int where 0 <= it <= 2
+data Padded { before: Spaces, pieces: List<Piece>, after: Spaces }
+
+fn Padded.value(self) -> Text { @pieces.map(piece => piece.written).join(" ") }
+
+fn Padded.written(self) -> Text {
+  "{" ".repeat(@before)}\"{@value().replace("\"", "\"\"")}\"{" ".repeat(@after)}"
+}
+
+test "quoted cells read back, whatever they hold and whatever spaces stand around them" (
+  rows: List<(Padded, Padded)>,
+  separator: Separator,
+) {
+  symbol = Char(separator.symbol)
+  header = "{each("", "\u{feff}")} \"a\" {symbol} \"b\" "
+  text = header + rows.map(((a, b)) => "\n{a.written()}{symbol}{b.written()}").join("")
+  sheet = Sheet(text.split('\n').map(line => copy line.bytes), separator)
+
+  expect sheet.names == ["a", "b"]
+  expect sheet.records.map(record => record.content)
+    == rows.map(((a, b)) => Content.cells([copy a.value().trim(), copy b.value().trim()]))
+}
+
+// A slow model of a line with no separator outside quotes: a plain cell, or a quoted one with
+// nothing but spaces around it.
+fn lone_cell(line: Str) -> Text? {
+  if not line.has('"') { return line.trim() }
+  inside = try (try line.trim_chars(" ").strip_prefix("\"")).strip_suffix("\"")
+  if inside.replace("\"\"", "").has('"') { none } else { inside.replace("\"\"", "\"").trim() }
+}
+
+test "only ordinary spaces may stand outside a cell's quotes" {
+  var cells: List<Text> = [""]
+  for _ in 0..6 {
+    cells = cells.flat_map(cell => ["x", "\"", " ", "\t", "\u{a0}"].map(next => "{cell}{next}"))
+    for cell in cells {
+      for (line, index) in [("{cell},y", 0), ("y,{cell}", 1)] {
+        content = read_record([copy line.bytes], 0, :comma).content
+        expect (if content is :cells(found) { found.get(index) } else { none }) == lone_cell(cell)
+      }
+    }
+  }
+}
