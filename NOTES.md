@@ -33,7 +33,7 @@
   number, as in `amount#5`. A name can have 256 bytes.
 - Spaces around a cell are dropped, even in quotes. A line break inside one is loaded as LF.
 - An empty line after the header is rejected like any other record, so that every line is reported.
-- A record with a stray quote is rejected as one line, and reading goes on with the next.
+- A tab or a no-break space outside a cell's quotes makes them stray quotes.
 - The separator is one that splits the header. If several do, those under which at least half the
   records have the right number of cells are preferred, and a tie is asked about. A header that none
   splits is one column, and counts as separated by tabs.

@@ -78,6 +78,10 @@ or is a marker. The server keeps only recipes, and not records. A table can have
 1,000 columns and 2,000,000 cells. The largest take up to 8 seconds and about 350 MB, so give the
 server at least 512 MB.
 
+Ordinary spaces before a cell's opening quote or after its closing one are dropped, as in
+`1, "Smith, J"`. A record with any other stray quote is rejected as one line, and reading goes on with
+the next. So if it has a quoted cell of several lines, a line from inside that cell can load as a record.
+
 A lone column headed `fee,EUR`, with no space, is read as two columns, and so `12,50` under it as `12`
 and `50`. `ANSWER separator tab` overrules that, and the recipe remembers it.
 
@@ -233,10 +237,11 @@ spellings count as a date, a number or an amount.
   mark: under either one, an amount is read just as its number is, with a `-` for its parentheses.
   That the number itself only loses a `+` and its separators of thousands is only tested.
 - **Records.** The header begins at the first line that isn't empty, and its columns get names that
-  all differ. Each line after it is in exactly one record. A record has several lines exactly when a
-  quote that's left open on its first is closed as CSV allows. Its cells are those of the first CSV row
-  in its lines. That those lines never hold a second row is only tested. Each record is loaded or
-  rejected under its own line number, and is only rejected for a fault that it really has.
+  all differ. Each line after it is in exactly one record. It's read as CSV, once the ordinary spaces
+  around its cells' quotes are dropped. A record has several lines exactly when a quote that's left open
+  on its first is closed as CSV allows. Its cells are those of the first CSV row in its lines. That
+  those lines never hold a second row is only tested. Each record is loaded or rejected under its own
+  line number, and is only rejected for a fault that it really has.
 - **Questions.** A question about an inferred column has at least two choices. Any two choices for a
   column differ on one of its cells, and the outcome of every reading that fits is among them. No
   record is sent while a question is open.

@@ -1,6 +1,7 @@
 // Splits a table's lines into a header and records. Lines are numbered from 1.
 import csv
 import ./markers { Ruling }
+import ./padding
 
 // These limits bound the memory of one import.
 pub const max_columns = 1_000
@@ -63,24 +64,26 @@ spec fn is_quoted_span(lines: [Line], line: Int, last_line: Int) -> Bool {
     and every i in line..last_line - 1 { not has_unpaired_quote(lines[i]) }
 }
 
-// What the CSV reader sees of these bytes.
-spec fn csv_text(bytes: [u8]) -> [u8] {
-  csv.skip_to_record(csv.without_bom(bytes.utf8_lossy(), true), false)
+// What the CSV reader sees of these bytes, which has no spaces outside a cell's quotes.
+spec fn csv_text(bytes: [u8], separator: Separator) -> [u8] {
+  strict = padding.unpadded(bytes, bytes.size, separator.symbol)
+  csv.skip_to_record(csv.without_bom(strict.utf8_lossy(), true), false)
 }
 
 spec fn is_csv_row(bytes: [u8], separator: Separator) -> Bool {
-  csv_text(bytes) != "" and csv.is_record(csv_text(bytes), separator.symbol, max_columns)
+  csv_text(bytes, separator) != ""
+    and csv.is_record(csv_text(bytes, separator), separator.symbol, max_columns)
 }
 
 // Whether `content` has the cells that CSV's rules find in `bytes`, or else a flaw that's there.
 spec fn is_content_of(content: Content, bytes: [u8], separator: Separator) -> Bool {
-  written = csv.cells_of(csv_text(bytes), separator.symbol)
+  written = csv.cells_of(csv_text(bytes, separator), separator.symbol)
   match content {
     :cells(cells) => is_csv_row(bytes, separator)
       and is_utf8(bytes)
       and cells.size == written.size
       and every i in 0..cells.size { cells[i].bytes == written[i].trim() }
-    :flawed(:empty) => csv_text(bytes) == ""
+    :flawed(:empty) => csv_text(bytes, separator) == ""
     :flawed(:bad_csv(_)) => not is_csv_row(bytes, separator)
     :flawed(:not_utf8) => is_csv_row(bytes, separator) and not is_utf8(bytes)
     :flawed(:cell_count(found, expected)) =>
@@ -164,11 +167,11 @@ pub fn Sheet.new(lines: [Line], separator: Separator) -> Sheet fails TableError 
 
 // The header is the first record that isn't an empty line.
 pub fn read_header(lines: [Line], separator: Separator) -> Record fails TableError {
-  claim fails == every line in lines { csv_text(line) == "" }
+  claim fails == every line in lines { csv_text(line, separator) == "" }
   claim if succeeds {
     is_read_from(result, lines, separator)
-      and csv_text(lines[result.line - 1]) != ""
-      and every i in 0..result.line - 1 { csv_text(lines[i]) == "" }
+      and csv_text(lines[result.line - 1], separator) != ""
+      and every i in 0..result.line - 1 { csv_text(lines[i], separator) == "" }
   }
 
   start = lines.find_where(line => split_cells(line, separator) is not :flawed(:empty))
@@ -198,14 +201,14 @@ fn has_odd_quotes(line: Line) -> Bool { line.count(c => c == '"') % 2 == 1 }
 // The quoting is checked before the encoding, since it decides where the record ends.
 fn split_cells(bytes: [u8], separator: Separator) -> Content {
   claim is_content_of(result, bytes, separator) and result is not :flawed(:cell_count(_, _))
-  claim (result is :flawed(:empty)) == (csv_text(bytes) == "")
+  claim (result is :flawed(:empty)) == (csv_text(bytes, separator) == "")
 
-  text = bytes.utf8_lossy()
+  text = padding.remove(bytes, separator.symbol).utf8_lossy()
   var reader = csv.reader(text, separator.symbol)
   reader.max_cells = max_columns
   has_row = reader.next() catch e { return :flawed(:bad_csv(e.kind)) }
   if not has_row { return :flawed(:empty) }
-  if text.bytes != bytes { return :flawed(:not_utf8) }
+  if bytes.utf8() is none { return :flawed(:not_utf8) }
   :cells(reader.row.map(cell => copy cell.trim()))
 }
 
