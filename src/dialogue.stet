@@ -6,7 +6,7 @@ import ./drift
 import ./loading
 import ./markers { Ruling, Rulings, Scope }
 import ./readings { Reading }
-import ./recipes { Recipe, RecipeColumn, RecipeName }
+import ./recipes { ColumnSigns, Recipe, RecipeColumn, RecipeName }
 import ./separators
 import ./sheets { Line, Separator, Sheet, TableError }
 import ./waivers
@@ -357,23 +357,28 @@ pub fn Dialogue.recipe(self) -> Recipe? {
   }
 
   :reading_columns(sheet, decisions) = @stage else return none
-  in_use = if @recipe_choice == :forget { none } else { @saved }
   var remembered = List<RecipeColumn>()
   for index, decision in decisions {
     if decision is :asking(_) { return none }
-    name = sheet.names[index]
     remembered.push(RecipeColumn {
-      name,
+      name: sheet.names[index],
       reading: decision.lesson(),
       is_tentative: decision.is_tentative(),
       rulings: @rulings()[index],
-      signs: signs_to_save(decision, sheet.value, index, in_use?.signs_of(name) else []),
     })
   }
+
+  in_use = if @recipe_choice == :forget { none } else { @saved }
+  currencies = List.filled_by(decisions.size, index => {
+    name = sheet.names[index]
+    saved = in_use?.signs_of(name) else []
+    ColumnSigns { name, signs: signs_to_save(decisions[index], sheet.value, index, saved) }
+  })
 
   Recipe {
     separator: sheet.separator,
     columns: remembered,
+    currencies: currencies.filter(column => not column.signs.is_empty()),
     is_separator_known: @knows_separator(try @plan()),
   }
 }

@@ -12,20 +12,24 @@ fn is_recipe_name(text: Str) -> Bool {
 
 // A column that has always been empty has no reading yet. Text is tentative if it was only
 // inferred, and not from a leading zero. Text that was saved before recipes had this field isn't
-// tentative. Only a column that's read as numbers has currency signs.
+// tentative.
 pub data RecipeColumn {
   name: Text,
   reading: Reading?,
   is_tentative: Bool = false,
   rulings: List<Ruling> = [],
-  signs: List<Text> = [],
 }
+
+// The currency signs of a column that's read as numbers, if it has any. As a field of every column,
+// they'd take so much memory that recipes which had filled an earlier version wouldn't open.
+pub data ColumnSigns { name: Text, signs: List<Text> }
 
 // A separator is known if the caller chose it, or a loaded record showed it. Otherwise it was
 // guessed from the header.
 pub data Recipe {
   separator: Separator,
   columns: List<RecipeColumn>,
+  currencies: List<ColumnSigns> = [],
   is_separator_known: Bool? = none,  // It's none if it was saved before recipes had this field.
 }
 
@@ -58,12 +62,12 @@ pub fn Recipe.rulings_of(self, name: Str) -> List<Ruling> {
 }
 
 pub fn Recipe.signs_of(self, name: Str) -> List<Text> {
-  claim match @columns.find_where(column => column.name == name) {
-    some(at) => result == @columns[at].signs
+  claim match @currencies.find_where(column => column.name == name) {
+    some(at) => result == @currencies[at].signs
     none => result.is_empty()
   }
 
-  (@columns.first_where(column => column.name == name) else return []).signs
+  (@currencies.first_where(column => column.name == name) else return []).signs
 }
 
 pub fn Recipe.has_columns(self, names: [Text]) -> Bool {
