@@ -1,11 +1,11 @@
 // Runs the built server over real sockets, with the largest tables and too little memory for all of
 // them at once. It starts in an empty folder, with the program's path in PROGRAM and a free port in
 // PORT.
-import exec
 import net
 import settings
 import streams
 import tasks
+import ./harness { ask, with_server }
 
 const header = "id;day;fee;a;b;c;d;e;f;note\n"
 const record_count = 199_999
@@ -21,19 +21,6 @@ fn record(number: Int) -> Text {
     + "\"fee\":\"1234.{(number % 100).zero_pad(2)}\","
     + `"a":"1","b":"2","c":"3","d":"4","e":"5","f":"6",`
     + "\"note\":\"{note}\"}"
-}
-
-// Sends a request, and returns the last line of its reply. `see` is given the lines before that.
-fn ask(caller: net.Conn, request: Str, see: fn(Str)) -> Text {
-  caller.add(request.bytes)
-  var lines = streams.LineReader.new(1 << 20)
-  while caller.next_line(edit lines) {
-    line = lines.line().utf8_lossy()
-    if line.cut(' ').0 is "OK" | "ASK" | "ERR" { return line }
-    see(line)
-  }
-
-  panic("the server closed the connection")
 }
 
 fn import_largest(port: net.Port, name: Str, table: Str) {
@@ -166,14 +153,11 @@ fn time_of<E>(work: fn() fails E) -> Duration fails E {
 }
 
 fn main() {
-  program = Env.get("PROGRAM") else panic("PROGRAM isn't set")
   port = settings.port("PORT") else panic("PORT isn't set")
-  command =
-    exec.any_program("env", ["STET_MEMORY=1G", copy Str(program), "--listen", "127.0.0.1:{port}"])
-  :started(server) = exec.start(command, exec.Start { output: :pipe, error: :inherit })
-    else panic("the server didn't start")
-  if Exec.stream(server, :output)?.next() is none { panic("the server didn't start") }
+  with_server(port, "1G", () => run_checks(port))
+}
 
+fn run_checks(port: net.Port) {
   table = header + List.filled_by(record_count, row).join("")
   _ = tasks.map_index(5, i => import_largest(port, "caller-{i}", table))
   outgrow_text(port, table)
@@ -185,6 +169,4 @@ fn main() {
 
   expect_too_large(port, "a\n".repeat(200_001))
   expect_too_large(port, "{"a".repeat(1_023)}\n".repeat(16 << 10) + "\n")
-
-  if exec.stop(server, :term, 10s) is not :exited(0) { panic("the server didn't stop cleanly") }
 }
