@@ -27,6 +27,7 @@
 15. Text that I chose keeps its currency signs.
 16. A column never mixes or changes currencies, and loads them as numbers, unless I was asked.
 17. My latest answer about a column is used, until I answer about the separator.
+18. If the server runs short of memory, my table is still either loaded or gets an `ERR` line.
 
 ## Other rules
 - The first line that isn't empty is always the header. A blank or repeated name gets its column's
@@ -92,6 +93,10 @@
 - A new `IMPORT` ends the one that was open, even if its table is refused.
 - A recipe's name has 1 to 64 ASCII letters, digits, `-`, `_` or `.`. The server holds 10,000 recipes.
 - Large imports share half of the memory limit. One that finds no room in 60 seconds gets `ERR busy`.
+- Saved recipes and tables that are waiting aren't counted in that half. If they leave an import too
+  little, it gets `ERR busy` at once, and doesn't wait.
+- After `ERR busy`, what the caller is still sending is dropped for at least 10 seconds, or until it
+  pauses for 2. A caller who goes on longer is reset.
 - The server takes one connection for each 64 MiB of its memory limit. The next gets `ERR busy`.
 - While memory is three quarters full, a `CONFIRM` that adds to the recipes gets `ERR storage`.
 - A connection is closed after 30 silent minutes between commands, or 2 within a table, or if it reads

@@ -78,6 +78,11 @@ or is a marker. The server keeps only recipes, and not records. A table can have
 1,000 columns and 2,000,000 cells. The largest take up to 8 seconds and about 350 MB, so give the
 server at least 512 MB.
 
+An import that finds too little memory gets `ERR busy`, and its connection is closed. That can be the
+reply to any command. If it ends a reply to `CONFIRM`, the recipe may have been saved, but discard any
+records that came before it. Send the table again once other callers are done. Saved recipes take memory
+too, so if that doesn't help, `DELETE` some or give the server more.
+
 Ordinary spaces before a cell's opening quote or after its closing one are dropped, as in
 `1, "Smith, J"`. A record with any other stray quote is rejected as one line, and reading goes on with
 the next. So if it has a quoted cell of several lines, a line from inside that cell can load as a record.
@@ -279,5 +284,5 @@ spellings count as a date, a number or an amount.
   question about a recipe lists. That a currency sign raises no question about identifiers.
 - Saving recipes through crashes, disk faults and simultaneous callers. That recipes from earlier
   versions still open is checked by Stet at each build, against the layouts in saved/.
-- The limits on sizes, times and the number of recipes, waiting for memory, `ERR busy`, and that
-  a busy caller doesn't hold up a new one.
+- The limits on sizes, times and the number of recipes, waiting for memory, that running out of it
+  gets an `ERR` line, and that a busy caller doesn't hold up a new one.

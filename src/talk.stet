@@ -15,6 +15,7 @@ import ./state { database, SaveError }
 
 const max_command_bytes = 1_024
 const reply_chunk_bytes = 64 << 10
+const max_pause = 2s  // in the sending of a caller who has been turned away
 
 const no_import = "ERR no-import Send a table with IMPORT first.\n"
 const no_recipe = "ERR no-recipe No recipe has that name.\n"
@@ -24,6 +25,7 @@ pub const options: listener.Options = listener.Options {
   read_timeout: 2m,
   request_read_timeout: 10m,
   shutdown_timeout: 4s,
+  on_end_timeout: 10s,        // A caller who's turned away may have most of a table still to send.
   queues_new_callers: false,  // Large imports already wait in line, for memory.
   limits: tasks.Limits { cpu: :per_slice(60s) },
   memory_per_connection: capacity.memory_per_connection,
@@ -196,10 +198,23 @@ fn storage_failed(failure: error.Error) -> Text {
 
 pub fn send_goodbye(socket: net.Conn, reason: listener.EndReason) {
   match reason {
-    :full => _ = Net.write(socket, "ERR busy The server is full. Try again later.\n")
+    // No estimate covers all that takes memory, so the runtime may stop an import at any step.
+    :full | :stopped(:memory) => turn_away(socket)
     :idle => _ = Net.write(socket, "ERR timeout You were silent for too long.\n")
     :draining => _ = Net.write(socket, "ERR closing The server is shutting down.\n")
     :too_long => _ = Net.write(socket, "ERR too-large That's more than the server takes.\n")
     :stopped(_) | :closed | :aborted => {}
+  }
+}
+
+// Most callers only read once they've sent their whole table. So the rest of that is taken and
+// dropped, since closing the connection would reset it before they'd seen why.
+fn turn_away(socket: net.Conn) {
+  if Net.write(socket, "ERR busy The server is full. Try again later.\n") is not :sent { return }
+  Net.shutdown(socket)
+
+  var unwanted = List<u8>()
+  while tasks.limit_waits(max_pause, () => Net.read(socket, edit unwanted, 16 << 10)) is :ok(_) {
+    unwanted.clear()
   }
 }

@@ -25,7 +25,7 @@ pub fn with_server<E>(port: net.Port, memory: Str, work: fn() fails E) {
 // Sends a request, and returns the last line of its reply. `see` is given the lines before that.
 pub fn ask(caller: net.Conn, request: Str, see: fn(Str)) -> Text {
   caller.add(request.bytes)
-  var lines = streams.LineReader.new(1 << 20)
+  var lines = streams.LineReader.new(128 << 20)
   while caller.next_line(edit lines) {
     line = lines.line().utf8_lossy()
     if line.cut(' ').0 is "OK" | "ASK" | "ERR" { return line }
