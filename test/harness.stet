@@ -34,3 +34,38 @@ pub fn ask(caller: net.Conn, request: Str, see: fn(Str)) -> Text {
 
   panic("the server closed the connection")
 }
+
+pub data Table { text: Text, records: Int }
+
+pub fn table_of(columns: Int, records: Int, cell: Str) -> Table {
+  names = List.filled_by(columns, i => "c{i}").join(";")
+  row = "{cell};".repeat(columns - 1) + "{cell}\n"
+  Table { text: "{names}\n{row.repeat(records)}", records }
+}
+
+// Returns whether the table was loaded, or else refused for lack of room. Any other end panics.
+pub fn try_import(port: net.Port, name: Str, table: Table) -> Bool {
+  caller = net.connect("127.0.0.1", port)
+  var reply = ask(caller, "IMPORT {name}\n{table.text}.\n", _ => {})
+  var seen = 0
+  if reply.starts_with("OK ready") {
+    reply = ask(caller, "CONFIRM\n", _ => { seen += 1 })
+  }
+
+  if reply.starts_with("ERR busy ") or reply.starts_with("ERR storage ") { return false }
+  if reply != "OK loaded {table.records}, rejected 0, saved recipe {name}" { panic("wrong reply") }
+  if seen != table.records { panic("records are missing") }
+  true
+}
+
+// Confirms this many of the widest headers, or as many as there's room for.
+pub fn save_recipes(port: net.Port, count: Int) {
+  caller = net.connect("127.0.0.1", port)
+  names = List.filled_by(1_000, i => i.zero_pad(250)).join(";")
+  for number in 0..count {
+    _ = ask(caller, "IMPORT wide-{number}\n{names}\n.\n", _ => {})
+    reply = ask(caller, "CONFIRM\n", _ => {})
+    if reply.starts_with("ERR storage ") { return }
+    if not reply.starts_with("OK loaded 0") { panic("a recipe wasn't saved") }
+  }
+}
