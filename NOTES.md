@@ -95,7 +95,7 @@
 - Large imports share half of the memory limit. One that finds no room in 60 seconds gets `ERR busy`.
 - Saved recipes and tables that are waiting aren't counted in that half. If they leave an import too
   little, it gets `ERR busy` at once, and doesn't wait.
-- After `ERR busy`, what the caller is still sending is dropped for at least 10 seconds, or until it
+- After `ERR busy`, what the caller is still sending is dropped for about 10 seconds, or until it
   pauses for 2. A caller who goes on longer is reset.
 - The server takes one connection for each 64 MiB of its memory limit. The next gets `ERR busy`.
 - While memory is three quarters full, a `CONFIRM` that adds to the recipes gets `ERR storage`.
