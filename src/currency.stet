@@ -139,7 +139,6 @@ pub proof fn amount_says_what_its_number_does(cell: [u8], bare: [u8]) {
   if cell.size >= 2 and cell[0] == '(' and cell[cell.size - 1] == ')' {
     spec inner = cell[1..cell.size - 1]
     sign_says_nothing(inner, bare[1..])
-    prove bare == ['-'] + bare[1..]
   } else {
     // With no parentheses, the sign and its space are all that differ.
     sign_says_nothing(cell, bare)

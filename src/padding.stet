@@ -39,6 +39,7 @@ pub fn remove(row: [u8], separator: u8) -> List<u8> {
   var kept = List<u8>(), is_quoted = false, is_dropping = false
   kept.reserve(row.size)
   for at, c in row {
+    // A run of spaces is padding as a whole or not at all, so it's judged once, at its first space.
     invariant kept == unpadded(row, at, separator)
     invariant is_quoted == (row[..at].count(it => it == '"') % 2 == 1)
     invariant if at > 0 { is_dropping == is_in_padding(row, at - 1, separator) }
@@ -49,7 +50,6 @@ pub fn remove(row: [u8], separator: u8) -> List<u8> {
       is_dropping = not is_quoted and begins_padding(row, at, separator)
     }
 
-    prove is_dropping == is_in_padding(row, at, separator)
     if c == '"' { is_quoted = not is_quoted }
     if not is_dropping { kept.push(c) }
   }

@@ -307,8 +307,6 @@ pub proof fn currencies_are_not_mixed(dialogue: Dialogue, plan: Plan, column: In
   require inference.infer(plan.sheet.column(column).cells) returns _  // as it did for this dialogue
 
   claim not inference.mixes_currencies(plan.readings[column], plan.sheet.column(column).cells)
-
-  readings_are_grounded(dialogue, plan, column)
 }
 
 // **Nor are they changed.** A saved reading of numbers is only used unasked if each of the column's
@@ -322,6 +320,4 @@ pub proof fn currencies_are_not_changed(dialogue: Dialogue, plan: Plan, column: 
   spec cells = plan.sheet.column(column).cells
   spec saved = signs_in_use(dialogue.saved, dialogue.answers, plan.sheet.names[column])
   claim currency.are_expected(cells, saved)
-
-  readings_are_grounded(dialogue, plan, column)
 }
