@@ -255,8 +255,9 @@ spellings count as a date, a number or an amount.
   column with no cell such as `007`. A later file keeps such text exactly when inference would ask
   nothing and rewrite no cell. Other saved text is never questioned.
 - **Currencies.** If you haven't answered about a column and it's read as numbers, each of its signs is
-  one that its recipe has. If the recipe has none or is forgotten, the column has at most one. A
-  confirmed recipe keeps a column's signs, unless its amounts have a new one, and then it has just theirs.
+  one that's saved with its reading. If there are none, or the recipe is forgotten, it has at most one.
+  A column that's confirmed as numbers keeps those saved signs, unless the cells that its reading can
+  read have a new one. It then has just theirs. Any other column is saved with none.
 - **Recipes.** A saved date or number reading is kept if it fits every cell and currency sign, and is
   questioned otherwise. The whole recipe is questioned if the separator or the names have changed, if
   one column has turned to the other order or mark while another would keep its own, or if a neighbor
@@ -281,7 +282,8 @@ spellings count as a date, a number or an amount.
 - That a column isn't asked about when its date or number readings agree on enough evidence, and
   that both orders or marks are offered when it's thin. Which columns are asked about when no reading
   fits, or when cells may be identifiers. The rows that a question shows, and the changes that a
-  question about a recipe lists. That a currency sign raises no question about identifiers.
+  question about a recipe lists. That a currency sign raises no question about identifiers. The signs
+  that a question names, and that `text` is its last choice.
 - Saving recipes through crashes, disk faults and simultaneous callers. That recipes from earlier
   versions still open is checked by Stet at each build, against the layouts in saved/.
 - The limits on sizes, times and the number of recipes, waiting for memory, that running out of it
