@@ -1,33 +1,23 @@
 # Notes
 
-## Open questions
-- **Does one currency sign show that its whole column holds amounts?** We say that it only speaks for
-  its own cell. So `$5` beside `+4915112345678` or `1 200` is still asked about, as `5` would be. The
-  alternative is to settle that column, as a comma, a minus sign or a fraction in any cell does.
-
 ## Rules that must always hold
 1. A date that could mean two different days is never resolved by a silent guess.
 2. My identifiers keep their leading zeros.
-3. My amounts keep their exact value.
-4. Every record that I send is either loaded or rejected, once, with its line number.
+3. My amounts keep their exact value, and a currency sign never decides which decimal mark is used.
+4. Every record that I send is either loaded or rejected, once, with its line number. If the server
+   runs short of memory, my table is still either loaded or gets an `ERR` line.
 5. I'm only asked about a column when my answer changes what's loaded, or it has outgrown its recipe.
-6. A recipe that stops fitting my file is questioned, and never applied or changed behind my back.
-7. A recipe that was confirmed is still there after a crash.
-8. When an order or a mark is inferred without a question, the cells that show it are never
+6. When an order or a mark is inferred without a question, the cells that show it are never
    outnumbered by those that could be read two ways.
-9. A recipe that a neighboring column contradicts, as README.md describes, is never used until I've
-   answered.
-10. Text that I chose stays text, and every recipe that I've already saved still opens.
-11. A cell with something in it only loads as `null` if I said that this very text means "no value" in
-    that column, now or in its recipe.
-12. A table with my markers loads the same values as it would with those cells empty, given the same
-    answers. A marker is never evidence for an order or a mark.
-13. A currency sign never decides which decimal mark is used.
-14. The rules for currency signs change nothing about a table that has none.
-15. Text that I chose keeps its currency signs.
-16. A column never mixes or changes currencies, and loads them as numbers, unless I was asked.
-17. My latest answer about a column is used, until I answer about the separator.
-18. If the server runs short of memory, my table is still either loaded or gets an `ERR` line.
+7. A column never mixes or changes currencies, and loads them as numbers, unless I was asked.
+8. My latest answer about a column is used, until I answer about the separator. Text that I chose
+   stays text in later files, and keeps its currency signs.
+9. A cell with something in it only loads as `null` if I said that this very text means "no value" in
+   that column, now or in its recipe. A table with such markers loads the same values as it would with
+   those cells empty, given the same answers, so a marker is never evidence for an order or a mark.
+10. A recipe that stops fitting my file, or that a neighboring column contradicts, is questioned. It's
+    never applied until I've answered, and never changed behind my back.
+11. A recipe that I've confirmed is still there after a crash, and still opens in every later version.
 
 ## Other rules
 - The first line that isn't empty is always the header. A blank or repeated name gets its column's
@@ -53,6 +43,8 @@
   if any has a leading zero. `$5` isn't plain digits, so `007` beside it is asked about.
 - The only space that a currency sign allows is between it and the number, so `- $5` and `( $5 )` aren't
   numbers. Nor is `$(5)`. A zero keeps its minus sign, so `($0.00)` loads as `-0.00`.
+- A currency sign only speaks for its own cell. So `$5` beside `+4915112345678` or `1 200` is still
+  asked about, as `5` would be.
 - A recipe learns the signs of the cells that their column's reading can read, even in records that
   another column rejects. It drops them with any reading that isn't of numbers, and with `forget`.
 - An answer about a column is also an answer about its signs, even if it wasn't asked for, or a later
