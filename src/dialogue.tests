@@ -219,6 +219,17 @@ test "each neighbor that contradicts a saved order is listed once, by its first 
   ]
 }
 
+test "contradictions are listed by the saved reading that's in doubt, and then by the neighbor" {
+  recipe = recipe_from("a;b;c;d;e\n;1,5;13/04/2026;pending;")
+  later = begin("a;b;c;d;e\n04/25/2026;1,250;03/04/2026;1,237.50;2.5\n;;;04/26/2026;", recipe)
+  expect later.changes() == [
+    `column "d" has "1,237.50" on line 2, which doesn't fit the decimal_comma that's saved for "b"`,
+    `column "e" has "2.5" on line 2, which doesn't fit the decimal_comma that's saved for "b"`,
+    `column "a" has "04/25/2026" on line 2, which doesn't fit the dmy that's saved for "c"`,
+    `column "d" has "04/26/2026" on line 3, which doesn't fit the dmy that's saved for "c"`,
+  ]
+}
+
 test "amounts count as numbers when a recipe is judged" {
   expect begin("fee\n$5", recipe_from("fee\n5")).last_line() == "ASK 1 integer decimal text"
   expect begin("a;b\n$2.50;1,250 €", recipe_from("a;b\n1,5 €;2,5 €")).changes()

@@ -544,6 +544,41 @@ test "text that was inferred from a leading zero is never questioned" {
   })
 }
 
+test "a column that's absent from one file loses the text that was chosen for it" {
+  with_server(() => {
+    _ = import_table("gone", "id;fee / 1;$5")
+    _ = say("ANSWER 2 text")
+    expect say("CONFIRM").starts_with("OK loaded 1")
+    _ = import_table("gone", "id;note / 2;a")
+    _ = say("ANSWER recipe keep")
+    expect say("CONFIRM").starts_with("OK loaded 1")
+
+    expect last_line(import_table("gone", "id;note;fee / 3;b;$5")) == "ASK recipe keep forget"
+    expect say("ANSWER recipe keep").starts_with("OK ready")
+    expect confirmed_records() == [`RECORD 2 {"id":"3","note":"b","fee":"5"}`]
+  })
+}
+
+test "keep isn't remembered, so a neighbor questions the recipe until it's given an order" {
+  with_server(() => {
+    confirm_table("again", "sent;paid / 13/04/2026;2026-04-20")
+    table = "sent;paid / 03/04/2026;04/25/2026"
+    records: List<Text> = [`RECORD 2 {"sent":"2026-04-03","paid":"2026-04-25"}`]
+    question = import_table("again", table)
+    expect last_line(question) == "ASK recipe keep forget"
+    _ = say("ANSWER recipe keep")
+    expect confirmed_records() == records
+
+    expect import_table("again", table) == question
+    _ = say("ANSWER recipe keep")
+    _ = say("ANSWER 2 mdy")
+    expect confirmed_records() == records
+
+    expect last_line(import_table("again", table)).starts_with("OK ready")
+    expect confirmed_records() == records
+  })
+}
+
 // ## Markers
 
 // Sends one command, and returns the last line of its reply.
@@ -747,6 +782,18 @@ test "a marker is matched unquoted and trimmed, is never the header, and shows i
   })
 }
 
+test "in a table of one column, a marker loads as null and an empty line is rejected" {
+  with_server(() => {
+    expect last_line(import_table("lone", "fee\nNULL\n\n5")) == "ASK missing yes no"
+    _ = say("ANSWER missing yes")
+    expect confirmed_records() == [
+      `RECORD 2 {"fee":null}`,
+      `REJECT 3 {"reason":"the line is empty","text":""}`,
+      `RECORD 4 {"fee":"5"}`,
+    ]
+  })
+}
+
 test "of two callers who confirm at once, one gets a conflict unless their decisions are the same" {
   (commands, are_same) = each(
     ("MISSING 1 no NA\nMISSING 1 yes ?\n", true),
@@ -939,6 +986,65 @@ test "of two callers who give a recipe its first sign at once, one is saved and 
   })
 }
 
+test "keep brings back the signs that forget set aside, and confirming after forget replaces them" {
+  with_server(() => {
+    confirm_table("back", "id;fee / 1;$1.50")
+    expect last_line(import_table("back", "id;fee / 2;€2.50")) == "ASK 2 decimal_point text"
+    expect say("ANSWER recipe forget").starts_with("OK ready")
+    expect say("ANSWER recipe keep") == "ASK 2 decimal_point text"
+    expect say("ANSWER recipe forget").starts_with("OK ready")
+    expect confirmed_records() == [`RECORD 2 {"id":"2","fee":"2.50"}`]
+
+    expect last_line(import_table("back", "id;fee / 3;$3.50")) == "ASK 2 decimal_point text"
+  })
+}
+
+test "a recipe learns the sign of a record that another column rejects" {
+  with_server(() => {
+    expect last_line(import_table("foot", "id;fee / 1;$1.50 / 2;$2.50 / Total;€4.00"))
+      == "ASK 1 integer text"
+    expect say("ANSWER 1 integer") == "ASK 2 decimal_point text"
+    _ = say("ANSWER 2 decimal_point")
+    expect confirmed_records() == [
+      `RECORD 2 {"id":"1","fee":"1.50"}`,
+      `RECORD 3 {"id":"2","fee":"2.50"}`,
+      `REJECT 4 {"reason":"column 1 (id) can't be read as integer","text":"Total;€4.00"}`,
+    ]
+
+    confirm_table("foot", "id;fee / 3;€5.00")
+    expect last_line(import_table("foot", "id;fee / 4;£5.00")) == "ASK 2 decimal_point text"
+  })
+}
+
+test "a sign that a marker hid is asked about once it's uncovered, unless its column is answered" {
+  with_server(() => {
+    expect last_line(import_table("hid", "id;fee / 1;$1.50 / 2;€0")) == "ASK 2 decimal_point text"
+    expect say("MISSING 2 yes €0").starts_with("OK ready")
+    expect say("MISSING 2 no €0") == "ASK 2 decimal_point text"
+
+    _ = import_table("hid", "id;fee / 1;$1.50 / 2;€0")
+    _ = say("MISSING 2 yes €0")
+    _ = say("ANSWER 2 decimal_point")
+    expect say("MISSING 2 no €0").starts_with("OK ready")
+    expect confirmed_amounts() == `"1.50" "0"`
+  })
+}
+
+test "a column with a new sign still keeps its mark when the whole recipe is judged" {
+  with_server(() => {
+    confirm_table("pair", "net;tax / $1.50;2.50")
+    reply = import_table("pair", "net;tax / €1.50;2,50")
+    expect last_line(reply) == "ASK recipe keep forget"
+    expect lines_with("CHANGE", reply)
+      == [`CHANGE column "tax" was decimal_point, but "2,50" on line 2 is decimal_comma`]
+
+    expect say("ANSWER recipe keep") == "ASK 1 decimal_point text"
+    expect say("ANSWER 1 decimal_point") == "ASK 2 decimal_point decimal_comma text"
+    _ = say("ANSWER 2 decimal_comma")
+    expect confirmed_records() == [`RECORD 2 {"net":"1.50","tax":"2.50"}`]
+  })
+}
+
 // ## A separator that nothing has shown
 
 const fees = "fee, EUR / 12,50 / 9,90"
@@ -965,6 +1071,21 @@ test "a separator that was chosen outlasts an empty export" {
     expect last_line(import_table("pairs", fees)).starts_with("OK ready")
     expect confirmed_records()
       == [`RECORD 2 {"fee":"12","EUR":"50"}`, `RECORD 3 {"fee":"9","EUR":"90"}`]
+  })
+}
+
+test "a separator that was chosen outlasts a restart, and forgetting its recipe" {
+  with_server(() => {
+    _ = import_table("firm", "fee, EUR / 12,50")
+    _ = say("ANSWER separator comma")
+    expect say("CONFIRM").starts_with("OK loaded 1")
+    restart()
+    _ = import_table("firm", "fee, EUR")
+    _ = say("ANSWER recipe forget")
+    expect say("CONFIRM").starts_with("OK loaded 0")
+
+    expect last_line(import_table("firm", "fee, EUR / 7,25")).starts_with("OK ready")
+    expect confirmed_records() == [`RECORD 2 {"fee":"7","EUR":"25"}`]
   })
 }
 
