@@ -3,6 +3,7 @@ import ./currency
 import ./inference
 import ./numbers
 import ./readings { Reading }
+import ./recipes { Lesson }
 import ./sheets { Column }
 
 // A question shows this many rows, or more if it takes more to show all of its choices and signs.
@@ -39,41 +40,34 @@ pub table Decision.reading(self) -> Reading? {
 }
 
 // The reading that a recipe learns. Nobody chose one for an empty column or a waived question.
-pub table Decision.lesson(self) -> Reading? {
+pub table Decision.reading_to_save(self) -> Reading? {
   :decided(_, :all_empty) or :waived(_) or :asking(_) => none
   :decided(reading, _)                                => reading
 }
 
-// Whether the lesson is text that a later file may outgrow. The only evidence for text is a leading
-// zero, which shows that the column holds identifiers.
+// Whether that reading is text that a later file may outgrow. The only evidence for text is a
+// leading zero, which shows that the column holds identifiers.
 pub table Decision.is_tentative(self) -> Bool {
   :decided(:text, :inferred(none)) or :decided(_, :recipe(true)) => true
   else => false
 }
 
 // Text fits anything, so if it's tentative it only lasts while inference would change nothing.
-spec fn is_outgrown(saved: Reading, is_tentative: Bool, signs: [Text], cells: [Str]) -> Bool {
-  not saved.fits(cells)
-    or (saved.kind is :number and not currency.are_expected(cells, signs))
-    or (is_tentative
+spec fn is_outgrown(saved: Lesson, cells: [Str]) -> Bool {
+  kept = saved.reading else return false
+  not kept.fits(cells)
+    or (kept.kind is :number and not currency.are_expected(cells, saved.signs))
+    or (saved.is_tentative
       and not (inference.infer(cells) is :settled(reading)
         and every cell in cells { reading.read(cell) == cell }))
 }
 
 // Whether a column that nobody has answered about may be decided like this.
-pub spec fn is_warranted(
-  decision: Decision,
-  cells: [Str],
-  saved: Reading?,
-  is_tentative: Bool,
-  signs: [Text],
-) -> Bool {
-  match (decision, saved) {
-    (:decided(reading, basis), some(kept)) => reading == kept
-      and not is_outgrown(kept, is_tentative, signs, cells)
-      and basis == :recipe(is_tentative)
-    (:asking(question), some(kept)) =>
-      is_outgrown(kept, is_tentative, signs, cells) and question.outgrown == kept
+pub spec fn is_warranted(decision: Decision, cells: [Str], saved: Lesson) -> Bool {
+  match (decision, saved.reading) {
+    (:decided(reading, basis), some(kept)) =>
+      reading == kept and not is_outgrown(saved, cells) and basis == :recipe(saved.is_tentative)
+    (:asking(question), some(kept)) => is_outgrown(saved, cells) and question.outgrown == kept
     (:waived(_), some(_)) => false
     (:decided(reading, basis), none) => inference.infer(cells) == :settled(reading)
       and if cells.all(cell => cell.is_empty()) {
@@ -88,26 +82,19 @@ pub spec fn is_warranted(
   }
 }
 
-// `saved` and `signs` are what a recipe has for this column, and `is_tentative` marks inferred
-// text.
-pub fn decide(
-  column: Column,
-  saved: Reading?,
-  is_tentative: Bool = false,
-  signs: [Text] = [],
-) -> Decision {
+pub fn decide(column: Column, saved: Lesson) -> Decision {
   // **A saved reading** is kept exactly when it fits every cell and currency sign, and is otherwise
   // questioned. Tentative text is also questioned if inference would ask, or would rewrite a cell.
-  claim if saved is some(reading) {
-    if is_outgrown(reading, is_tentative, signs, column.cells) {
+  claim if saved.reading is some(reading) {
+    if is_outgrown(saved, column.cells) {
       result is :asking(_)
     } else {
-      result == :decided(reading, :recipe(is_tentative))
+      result == :decided(reading, :recipe(saved.is_tentative))
     }
   }
 
   // Without one, a question is asked exactly when inference leaves the column open.
-  claim if saved is none {
+  claim if saved.reading is none {
     match result {
       :decided(reading, _) => inference.infer(column.cells) == :settled(reading)
       :asking(_) => inference.infer(column.cells) is :open(_)
@@ -115,32 +102,32 @@ pub fn decide(
     }
   }
 
-  claim is_warranted(result, column.cells, saved, is_tentative, signs)
+  claim is_warranted(result, column.cells, saved)
 
   // A question has just the choices that inference found.
   claim if result is :asking(question) {
     offered = question.choices.map(choice => choice.reading)
-    match saved {
+    match saved.reading {
       some(outgrown) => offered == inference.choices_against(outgrown, column.cells)
       none => inference.infer(column.cells) is :open(choices) and offered == choices
     }
   }
 
-  if saved is some(reading) {
+  if saved.reading is some(reading) {
     if reading.fits(column.cells)
-        and not reading.meets_unexpected_signs(column.cells, signs)
-        and (not is_tentative or inference.leaves_as_written(column.cells)) {
-      return :decided(reading, :recipe(is_tentative))
+        and not reading.meets_unexpected_signs(column.cells, saved.signs)
+        and (not saved.is_tentative or inference.leaves_as_written(column.cells)) {
+      return :decided(reading, :recipe(saved.is_tentative))
     }
 
     readings = inference.choices_against(reading, column.cells)
-    return :asking(question_among(readings, column, saved, signs))
+    return :asking(question_among(readings, column, saved))
   }
 
   match inference.infer(column.cells) {
     :settled(reading) if column.cells.all(cell => cell.is_empty()) => :decided(reading, :all_empty)
     :settled(reading) => :decided(reading, :inferred(evidence_for(reading, column)))
-    :open(readings) => :asking(question_among(readings, column, none, []))
+    :open(readings) => :asking(question_among(readings, column, Lesson {}))
   }
 }
 
@@ -153,26 +140,21 @@ fn evidence_for(reading: Reading, column: Column) -> Evidence? {
   Evidence { line: column.lines[at], cell: column.cells[at], rules_out }
 }
 
-fn question_among(
-  readings: [Reading],
-  column: Column,
-  outgrown: Reading?,
-  saved_signs: [Text],
-) -> Question {
+fn question_among(readings: [Reading], column: Column, saved: Lesson) -> Question {
   choices = readings.map(reading => Choice {
     reading,
     rejects: column.cells.count(cell => not reading.can_read(cell)),
   })
 
   found = currency.signs.filter(sign => first_row_with(sign, readings, column) is not none)
-  currencies: Currencies? = if currency.is_unexpected(found, saved_signs) {
-    Currencies { found, saved: saved_signs }
+  currencies: Currencies? = if currency.is_unexpected(found, saved.signs) {
+    Currencies { found, saved: saved.signs }
   } else {
     none
   }
 
   examples = examples_among(readings, column, currencies?.found else [])
-  Question { choices, examples, outgrown, currencies }
+  Question { choices, examples, outgrown: saved.reading, currencies }
 }
 
 // The first amount with this sign that one of the readings would load as a number.

@@ -7,22 +7,23 @@ fn column_of(take cells: List<Str>) -> Column {
 }
 
 fn question_on(cells: List<Str>) -> Question {
-  :asking(question) = decide(column_of(cells), none) else panic("nothing was asked")
+  :asking(question) = decide(column_of(cells), Lesson {}) else panic("nothing was asked")
   question
 }
 
 test "an inferred order, mark or identifier comes with the cell that shows it" {
-  expect decide(column_of(["03/04/2026", "13/04/2026"]), none)
+  expect decide(column_of(["03/04/2026", "13/04/2026"]), Lesson {})
     == :decided(:dmy, :inferred(Evidence { line: 3, cell: "13/04/2026", rules_out: :mdy }))
-  expect decide(column_of(["1,234", "1.5"]), none) == :decided(:decimal_point, :inferred(Evidence {
-    line: 3,
-    cell: "1.5",
-    rules_out: :decimal_comma,
-  }))
+  expect decide(column_of(["1,234", "1.5"]), Lesson {})
+    == :decided(:decimal_point, :inferred(Evidence {
+      line: 3,
+      cell: "1.5",
+      rules_out: :decimal_comma,
+    }))
 
-  expect decide(column_of(["12", "007"]), none)
+  expect decide(column_of(["12", "007"]), Lesson {})
     == :decided(:text, :inferred(Evidence { line: 3, cell: "007", rules_out: :integer }))
-  expect decide(column_of(["12", "7"]), none) == :decided(:integer, :inferred(none))
+  expect decide(column_of(["12", "7"]), Lesson {}) == :decided(:integer, :inferred(none))
 }
 
 test "a question shows three different rows that are in doubt" {
@@ -44,7 +45,8 @@ test "the rows that are shown tell every two choices apart, and none is idle" (
   saved: Reading?,
 ) {
   column = column_of(cells.map(cell => cell.written))
-  :asking(question) = decide(column, saved, is_tentative: saved == :text) else return
+  :asking(question) =
+    decide(column, Lesson { reading: saved, is_tentative: saved == :text }) else return
   expect question.choices.size >= 2
   for i in 0..question.choices.size {
     for j in 0..i {

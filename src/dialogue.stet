@@ -6,7 +6,7 @@ import ./drift
 import ./loading
 import ./markers { Ruling, Rulings, Scope }
 import ./readings { Reading }
-import ./recipes { ColumnSigns, Recipe, RecipeColumn, RecipeName }
+import ./recipes { Lesson, Recipe, RecipeName }
 import ./separators
 import ./sheets { Line, Separator, Sheet, TableError }
 import ./waivers
@@ -74,9 +74,7 @@ pub type Dialogue {
         none => columns.is_warranted(
           decisions[i],
           sheet.column(i).cells,
-          reading_in_use(@saved, @answers, sheet.names[i]),
-          is_tentative(@saved, sheet.names[i]),
-          signs_in_use(@saved, @answers, sheet.names[i]),
+          lesson_in_use(@saved, @answers, sheet.names[i]),
         )
       }
     }
@@ -115,7 +113,7 @@ pub spec fn ruling_for(answers: [Answer], number: Int, text: Str) -> Bool? {
 }
 
 pub spec fn is_saved_marker(saved: Recipe?, name: Str, text: Str) -> Bool {
-  saved is some(recipe) and markers.marks(recipe.rulings_of(name), text)
+  saved is some(recipe) and markers.marks(recipe.lesson_for(name).rulings, text)
 }
 
 // The latest answer about the recipe. One about the separator undoes `keep`, which was said of
@@ -129,26 +127,13 @@ pub spec fn recipe_answer(answers: [Answer]) -> RecipeChoice? {
   }
 }
 
-// The reading that's saved for a column of this name, unless the caller said to forget the recipe.
-pub spec fn reading_in_use(saved: Recipe?, answers: [Answer], name: Str) -> Reading? {
+// What's saved for a column of this name, unless the caller said to forget the recipe.
+pub spec fn lesson_in_use(saved: Recipe?, answers: [Answer], name: Str) -> Lesson {
   if saved is some(recipe) and recipe_answer(answers) != :forget {
-    recipe.reading_of(name)
+    recipe.lesson_for(name)
   } else {
-    none
+    Lesson {}
   }
-}
-
-// The same, for its currency signs.
-pub spec fn signs_in_use(saved: Recipe?, answers: [Answer], name: Str) -> [Text] {
-  if saved is some(recipe) and recipe_answer(answers) != :forget {
-    recipe.signs_of(name)
-  } else {
-    []
-  }
-}
-
-pub fn is_tentative(saved: Recipe?, name: Str) -> Bool {
-  saved is some(recipe) and recipe.is_tentative(name)
 }
 
 // Each column's rulings, with the saved ones unless the caller said to forget the recipe.
@@ -323,7 +308,7 @@ pub fn Dialogue.recipe(self) -> Recipe? {
     recipe.separator == sheet.separator
       and recipe.columns.map(column => column.name) == sheet.names
       and every i in 0..decisions.size {
-        recipe.reading_of(sheet.names[i]) == match decisions[i] {
+        recipe.lesson_for(sheet.names[i]).reading == match decisions[i] {
           :decided(reading, basis) if basis is not :all_empty => some(reading)
           else => none
         }
@@ -333,54 +318,43 @@ pub fn Dialogue.recipe(self) -> Recipe? {
   // It also says which text is still open to question.
   claim if result is some(recipe) and @stage is :reading_columns(sheet, decisions) {
     every i in 0..decisions.size {
-      recipe.is_tentative(sheet.names[i]) == decisions[i].is_tentative()
+      recipe.lesson_for(sheet.names[i]).is_tentative == decisions[i].is_tentative()
     }
   }
 
   // It has each column's rulings, whether or not this table had their texts.
   claim if result is some(recipe) and @stage is :reading_columns(sheet, _) {
-    every i in 0..sheet.names.size { recipe.rulings_of(sheet.names[i]) == @rulings()[i] }
+    every i in 0..sheet.names.size { recipe.lesson_for(sheet.names[i]).rulings == @rulings()[i] }
   }
 
   // A column of numbers keeps its saved currency signs, unless it has a new one and so has its own.
   claim if result is some(recipe) and @stage is :reading_columns(sheet, decisions) {
     every i in 0..decisions.size {
-      saved = signs_in_use(@saved, @answers, sheet.names[i])
-      if decisions[i].lesson() is some(reading) and reading.kind is :number {
+      saved = lesson_in_use(@saved, @answers, sheet.names[i]).signs
+      if decisions[i].reading_to_save() is some(reading) and reading.kind is :number {
         found = reading.signs_in(sheet.column(i).cells)
-        recipe.signs_of(sheet.names[i])
+        recipe.lesson_for(sheet.names[i]).signs
           == if every sign in found { saved.has(sign) } { saved } else { found }
       } else {
-        recipe.signs_of(sheet.names[i]).is_empty()
+        recipe.lesson_for(sheet.names[i]).signs.is_empty()
       }
     }
   }
 
   :reading_columns(sheet, decisions) = @stage else return none
-  var remembered = List<RecipeColumn>()
-  for index, decision in decisions {
-    if decision is :asking(_) { return none }
-    remembered.push(RecipeColumn {
-      name: sheet.names[index],
-      reading: decision.lesson(),
-      is_tentative: decision.is_tentative(),
-      rulings: @rulings()[index],
-    })
-  }
-
+  plan = try @plan()
   in_use = if @recipe_choice == :forget { none } else { @saved }
-  currencies = List.filled_by(decisions.size, index => {
-    name = sheet.names[index]
-    saved = in_use?.signs_of(name) else []
-    ColumnSigns { name, signs: signs_to_save(decisions[index], sheet.value, index, saved) }
+  lessons = List.filled_by(decisions.size, index => {
+    saved = in_use?.lesson_for(sheet.names[index]) else Lesson {}
+    Lesson {
+      reading: decisions[index].reading_to_save(),
+      is_tentative: decisions[index].is_tentative(),
+      signs: signs_to_save(decisions[index], sheet.value, index, saved.signs),
+      rulings: @rulings()[index],
+    }
   })
 
-  Recipe {
-    separator: sheet.separator,
-    columns: remembered,
-    currencies: currencies.filter(column => not column.signs.is_empty()),
-    is_separator_known: @knows_separator(try @plan()),
-  }
+  Recipe(sheet.separator, @knows_separator(plan), sheet.names, lessons)
 }
 
 // What a recipe knew of its separator only holds for its own header.
@@ -393,7 +367,7 @@ fn Dialogue.knows_separator(self, plan: Plan) -> Bool {
 }
 
 fn signs_to_save(decision: Decision, sheet: Sheet, index: Int, saved: [Text]) -> List<Text> {
-  reading = decision.lesson() else return []
+  reading = decision.reading_to_save() else return []
   if reading.kind is not :number { return [] }
   found = reading.signs_in(sheet.column(index).cells)
   if currency.has_new_sign(found, saved) { found } else { saved }
@@ -408,7 +382,7 @@ fn split_with(
   choice: RecipeChoice?,
 ) -> (Stage, Rulings) fails TableError {
   written = Sheet(lines, separator)
-  rulings = Rulings(written.names.map(name => saved?.rulings_of(name) else []))
+  rulings = Rulings(written.names.map(name => saved?.lesson_for(name).rulings else []))
   in_force = rulings.in_force(choice == :forget)
   (judge(Frozen.of(written.without_markers(in_force)), in_force, saved, choice, Map()), rulings)
 }
@@ -439,8 +413,6 @@ fn decide_columns(sheet: Sheet, recipe: Recipe?, answered: Map<Int, Reading>) ->
   List.filled_by(sheet.names.size, index => {
     if answered.get(index + 1) is some(reading) { return Decision.decided(reading, :answered) }
 
-    name = sheet.names[index]
-    signs = recipe?.signs_of(name) else []
-    columns.decide(sheet.column(index), recipe?.reading_of(name), is_tentative(recipe, name), signs)
+    columns.decide(sheet.column(index), recipe?.lesson_for(sheet.names[index]) else Lesson {})
   })
 }

@@ -1,4 +1,5 @@
 import ./protocol
+import ./recipes { RecipeColumn }
 import ./replies
 import ./samples { Cell, lines_of }
 
@@ -47,7 +48,7 @@ test "a column that stops fitting is questioned, though it could be inferred" {
   expect replies.status(later).contains("The recipe's dmy no longer fits.")
   expect replies.status(later).contains(`ROW 3 "04/25/2027" dmy=rejected mdy="2027-04-25"`)
   expect later.last_line() == "ASK 1 dmy mdy text"
-  expect later.after(:column(1, :mdy)).recipe()?.reading_of("day") == :mdy
+  expect later.after(:column(1, :mdy)).recipe()?.lesson_for("day").reading == :mdy
 }
 
 test "a recipe doesn't remember an order or a mark that its first file left open" {
@@ -298,6 +299,7 @@ test "keeping a recipe doesn't choose its text" {
 
 test "text that was saved with no word on how it came about is never questioned" {
   recipe = Recipe { separator: :tab, columns: [RecipeColumn { name: "paid", reading: :text }] }
+
   later = begin("paid\n03/04/2026", recipe)
   expect later.first_record() == "03/04/2026"
   expect later.recipe() == Recipe { ..recipe, is_separator_known: true }
@@ -459,7 +461,7 @@ fn recipe_after(table: Str, commands: [Str], saved: Recipe? = none) -> Recipe {
 
 test "decisions are saved by name, and last through a file that doesn't have their text" {
   first = recipe_after("a;b\n?;?", ["MISSING 1 yes ?", "MISSING 2 no NA"])
-  expect first.reading_of("a") is none
+  expect first.lesson_for("a").reading is none
 
   second = recipe_after("b;a\nx;y", [], first)
   expect begin("b;a\n?;?", second).ruling_lines() == [`1 no "NA"`, `2 yes "?"`]
@@ -489,7 +491,7 @@ test "forget sets the saved decisions aside, and keep brings back those that wer
   recipe = recipe_after("a;b;c\nx;y;z", ["MISSING all yes ?"])
   forgotten = begin("a;b;c\n?;?;?", recipe).after_command("MISSING 1 yes ?").after(:recipe(:forget))
   expect forgotten.first_record() == "|?|?"
-  expect forgotten.recipe()?.rulings_of("b") == []
+  expect forgotten.recipe()?.lesson_for("b").rulings == []
   expect forgotten.after_command("MISSING 2 no ?").after(:recipe(:keep)).first_record() == "|?|"
   expect forgotten.after(:separator(:semicolon)).first_record() == "?|?|?"
 }

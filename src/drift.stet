@@ -2,7 +2,7 @@
 // a column that fits the recipe may have changed its meaning, as 03/04/2026 can without showing it.
 import ./inference
 import ./readings { Reading }
-import ./recipes { Recipe }
+import ./recipes { Lesson, Recipe }
 import ./sheets { Separator, Sheet }
 
 pub type Change =
@@ -48,13 +48,13 @@ spec fn has_reversal(recipe: Recipe, sheet: Sheet) -> Bool {
 
 spec fn has_turned(recipe: Recipe, sheet: Sheet, index: Int) -> Bool {
   0 <= index < sheet.names.size
-    and recipe.reading_of(sheet.names[index]) is some(saved)
+    and recipe.lesson_for(sheet.names[index]).reading is some(saved)
     and any cell in sheet.column(index).cells { is_turned(cell, saved) }
 }
 
 spec fn keeps_order_or_mark(recipe: Recipe, sheet: Sheet, index: Int) -> Bool {
   0 <= index < sheet.names.size
-    and recipe.reading_of(sheet.names[index]) is some(saved)
+    and recipe.lesson_for(sheet.names[index]).reading is some(saved)
     and has_order_or_mark(saved)
     and saved.fits(sheet.column(index).cells)
 }
@@ -63,7 +63,7 @@ spec fn keeps_order_or_mark(recipe: Recipe, sheet: Sheet, index: Int) -> Bool {
 // while a neighbor shows the opposite one.
 spec fn is_contradicted(recipe: Recipe, sheet: Sheet, index: Int) -> Bool {
   0 <= index < sheet.names.size
-    and recipe.reading_of(sheet.names[index]) is some(saved)
+    and recipe.lesson_for(sheet.names[index]).reading is some(saved)
     and is_taken_on_trust(saved, sheet.column(index).cells)
     and has_neighbor_against(saved, recipe, sheet)
 }
@@ -84,12 +84,12 @@ spec fn is_taken_on_trust(saved: Reading, cells: [Str]) -> Bool {
 // one that's saved as text, until it has outgrown that.
 spec fn speaks_against(saved: Reading, recipe: Recipe, sheet: Sheet, index: Int) -> Bool {
   0 <= index < sheet.names.size
-    and not (recipe.reading_of(sheet.names[index]) is some(own)
+    and not (recipe.lesson_for(sheet.names[index]).reading is some(own)
       and ((own.order() is not none and saved.order() is not none)
         or (own.mark() is not none and saved.mark() is not none)))
     and (any cell in sheet.column(index).cells { is_turned(cell, saved) })
-    and (recipe.reading_of(sheet.names[index]) != :text
-      or (recipe.is_tentative(sheet.names[index]) and has_outgrown_text(sheet, index)))
+    and (recipe.lesson_for(sheet.names[index]).reading != :text
+      or (recipe.lesson_for(sheet.names[index]).is_tentative and has_outgrown_text(sheet, index)))
 }
 
 spec fn has_outgrown_text(sheet: Sheet, index: Int) -> Bool {
@@ -151,7 +151,7 @@ fn reversals(recipe: Recipe, sheet: Sheet) -> List<Change> {
     invariant is_any_unquestioned == any i in 0..index { keeps_order_or_mark(recipe, sheet, i) }
     invariant found.is_empty() == every i in 0..index { not has_turned(recipe, sheet, i) }
 
-    saved = recipe.reading_of(name) else continue
+    saved = recipe.lesson_for(name).reading else continue
     opposite = saved.opposite() else continue
     column = sheet.column(index)
     if saved.fits(column.cells) {
@@ -178,7 +178,7 @@ fn contradictions(recipe: Recipe, sheet: Sheet) -> List<Change> {
       every saved in searched { not has_neighbor_against(saved, recipe, sheet) }
     }
 
-    saved = recipe.reading_of(name) else continue
+    saved = recipe.lesson_for(name).reading else continue
     opposite = saved.opposite() else continue
     if searched.has(saved) { continue }
 
@@ -213,8 +213,8 @@ fn neighbors_against(
     invariant found.is_empty()
       == every i in 0..index { not speaks_against(doubted, recipe, sheet, i) }
 
-    saved = recipe.reading_of(name)
-    if saved == :text and not recipe.is_tentative(name) { continue }
+    Lesson { reading: saved, is_tentative, .. } = recipe.lesson_for(name)
+    if saved == :text and not is_tentative { continue }
     if saved is some(own) and own.kind == doubted.kind and own.opposite() is not none { continue }
 
     column = sheet.column(index)

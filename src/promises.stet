@@ -3,13 +3,12 @@
 import ./currency
 import ./dates
 import ./dialogue {
-  Dialogue, Plan, answer_for, is_saved_marker, is_tentative, reading_in_use, recipe_answer,
-  ruling_for, signs_in_use,
+  Dialogue, Plan, answer_for, is_saved_marker, lesson_in_use, recipe_answer, ruling_for,
 }
 import ./inference
 import ./numbers
 import ./readings { Kind, Reading }
-import ./recipes { Recipe }
+import ./recipes { Lesson, Recipe }
 import ./sheets { Sheet }
 import ./waivers
 
@@ -19,6 +18,10 @@ spec fn means_no_value(dialogue: Dialogue, column: Int, name: Str, text: Str) ->
   ruling_for(dialogue.answers, column + 1, text)
     else (recipe_answer(dialogue.answers) != :forget
       and is_saved_marker(dialogue.saved, name, text))
+}
+
+spec fn saved_for(dialogue: Dialogue, name: Str) -> Lesson {
+  lesson_in_use(dialogue.saved, dialogue.answers, name)
 }
 
 // **The table that's judged and loaded** is the one that was sent, with the caller's markers empty.
@@ -92,7 +95,7 @@ pub proof fn readings_are_grounded(dialogue: Dialogue, plan: Plan, column: Int) 
 
   spec reading = plan.readings[column]
   spec cells = plan.sheet.column(column).cells
-  spec saved = reading_in_use(dialogue.saved, dialogue.answers, plan.sheet.names[column])
+  spec saved = saved_for(dialogue, plan.sheet.names[column]).reading
   claim match (answer_for(dialogue.answers, column + 1), saved) {
     (some(answered), _) => reading == answered
     (none, some(kept)) => reading == kept and kept.fits(cells)
@@ -106,8 +109,8 @@ pub proof fn readings_are_grounded(dialogue: Dialogue, plan: Plan, column: Int) 
 pub proof fn tentative_text_changes_nothing(dialogue: Dialogue, plan: Plan, column: Int) {
   require dialogue.plan() == plan, 0 <= column < plan.readings.size
   require answer_for(dialogue.answers, column + 1) is none
-  require reading_in_use(dialogue.saved, dialogue.answers, plan.sheet.names[column]) == :text
-  require is_tentative(dialogue.saved, plan.sheet.names[column])
+  require saved_for(dialogue, plan.sheet.names[column]).reading == :text
+  require saved_for(dialogue, plan.sheet.names[column]).is_tentative
   require inference.infer(plan.sheet.column(column).cells) returns _  // as it did for this dialogue
 
   spec cells = plan.sheet.column(column).cells
@@ -120,8 +123,8 @@ pub proof fn firm_text_stays_text(dialogue: Dialogue, column: Int) {
   claim if dialogue.stage is :reading_columns(sheet, decisions)
       and 0 <= column < decisions.size
       and answer_for(dialogue.answers, column + 1) is none
-      and reading_in_use(dialogue.saved, dialogue.answers, sheet.names[column]) == :text
-      and not is_tentative(dialogue.saved, sheet.names[column])
+      and saved_for(dialogue, sheet.names[column]).reading == :text
+      and not saved_for(dialogue, sheet.names[column]).is_tentative
       and Reading.text.fits(sheet.column(column).cells) returns _ {
     decisions[column] is :decided(:text, _)
   }
@@ -139,12 +142,14 @@ pub proof fn only_unchosen_text_is_tentative(
 
   spec name = plan.sheet.names[column]
   spec cells = plan.sheet.column(column).cells
-  spec saved = reading_in_use(dialogue.saved, dialogue.answers, name)
-  claim recipe.is_tentative(name) == match (answer_for(dialogue.answers, column + 1), saved) {
-    (some(_), _) => false
-    (none, some(_)) => is_tentative(dialogue.saved, name)
-    (none, none) => recipe.reading_of(name) == :text and not cells.any(numbers.is_zero_padded)
-  }
+  spec saved = saved_for(dialogue, name).reading
+  claim recipe.lesson_for(name).is_tentative
+    == match (answer_for(dialogue.answers, column + 1), saved) {
+      (some(_), _) => false
+      (none, some(_)) => saved_for(dialogue, name).is_tentative
+      (none, none) =>
+        recipe.lesson_for(name).reading == :text and not cells.any(numbers.is_zero_padded)
+    }
 }
 
 // **A waived question hides nothing.** If inference left a column open and nobody answered, each of
@@ -154,7 +159,7 @@ pub proof fn waived_choices_agree(dialogue: Dialogue, plan: Plan, row: Int, colu
     0 <= row < plan.sheet.records.size,
     0 <= column < plan.readings.size
   require answer_for(dialogue.answers, column + 1) is none
-  require reading_in_use(dialogue.saved, dialogue.answers, plan.sheet.names[column]) is none
+  require saved_for(dialogue, plan.sheet.names[column]).reading is none
 
   claim if inference.infer(plan.sheet.column(column).cells) is :open(choices)
       and plan.load()[row].outcome is :loaded(values)
@@ -186,7 +191,7 @@ spec fn could_be_two_days(cell: Str) -> Bool {
 pub proof fn no_date_is_guessed(dialogue: Dialogue, plan: Plan, column: Int, cell: Str) {
   require dialogue.plan() == plan, 0 <= column < plan.readings.size
   require answer_for(dialogue.answers, column + 1) is none
-  require reading_in_use(dialogue.saved, dialogue.answers, plan.sheet.names[column]) is none
+  require saved_for(dialogue, plan.sheet.names[column]).reading is none
   require inference.infer(plan.sheet.column(column).cells) returns _  // as it did for this dialogue
 
   spec reading = plan.readings[column]
@@ -228,7 +233,7 @@ spec fn could_be_read_two_ways(cell: Str, kind: Kind) -> Bool {
 pub proof fn evidence_is_not_outnumbered(dialogue: Dialogue, plan: Plan, column: Int) {
   require dialogue.plan() == plan, 0 <= column < plan.readings.size
   require answer_for(dialogue.answers, column + 1) is none
-  require reading_in_use(dialogue.saved, dialogue.answers, plan.sheet.names[column]) is none
+  require saved_for(dialogue, plan.sheet.names[column]).reading is none
   require inference.infer(plan.sheet.column(column).cells) returns _  // as it did for this dialogue
 
   spec reading = plan.readings[column]
@@ -303,7 +308,7 @@ pub proof fn amounts_are_kept(dialogue: Dialogue, plan: Plan, row: Int, column: 
 pub proof fn currencies_are_not_mixed(dialogue: Dialogue, plan: Plan, column: Int) {
   require dialogue.plan() == plan, 0 <= column < plan.readings.size
   require answer_for(dialogue.answers, column + 1) is none
-  require reading_in_use(dialogue.saved, dialogue.answers, plan.sheet.names[column]) is none
+  require saved_for(dialogue, plan.sheet.names[column]).reading is none
   require inference.infer(plan.sheet.column(column).cells) returns _  // as it did for this dialogue
 
   claim not inference.mixes_currencies(plan.readings[column], plan.sheet.column(column).cells)
@@ -314,10 +319,10 @@ pub proof fn currencies_are_not_mixed(dialogue: Dialogue, plan: Plan, column: In
 pub proof fn currencies_are_not_changed(dialogue: Dialogue, plan: Plan, column: Int) {
   require dialogue.plan() == plan, 0 <= column < plan.readings.size
   require answer_for(dialogue.answers, column + 1) is none
-  require reading_in_use(dialogue.saved, dialogue.answers, plan.sheet.names[column]) is not none
+  require saved_for(dialogue, plan.sheet.names[column]).reading is not none
   require plan.readings[column].kind is :number
 
   spec cells = plan.sheet.column(column).cells
-  spec saved = signs_in_use(dialogue.saved, dialogue.answers, plan.sheet.names[column])
+  spec saved = saved_for(dialogue, plan.sheet.names[column]).signs
   claim currency.are_expected(cells, saved)
 }
