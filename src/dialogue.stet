@@ -3,8 +3,12 @@ import ./candidates
 import ./columns { Decision }
 import ./currency
 import ./drift
+import ./history {
+  Answer, History, RecipeChoice, answer_for, is_saved_marker, lesson_in_use, recipe_answer,
+  ruling_for,
+}
 import ./loading
-import ./markers { Ruling, Rulings, Scope }
+import ./markers { Ruling, Scope }
 import ./readings { Reading }
 import ./recipes { Lesson, Recipe, RecipeName }
 import ./separators
@@ -29,29 +33,23 @@ pub type Dialogue {
   pub readonly saved: Recipe?,  // The recipe of that name, as it was when the table arrived.
   pub readonly lines: Frozen<List<Line>>,
   pub readonly stage: Stage,
-  all_rulings: Rulings,  // It has no columns until the table is split.
-  recipe_choice: RecipeChoice? = none,
-  is_separator_chosen: Bool = false,
-  answered: Map<Int, Reading> = Map(),                             // by the number of the column
-  pub readonly answers: ProofOnly<List<Answer>> = proof_only([]),  // all that have been accepted
+  pub readonly history: History,
 }
-  claim @recipe_choice == recipe_answer(@answers)
-  claim every number: Int { @answered.get(number) == answer_for(@answers, number) }
-
   // **The sheet is the table that was sent,** with its markers emptied.
   claim if @stage.sheet() is some(sheet) {
-    @rulings().size == sheet.names.size
+    @history.rulings().size == sheet.names.size
       and Sheet(@lines.value, sheet.separator) returns written
-      and written.without_markers(@rulings()) == sheet.value
+      and written.without_markers(@history.rulings()) == sheet.value
   }
 
   // **A marker is the caller's word,** in this import or else in its recipe.
   claim if @stage.sheet() is some(sheet) {
-    @all_rulings.own.size == sheet.names.size and every i in 0..sheet.names.size {
+    @history.all_rulings.own.size == sheet.names.size and every i in 0..sheet.names.size {
       every text: Text {
-        markers.marks(@all_rulings.own[i], text) == (ruling_for(@answers, i + 1, text) == true)
-          and markers.marks(@all_rulings.with_saved[i], text)
-            == (ruling_for(@answers, i + 1, text)
+        markers.marks(@history.all_rulings.own[i], text)
+            == (ruling_for(@history.answers, i + 1, text) == true)
+          and markers.marks(@history.all_rulings.with_saved[i], text)
+            == (ruling_for(@history.answers, i + 1, text)
               else is_saved_marker(@saved, sheet.names[i], text))
       }
     }
@@ -59,22 +57,22 @@ pub type Dialogue {
 
   // **No candidate goes unasked,** and a question names just the columns where one is undecided.
   claim if @stage is :reading_columns(sheet, _) {
-    candidates.are_all_decided(sheet.value, @rulings())
+    candidates.are_all_decided(sheet.value, @history.rulings())
   }
 
   claim if @stage is :asking_missing(sheet, _, question) {
-    candidates.is_due(question, sheet.value, @rulings())
+    candidates.is_due(question, sheet.value, @history.rulings())
   }
 
   // **Each column is decided by its own answer,** or else by its own cells and saved reading.
   claim if @stage is :asking_missing(sheet, decisions, _) | :reading_columns(sheet, decisions) {
     decisions.size == sheet.names.size and every i in 0..decisions.size {
-      match answer_for(@answers, i + 1) {
+      match answer_for(@history.answers, i + 1) {
         some(reading) => decisions[i] == :decided(reading, :answered)
         none => columns.is_warranted(
           decisions[i],
           sheet.column(i).cells,
-          lesson_in_use(@saved, @answers, sheet.names[i]),
+          lesson_in_use(@saved, @history.answers, sheet.names[i]),
         )
       }
     }
@@ -90,54 +88,8 @@ pub type Dialogue {
   // **A recipe that's in doubt is never applied** until the caller has answered about it.
   claim if @stage is :asking_missing(sheet, _, _) | :reading_columns(sheet, _)
       and @saved is some(recipe) {
-        recipe_answer(@answers) is not none or drift.changes(recipe, sheet.value).is_empty()
+        recipe_answer(@history.answers) is not none or drift.changes(recipe, sheet.value).is_empty()
       }
-
-// The latest answer about a column, unless one about the separator came after it.
-pub spec fn answer_for(answers: [Answer], number: Int) -> Reading? {
-  match answers.last() {
-    some(:column(about, reading)) if about == number => reading
-    some(:separator(_)) | none => none
-    else => answer_for(answers[..answers.size - 1], number)
-  }
-}
-
-// Whether the latest ruling on this text in this column made it a marker, if there's been one since
-// the last answer about the separator.
-pub spec fn ruling_for(answers: [Answer], number: Int, text: Str) -> Bool? {
-  match answers.last() {
-    some(:ruling(scope, ruling)) if scope.has(number) and ruling.text == text => ruling.is_marker
-    some(:separator(_)) | none => none
-    else => ruling_for(answers[..answers.size - 1], number, text)
-  }
-}
-
-pub spec fn is_saved_marker(saved: Recipe?, name: Str, text: Str) -> Bool {
-  saved is some(recipe) and markers.marks(recipe.lesson_for(name).rulings, text)
-}
-
-// The latest answer about the recipe. One about the separator undoes `keep`, which was said of
-// other columns, but nothing except `keep` undoes `forget`.
-pub spec fn recipe_answer(answers: [Answer]) -> RecipeChoice? {
-  match answers.last() {
-    some(:recipe(choice)) => choice
-    some(:separator(_)) if recipe_answer(answers[..answers.size - 1]) == :forget => :forget
-    some(:separator(_)) | none => none
-    else => recipe_answer(answers[..answers.size - 1])
-  }
-}
-
-// What's saved for a column of this name, unless the caller said to forget the recipe.
-pub spec fn lesson_in_use(saved: Recipe?, answers: [Answer], name: Str) -> Lesson {
-  if saved is some(recipe) and recipe_answer(answers) != :forget {
-    recipe.lesson_for(name)
-  } else {
-    Lesson {}
-  }
-}
-
-// Each column's rulings, with the saved ones unless the caller said to forget the recipe.
-pub fn Dialogue.rulings(self) -> [List<Ruling>] { @all_rulings.in_force(@recipe_choice == :forget) }
 
 spec fn Dialogue.separator(self) -> Separator? { @stage.sheet()?.separator }
 
@@ -147,33 +99,23 @@ pub fn Dialogue.new(name: RecipeName, saved: Recipe?, lines: Frozen<List<Line>>)
     result.name == name
       and result.saved == saved
       and result.lines == lines
-      and result.answers.size == 0
+      and result.history.answers.size == 0
   }
 
   match separators.decide(lines.value, saved) {
     :decided(separator) => {
-      (stage, all_rulings) = split_with(separator, lines.value, saved, none)
-      Dialogue { name, saved, lines, stage, all_rulings }
+      (stage, history) = split_with(separator, lines.value, saved, History())
+      Dialogue { name, saved, lines, stage, history }
     }
     :asking(question) => Dialogue {
       name,
       saved,
       lines,
       stage: :choosing_separator(question),
-      all_rulings: Rulings([]),
+      history: History(),
     }
   }
 }
-
-// Columns are numbered from 1.
-pub type Answer =
-  | separator(Separator)
-  | recipe(RecipeChoice)
-  | column(number: Int, reading: Reading)
-  | missing(is_marker: Bool)  // about the candidate that's in question
-  | ruling(Scope, Ruling)
-
-pub type RecipeChoice = keep | forget
 
 // An answer about a candidate is a ruling for just the columns that its question named.
 spec fn Dialogue.meaning_of(self, answer: Answer) -> Answer {
@@ -198,7 +140,7 @@ pub fn Dialogue.after(self, answer: Answer) -> Dialogue
     result.name == @name
       and result.saved == @saved
       and result.lines == @lines
-      and result.answers == @answers + [@meaning_of(answer)]
+      and result.history.answers == @history.answers + [@meaning_of(answer)]
   }
 
   // Only an answer about the separator changes how the table is split.
@@ -210,41 +152,48 @@ pub fn Dialogue.after(self, answer: Answer) -> Dialogue
     succeeds == (@stage is :reading_columns(_, decisions) and 1 <= number <= decisions.size)
   }
 
-  var next = copy self
-  next.answers = proof_only(@answers + [answer])
   match answer {
-    :separator(separator) => {
-      if @recipe_choice == :keep { next.recipe_choice = none }
-      next.is_separator_chosen = true
-      next.answered.clear()
-      (stage, rulings) = split_with(separator, @lines.value, @saved, next.recipe_choice)
-      next.stage = stage
-      next.all_rulings = rulings
-    }
-    :recipe(choice) => {
-      if @saved is none { fail NoSuchTopic {} }
-      sheet = @stage.sheet() else fail NoSuchTopic {}
-      next.recipe_choice = choice
-      rulings = @all_rulings.in_force(choice is :forget)
-      next.stage = judge(@sheet_under(rulings, sheet), rulings, @saved, choice, @answered)
-    }
-    :column(number, reading) => {
-      :reading_columns(sheet, decisions) = @stage else fail NoSuchTopic {}
-      if not (1 <= number <= decisions.size) { fail NoSuchTopic {} }
-      next.answered[number] = reading
-      var decided = copy decisions
-      decided[number - 1] = :decided(reading, :answered)
-      next.stage = :reading_columns(sheet, waivers.review(sheet.value, decided))
-    }
-    :missing(is_marker) => {
-      :asking_missing(_, _, question) = @stage else fail NoSuchTopic {}
-      scope = Scope.columns(question.found.map(found => found.number))
-      return @after_ruling(scope, Ruling { text: question.text, is_marker })
-    }
-    :ruling(scope, ruling) => return @after_ruling(scope, ruling)
+    :separator(separator) => @after_separator(separator)
+    :recipe(choice) => @after_recipe(choice)
+    :column(number, reading) => @after_column(number, reading)
+    :missing(is_marker) => @after_missing(is_marker)
+    :ruling(scope, ruling) => @after_ruling(scope, ruling)
   }
+}
 
-  next
+fn Dialogue.after_separator(self, separator: Separator) -> Dialogue fails TableError {
+  (stage, history) =
+    split_with(separator, @lines.value, @saved, @history.after_separator(separator))
+  Dialogue { ..self, stage, history }
+}
+
+fn Dialogue.after_recipe(self, choice: RecipeChoice) -> Dialogue
+    fails TableError | NoSuchTopic | TooManyMarkers {
+  if @saved is none { fail NoSuchTopic {} }
+  sheet = @stage.sheet() else fail NoSuchTopic {}
+  history = @history.after_recipe(choice)
+  stage = judge(@sheet_under(history.rulings(), sheet), @saved, history)
+  Dialogue { ..self, stage, history }
+}
+
+fn Dialogue.after_column(self, number: Int, reading: Reading) -> Dialogue fails NoSuchTopic {
+  :reading_columns(sheet, decisions) = @stage else fail NoSuchTopic {}
+  if not (1 <= number <= decisions.size) { fail NoSuchTopic {} }
+
+  var decided = copy decisions
+  decided[number - 1] = :decided(reading, :answered)
+  Dialogue {
+    ..self,
+    stage: :reading_columns(sheet, waivers.review(sheet.value, decided)),
+    history: @history.after_column(number, reading),
+  }
+}
+
+fn Dialogue.after_missing(self, is_marker: Bool) -> Dialogue
+    fails TableError | NoSuchTopic | TooManyMarkers {
+  :asking_missing(_, _, question) = @stage else fail NoSuchTopic {}
+  scope = Scope.columns(question.found.map(found => found.number))
+  @after_ruling(scope, Ruling { text: question.text, is_marker })
 }
 
 fn Dialogue.after_ruling(self, scope: Scope, ruling: Ruling) -> Dialogue
@@ -255,14 +204,9 @@ fn Dialogue.after_ruling(self, scope: Scope, ruling: Ruling) -> Dialogue
     fail NoSuchTopic {}
   }
 
-  all_rulings = @all_rulings.after(scope, ruling)
-  rulings = all_rulings.in_force(@recipe_choice == :forget)
-  Dialogue {
-    ..self,
-    stage: judge(@sheet_under(rulings, sheet), rulings, @saved, @recipe_choice, @answered),
-    all_rulings,
-    answers: proof_only(@answers + [Answer.ruling(scope, ruling)]),
-  }
+  history = @history.after_ruling(scope, ruling)
+  stage = judge(@sheet_under(history.rulings(), sheet), @saved, history)
+  Dialogue { ..self, stage, history }
 }
 
 // The sheet as it would be under other rulings. The table is split again, since keeping a second
@@ -270,7 +214,7 @@ fn Dialogue.after_ruling(self, scope: Scope, ruling: Ruling) -> Dialogue
 fn Dialogue.sheet_under(self, rulings: [List<Ruling>], current: Frozen<Sheet>) -> Frozen<Sheet>
     fails TableError | TooManyMarkers {
   if rulings.any(column => markers.is_over_quota(column)) { fail TooManyMarkers {} }
-  if rulings == @rulings() { return current }
+  if rulings == @history.rulings() { return current }
   Frozen.of(Sheet(@lines.value, current.separator).without_markers(rulings))
 }
 
@@ -324,13 +268,15 @@ pub fn Dialogue.recipe(self) -> Recipe? {
 
   // It has each column's rulings, whether or not this table had their texts.
   claim if result is some(recipe) and @stage is :reading_columns(sheet, _) {
-    every i in 0..sheet.names.size { recipe.lesson_for(sheet.names[i]).rulings == @rulings()[i] }
+    every i in 0..sheet.names.size {
+      recipe.lesson_for(sheet.names[i]).rulings == @history.rulings()[i]
+    }
   }
 
   // A column of numbers keeps its saved currency signs, unless it has a new one and so has its own.
   claim if result is some(recipe) and @stage is :reading_columns(sheet, decisions) {
     every i in 0..decisions.size {
-      saved = lesson_in_use(@saved, @answers, sheet.names[i]).signs
+      saved = lesson_in_use(@saved, @history.answers, sheet.names[i]).signs
       if decisions[i].reading_to_save() is some(reading) and reading.kind is :number {
         found = reading.signs_in(sheet.column(i).cells)
         recipe.lesson_for(sheet.names[i]).signs
@@ -343,14 +289,13 @@ pub fn Dialogue.recipe(self) -> Recipe? {
 
   :reading_columns(sheet, decisions) = @stage else return none
   plan = try @plan()
-  in_use = if @recipe_choice == :forget { none } else { @saved }
   lessons = List.filled_by(decisions.size, index => {
-    saved = in_use?.lesson_for(sheet.names[index]) else Lesson {}
+    saved = @history.lesson_for(@saved, sheet.names[index])
     Lesson {
       reading: decisions[index].reading_to_save(),
       is_tentative: decisions[index].is_tentative(),
       signs: signs_to_save(decisions[index], sheet.value, index, saved.signs),
-      rulings: @rulings()[index],
+      rulings: @history.rulings()[index],
     }
   })
 
@@ -363,7 +308,7 @@ fn Dialogue.knows_separator(self, plan: Plan) -> Bool {
     and recipe.knows_separator()
     and recipe.separator == plan.sheet.separator
     and recipe.has_columns(plan.sheet.names)
-  was_known or @is_separator_chosen or loading.loads_any(plan.sheet.value, plan.readings)
+  was_known or @history.is_separator_chosen or loading.loads_any(plan.sheet.value, plan.readings)
 }
 
 fn signs_to_save(decision: Decision, sheet: Sheet, index: Int, saved: [Text]) -> List<Text> {
@@ -379,40 +324,31 @@ fn split_with(
   separator: Separator,
   lines: [Line],
   saved: Recipe?,
-  choice: RecipeChoice?,
-) -> (Stage, Rulings) fails TableError {
+  take earlier: History,
+) -> (Stage, History) fails TableError {
   written = Sheet(lines, separator)
-  rulings = Rulings(written.names.map(name => saved?.lesson_for(name).rulings else []))
-  in_force = rulings.in_force(choice == :forget)
-  (judge(Frozen.of(written.without_markers(in_force)), in_force, saved, choice, Map()), rulings)
+  history = earlier.with_columns(saved, written.names)
+  (judge(Frozen.of(written.without_markers(history.rulings())), saved, history), history)
 }
 
 // Judges the recipe, unless the caller has answered about it, and then the columns and the
 // candidates. The caller's answers about columns stand.
-fn judge(
-  sheet: Frozen<Sheet>,
-  rulings: [List<Ruling>],
-  saved: Recipe?,
-  choice: RecipeChoice?,
-  answered: Map<Int, Reading>,
-) -> Stage {
-  if saved is some(recipe) and choice is none {
+fn judge(sheet: Frozen<Sheet>, saved: Recipe?, history: History) -> Stage {
+  if saved is some(recipe) and history.recipe_choice is none {
     changes = drift.changes(recipe, sheet.value)
     if not changes.is_empty() { return :doubting_recipe(sheet, changes) }
   }
 
-  in_use = if choice == :forget { none } else { saved }
-  decisions = waivers.review(sheet.value, decide_columns(sheet.value, in_use, answered))
-  match candidates.question(sheet.value, rulings) {
+  decisions = waivers.review(sheet.value, decide_columns(sheet.value, saved, history))
+  match candidates.question(sheet.value, history.rulings()) {
     some(question) => :asking_missing(sheet, decisions, question)
     none => :reading_columns(sheet, decisions)
   }
 }
 
-fn decide_columns(sheet: Sheet, recipe: Recipe?, answered: Map<Int, Reading>) -> List<Decision> {
-  List.filled_by(sheet.names.size, index => {
-    if answered.get(index + 1) is some(reading) { return Decision.decided(reading, :answered) }
-
-    columns.decide(sheet.column(index), recipe?.lesson_for(sheet.names[index]) else Lesson {})
+fn decide_columns(sheet: Sheet, saved: Recipe?, history: History) -> List<Decision> {
+  List.filled_by(sheet.names.size, index => match history.answered.get(index + 1) {
+    some(reading) => Decision.decided(reading, :answered)
+    none => columns.decide(sheet.column(index), history.lesson_for(saved, sheet.names[index]))
   })
 }

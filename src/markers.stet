@@ -60,10 +60,6 @@ pub fn Rulings.new(take saved: List<List<Ruling>>) -> Rulings {
   Rulings { own: List.filled(saved.size, List<Ruling>()), with_saved: saved }
 }
 
-pub fn Rulings.in_force(self, is_recipe_forgotten: Bool) -> [List<Ruling>] {
-  if is_recipe_forgotten { @own } else { @with_saved }
-}
-
 pub fn Rulings.after(self, scope: Scope, latest: Ruling) -> Rulings {
   Rulings { own: applied(@own, scope, latest), with_saved: applied(@with_saved, scope, latest) }
 }

@@ -1,5 +1,6 @@
 // Follows drawn dialogues about markers, and compares each with a plain model of the caller's word.
-import ./dialogue { Answer, Dialogue, RecipeChoice }
+import ./dialogue { Dialogue }
+import ./history { Answer, RecipeChoice }
 import ./readings { Reading }
 import ./recipes { Recipe, RecipeColumn }
 import ./replies

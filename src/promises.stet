@@ -2,9 +2,8 @@
 // lemmas join up the claims of the other modules. Nothing here runs.
 import ./currency
 import ./dates
-import ./dialogue {
-  Dialogue, Plan, answer_for, is_saved_marker, lesson_in_use, recipe_answer, ruling_for,
-}
+import ./dialogue { Dialogue, Plan }
+import ./history { answer_for, is_saved_marker, lesson_in_use, recipe_answer, ruling_for }
 import ./inference
 import ./numbers
 import ./readings { Kind, Reading }
@@ -15,13 +14,13 @@ import ./waivers
 // Whether the caller has said that this text means "no value" in this column: by the latest ruling
 // on it, or if there's none, in a recipe that isn't forgotten.
 spec fn means_no_value(dialogue: Dialogue, column: Int, name: Str, text: Str) -> Bool {
-  ruling_for(dialogue.answers, column + 1, text)
-    else (recipe_answer(dialogue.answers) != :forget
+  ruling_for(dialogue.history.answers, column + 1, text)
+    else (recipe_answer(dialogue.history.answers) != :forget
       and is_saved_marker(dialogue.saved, name, text))
 }
 
 spec fn saved_for(dialogue: Dialogue, name: Str) -> Lesson {
-  lesson_in_use(dialogue.saved, dialogue.answers, name)
+  lesson_in_use(dialogue.saved, dialogue.history.answers, name)
 }
 
 // **The table that's judged and loaded** is the one that was sent, with the caller's markers empty.
@@ -76,7 +75,8 @@ pub proof fn null_is_the_callers_word(
 pub proof fn loads_own_cells(dialogue: Dialogue, plan: Plan, row: Int) {
   require dialogue.plan() == plan, 0 <= row < plan.sheet.records.size
 
-  claim Sheet(dialogue.lines.value, plan.sheet.separator).without_markers(dialogue.rulings())
+  claim Sheet(dialogue.lines.value, plan.sheet.separator)
+      .without_markers(dialogue.history.rulings())
     == plan.sheet.value
   claim plan.load().size == plan.sheet.records.size
   claim plan.load()[row].line == plan.sheet.records[row].line
@@ -96,7 +96,7 @@ pub proof fn readings_are_grounded(dialogue: Dialogue, plan: Plan, column: Int) 
   spec reading = plan.readings[column]
   spec cells = plan.sheet.column(column).cells
   spec saved = saved_for(dialogue, plan.sheet.names[column]).reading
-  claim match (answer_for(dialogue.answers, column + 1), saved) {
+  claim match (answer_for(dialogue.history.answers, column + 1), saved) {
     (some(answered), _) => reading == answered
     (none, some(kept)) => reading == kept and kept.fits(cells)
     (none, none) => inference.infer(cells) == :settled(reading)
@@ -108,7 +108,7 @@ pub proof fn readings_are_grounded(dialogue: Dialogue, plan: Plan, column: Int) 
 // been asked and no cell rewritten.
 pub proof fn tentative_text_changes_nothing(dialogue: Dialogue, plan: Plan, column: Int) {
   require dialogue.plan() == plan, 0 <= column < plan.readings.size
-  require answer_for(dialogue.answers, column + 1) is none
+  require answer_for(dialogue.history.answers, column + 1) is none
   require saved_for(dialogue, plan.sheet.names[column]).reading == :text
   require saved_for(dialogue, plan.sheet.names[column]).is_tentative
   require inference.infer(plan.sheet.column(column).cells) returns _  // as it did for this dialogue
@@ -122,7 +122,7 @@ pub proof fn tentative_text_changes_nothing(dialogue: Dialogue, plan: Plan, colu
 pub proof fn firm_text_stays_text(dialogue: Dialogue, column: Int) {
   claim if dialogue.stage is :reading_columns(sheet, decisions)
       and 0 <= column < decisions.size
-      and answer_for(dialogue.answers, column + 1) is none
+      and answer_for(dialogue.history.answers, column + 1) is none
       and saved_for(dialogue, sheet.names[column]).reading == :text
       and not saved_for(dialogue, sheet.names[column]).is_tentative
       and Reading.text.fits(sheet.column(column).cells) returns _ {
@@ -144,7 +144,7 @@ pub proof fn only_unchosen_text_is_tentative(
   spec cells = plan.sheet.column(column).cells
   spec saved = saved_for(dialogue, name).reading
   claim recipe.lesson_for(name).is_tentative
-    == match (answer_for(dialogue.answers, column + 1), saved) {
+    == match (answer_for(dialogue.history.answers, column + 1), saved) {
       (some(_), _) => false
       (none, some(_)) => saved_for(dialogue, name).is_tentative
       (none, none) =>
@@ -158,7 +158,7 @@ pub proof fn waived_choices_agree(dialogue: Dialogue, plan: Plan, row: Int, colu
   require dialogue.plan() == plan,
     0 <= row < plan.sheet.records.size,
     0 <= column < plan.readings.size
-  require answer_for(dialogue.answers, column + 1) is none
+  require answer_for(dialogue.history.answers, column + 1) is none
   require saved_for(dialogue, plan.sheet.names[column]).reading is none
 
   claim if inference.infer(plan.sheet.column(column).cells) is :open(choices)
@@ -190,7 +190,7 @@ spec fn could_be_two_days(cell: Str) -> Bool {
 // loaded as a date if a cell of the same column rules out the other order.
 pub proof fn no_date_is_guessed(dialogue: Dialogue, plan: Plan, column: Int, cell: Str) {
   require dialogue.plan() == plan, 0 <= column < plan.readings.size
-  require answer_for(dialogue.answers, column + 1) is none
+  require answer_for(dialogue.history.answers, column + 1) is none
   require saved_for(dialogue, plan.sheet.names[column]).reading is none
   require inference.infer(plan.sheet.column(column).cells) returns _  // as it did for this dialogue
 
@@ -232,7 +232,7 @@ spec fn could_be_read_two_ways(cell: Str, kind: Kind) -> Bool {
 // aren't outnumbered by those that could be read two ways.
 pub proof fn evidence_is_not_outnumbered(dialogue: Dialogue, plan: Plan, column: Int) {
   require dialogue.plan() == plan, 0 <= column < plan.readings.size
-  require answer_for(dialogue.answers, column + 1) is none
+  require answer_for(dialogue.history.answers, column + 1) is none
   require saved_for(dialogue, plan.sheet.names[column]).reading is none
   require inference.infer(plan.sheet.column(column).cells) returns _  // as it did for this dialogue
 
@@ -307,7 +307,7 @@ pub proof fn amounts_are_kept(dialogue: Dialogue, plan: Plan, row: Int, column: 
 // **Currencies aren't mixed unasked.** A column that's inferred as numbers has at most one sign.
 pub proof fn currencies_are_not_mixed(dialogue: Dialogue, plan: Plan, column: Int) {
   require dialogue.plan() == plan, 0 <= column < plan.readings.size
-  require answer_for(dialogue.answers, column + 1) is none
+  require answer_for(dialogue.history.answers, column + 1) is none
   require saved_for(dialogue, plan.sheet.names[column]).reading is none
   require inference.infer(plan.sheet.column(column).cells) returns _  // as it did for this dialogue
 
@@ -318,7 +318,7 @@ pub proof fn currencies_are_not_mixed(dialogue: Dialogue, plan: Plan, column: In
 // signs is saved with it. If none is, the column has at most one.
 pub proof fn currencies_are_not_changed(dialogue: Dialogue, plan: Plan, column: Int) {
   require dialogue.plan() == plan, 0 <= column < plan.readings.size
-  require answer_for(dialogue.answers, column + 1) is none
+  require answer_for(dialogue.history.answers, column + 1) is none
   require saved_for(dialogue, plan.sheet.names[column]).reading is not none
   require plan.readings[column].kind is :number
 

@@ -1,5 +1,5 @@
 // Parses a line into a command. README.md lists the commands.
-import ./dialogue { Answer, RecipeChoice }
+import ./history { Answer, RecipeChoice }
 import ./markers { MarkerText, Ruling, Scope }
 import ./readings { Reading }
 import ./recipes { RecipeName }

@@ -3,8 +3,9 @@
 import json { quote }
 import ./candidates
 import ./columns { Basis, Decision, Example }
-import ./dialogue { Answer, Dialogue, Plan }
+import ./dialogue { Dialogue, Plan }
 import ./drift { Change }
+import ./history { Answer }
 import ./loading { Entry }
 import ./markers { Ruling }
 import ./protocol
@@ -25,7 +26,7 @@ pub fn status(dialogue: Dialogue) -> Text {
     :asking_missing(sheet, decisions, _) | :reading_columns(sheet, decisions) => overview(
       sheet.value,
       decisions,
-      dialogue.rulings(),
+      dialogue.history.rulings(),
     ) + (next_question(dialogue) else ready(dialogue))
   }
 }

@@ -6,7 +6,8 @@ import server/listener
 import server/rules
 import server/saved_state
 import ./capacity { Footprint, max_table_bytes, max_table_lines }
-import ./dialogue { Answer, Dialogue }
+import ./dialogue { Dialogue }
+import ./history { Answer }
 import ./protocol
 import ./recipes { RecipeName }
 import ./replies
