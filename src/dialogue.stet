@@ -1,31 +1,20 @@
 // One import, from its table to the point where it can be confirmed. Nothing here waits.
 import ./candidates
-import ./columns { Decision }
-import ./currency
+import ./columns
 import ./drift
 import ./history {
   Answer, History, RecipeChoice, answer_for, is_saved_marker, lesson_in_use, recipe_answer,
   ruling_for,
 }
-import ./loading
+import ./learning
 import ./markers { Ruling, Scope }
+import ./plans { Plan }
 import ./readings { Reading }
-import ./recipes { Lesson, Recipe, RecipeName }
+import ./recipes { Recipe, RecipeName }
 import ./separators
 import ./sheets { Line, Separator, Sheet, TableError }
+import ./stages { Stage }
 import ./waivers
-
-// In the sheet, every marker has been emptied.
-pub type Stage =
-  | choosing_separator(separators.Question)
-  | doubting_recipe(sheet: Frozen<Sheet>, changes: List<drift.Change>)
-  | asking_missing(sheet: Frozen<Sheet>, decisions: List<Decision>, question: candidates.Question)
-  | reading_columns(sheet: Frozen<Sheet>, decisions: List<Decision>)
-
-table Stage.sheet(self) -> Frozen<Sheet>? {
-  :choosing_separator(_) => none
-  :doubting_recipe(sheet, _) or :asking_missing(sheet, _, _) or :reading_columns(sheet, _) => sheet
-}
 
 // The large parts are frozen, so that a dialogue is cheap to pass to another thread and back.
 pub type Dialogue {
@@ -172,7 +161,7 @@ fn Dialogue.after_recipe(self, choice: RecipeChoice) -> Dialogue
   if @saved is none { fail NoSuchTopic {} }
   sheet = @stage.sheet() else fail NoSuchTopic {}
   history = @history.after_recipe(choice)
-  stage = judge(@sheet_under(history.rulings(), sheet), @saved, history)
+  stage = stages.judge(@sheet_under(history.rulings(), sheet), @saved, history)
   Dialogue { ..self, stage, history }
 }
 
@@ -205,7 +194,7 @@ fn Dialogue.after_ruling(self, scope: Scope, ruling: Ruling) -> Dialogue
   }
 
   history = @history.after_ruling(scope, ruling)
-  stage = judge(@sheet_under(history.rulings(), sheet), @saved, history)
+  stage = stages.judge(@sheet_under(history.rulings(), sheet), @saved, history)
   Dialogue { ..self, stage, history }
 }
 
@@ -218,107 +207,40 @@ fn Dialogue.sheet_under(self, rulings: [List<Ruling>], current: Frozen<Sheet>) -
   Frozen.of(Sheet(@lines.value, current.separator).without_markers(rulings))
 }
 
-// All that's needed to load a table. `readings` has one for each column.
-pub type Plan { pub readonly sheet: Frozen<Sheet>, pub readonly readings: List<Reading> }
-  claim @readings.size == @sheet.names.size
-
 pub fn Dialogue.plan(self) -> Plan? {
   // **Nothing is loaded while a question is open,** and then it's read as was decided.
   claim (result is not none)
     == (@stage is :reading_columns(_, decisions)
       and decisions.all(decision => decision is not :asking(_)))
   claim if result is some(plan) and @stage is :reading_columns(sheet, decisions) {
-    plan.sheet == sheet and plan.readings.size == decisions.size and every i in 0..decisions.size {
-      match decisions[i] {
-        :decided(reading, _) => plan.readings[i] == reading
-        :waived(_) => plan.readings[i] == :text
-        :asking(_) => false
-      }
-    }
+    plan.sheet == sheet and plan.follows(decisions)
   }
 
   :reading_columns(sheet, decisions) = @stage else return none
-  var readings = List<Reading>()
-  for decision in decisions { readings.push(try decision.reading()) }
-  Plan { sheet, readings }
+  plans.from_decisions(sheet, decisions)
 }
 
 // The recipe that confirming this dialogue saves.
 pub fn Dialogue.recipe(self) -> Recipe? {
-  // **The recipe has every reading that's confirmed,** under its own column's name. It only leaves
-  // out one that was inferred from no cells at all, or whose question was waived.
   claim (result is none) == (@plan() is none)
+
+  // **The recipe has what was confirmed** about each column, under that column's own name.
   claim if result is some(recipe) and @stage is :reading_columns(sheet, decisions) {
     recipe.separator == sheet.separator
       and recipe.columns.map(column => column.name) == sheet.names
       and every i in 0..decisions.size {
-        recipe.lesson_for(sheet.names[i]).reading == match decisions[i] {
-          :decided(reading, basis) if basis is not :all_empty => some(reading)
-          else => none
-        }
+        learning.is_learned(
+          recipe.lesson_for(sheet.names[i]),
+          decisions[i],
+          sheet.column(i).cells,
+          lesson_in_use(@saved, @history.answers, sheet.names[i]),
+        ) and recipe.lesson_for(sheet.names[i]).rulings == @history.rulings()[i]
       }
   }
 
-  // It also says which text is still open to question.
-  claim if result is some(recipe) and @stage is :reading_columns(sheet, decisions) {
-    every i in 0..decisions.size {
-      recipe.lesson_for(sheet.names[i]).is_tentative == decisions[i].is_tentative()
-    }
-  }
-
-  // It has each column's rulings, whether or not this table had their texts.
-  claim if result is some(recipe) and @stage is :reading_columns(sheet, _) {
-    every i in 0..sheet.names.size {
-      recipe.lesson_for(sheet.names[i]).rulings == @history.rulings()[i]
-    }
-  }
-
-  // A column of numbers keeps its saved currency signs, unless it has a new one and so has its own.
-  claim if result is some(recipe) and @stage is :reading_columns(sheet, decisions) {
-    every i in 0..decisions.size {
-      saved = lesson_in_use(@saved, @history.answers, sheet.names[i]).signs
-      if decisions[i].reading_to_save() is some(reading) and reading.kind is :number {
-        found = reading.signs_in(sheet.column(i).cells)
-        recipe.lesson_for(sheet.names[i]).signs
-          == if every sign in found { saved.has(sign) } { saved } else { found }
-      } else {
-        recipe.lesson_for(sheet.names[i]).signs.is_empty()
-      }
-    }
-  }
-
-  :reading_columns(sheet, decisions) = @stage else return none
-  plan = try @plan()
-  lessons = List.filled_by(decisions.size, index => {
-    saved = @history.lesson_for(@saved, sheet.names[index])
-    Lesson {
-      reading: decisions[index].reading_to_save(),
-      is_tentative: decisions[index].is_tentative(),
-      signs: signs_to_save(decisions[index], sheet.value, index, saved.signs),
-      rulings: @history.rulings()[index],
-    }
-  })
-
-  Recipe(sheet.separator, @knows_separator(plan), sheet.names, lessons)
+  :reading_columns(_, decisions) = @stage else return none
+  learning.recipe_for(try @plan(), decisions, @saved, @history)
 }
-
-// What a recipe knew of its separator only holds for its own header.
-fn Dialogue.knows_separator(self, plan: Plan) -> Bool {
-  was_known = @saved is some(recipe)
-    and recipe.knows_separator()
-    and recipe.separator == plan.sheet.separator
-    and recipe.has_columns(plan.sheet.names)
-  was_known or @history.is_separator_chosen or loading.loads_any(plan.sheet.value, plan.readings)
-}
-
-fn signs_to_save(decision: Decision, sheet: Sheet, index: Int, saved: [Text]) -> List<Text> {
-  reading = decision.reading_to_save() else return []
-  if reading.kind is not :number { return [] }
-  found = reading.signs_in(sheet.column(index).cells)
-  if currency.has_new_sign(found, saved) { found } else { saved }
-}
-
-pub fn Plan.load(self) -> List<loading.Entry> { loading.load(@sheet.value, @readings) }
 
 fn split_with(
   separator: Separator,
@@ -328,27 +250,5 @@ fn split_with(
 ) -> (Stage, History) fails TableError {
   written = Sheet(lines, separator)
   history = earlier.with_columns(saved, written.names)
-  (judge(Frozen.of(written.without_markers(history.rulings())), saved, history), history)
-}
-
-// Judges the recipe, unless the caller has answered about it, and then the columns and the
-// candidates. The caller's answers about columns stand.
-fn judge(sheet: Frozen<Sheet>, saved: Recipe?, history: History) -> Stage {
-  if saved is some(recipe) and history.recipe_choice is none {
-    changes = drift.changes(recipe, sheet.value)
-    if not changes.is_empty() { return :doubting_recipe(sheet, changes) }
-  }
-
-  decisions = waivers.review(sheet.value, decide_columns(sheet.value, saved, history))
-  match candidates.question(sheet.value, history.rulings()) {
-    some(question) => :asking_missing(sheet, decisions, question)
-    none => :reading_columns(sheet, decisions)
-  }
-}
-
-fn decide_columns(sheet: Sheet, saved: Recipe?, history: History) -> List<Decision> {
-  List.filled_by(sheet.names.size, index => match history.answered.get(index + 1) {
-    some(reading) => Decision.decided(reading, :answered)
-    none => columns.decide(sheet.column(index), history.lesson_for(saved, sheet.names[index]))
-  })
+  (stages.judge(Frozen.of(written.without_markers(history.rulings())), saved, history), history)
 }

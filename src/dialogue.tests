@@ -2,6 +2,7 @@ import ./protocol
 import ./recipes { RecipeColumn }
 import ./replies
 import ./samples { Cell, lines_of }
+import ./loading
 
 fn begin(table: Str, saved: Recipe? = none) -> Dialogue {
   Dialogue("test", saved, Frozen.of(lines_of(table)))

@@ -2,10 +2,11 @@
 // lemmas join up the claims of the other modules. Nothing here runs.
 import ./currency
 import ./dates
-import ./dialogue { Dialogue, Plan }
+import ./dialogue { Dialogue }
 import ./history { answer_for, is_saved_marker, lesson_in_use, recipe_answer, ruling_for }
 import ./inference
 import ./numbers
+import ./plans { Plan }
 import ./readings { Kind, Reading }
 import ./recipes { Lesson, Recipe }
 import ./sheets { Sheet }

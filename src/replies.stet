@@ -3,11 +3,12 @@
 import json { quote }
 import ./candidates
 import ./columns { Basis, Decision, Example }
-import ./dialogue { Dialogue, Plan }
+import ./dialogue { Dialogue }
 import ./drift { Change }
 import ./history { Answer }
 import ./loading { Entry }
 import ./markers { Ruling }
+import ./plans { Plan }
 import ./protocol
 import ./readings { Reading }
 import ./recipes { Recipe, RecipeName }
