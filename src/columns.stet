@@ -1,5 +1,5 @@
 // What's been decided about a column, or else the question to ask about it.
-import ./currency
+import ./currency_rules
 import ./inference
 import ./numbers
 import ./readings { Reading }
@@ -56,7 +56,7 @@ pub table Decision.is_tentative(self) -> Bool {
 spec fn is_outgrown(saved: Lesson, cells: [Str]) -> Bool {
   kept = saved.reading else return false
   not kept.fits(cells)
-    or (kept.kind is :number and not currency.are_expected(cells, saved.signs))
+    or (kept.kind is :number and not currency_rules.are_expected(cells, saved.signs))
     or (saved.is_tentative
       and not (inference.infer(cells) is :settled(reading)
         and every cell in cells { reading.read(cell) == cell }))
@@ -115,7 +115,7 @@ pub fn decide(column: Column, saved: Lesson) -> Decision {
 
   if saved.reading is some(reading) {
     if reading.fits(column.cells)
-        and not reading.meets_unexpected_signs(column.cells, saved.signs)
+        and not currency_rules.meets_unexpected_signs(reading, column.cells, saved.signs)
         and (not saved.is_tentative or inference.leaves_as_written(column.cells)) {
       return :decided(reading, :recipe(saved.is_tentative))
     }
@@ -146,8 +146,8 @@ fn question_among(readings: [Reading], column: Column, saved: Lesson) -> Questio
     rejects: column.cells.count(cell => not reading.can_read(cell)),
   })
 
-  found = currency.signs.filter(sign => first_row_with(sign, readings, column) is not none)
-  currencies: Currencies? = if currency.is_unexpected(found, saved.signs) {
+  found = currency_rules.signs_in(column.cells, readings)
+  currencies: Currencies? = if currency_rules.is_unexpected(found, saved.signs) {
     Currencies { found, saved: saved.signs }
   } else {
     none
@@ -157,15 +157,10 @@ fn question_among(readings: [Reading], column: Column, saved: Lesson) -> Questio
   Question { choices, examples, outgrown: saved.reading, currencies }
 }
 
-// The first amount with this sign that one of the readings would load as a number.
-fn first_row_with(sign: Str, readings: [Reading], column: Column) -> Int? {
-  column.cells.find_where(cell => readings.any(reading => reading.drops_sign(cell, sign)))
-}
-
 // Picks rows on which the readings disagree. They include one for each of these currency signs, one
 // that each reading would reject, and one for each pair of readings.
 fn examples_among(readings: [Reading], column: Column, signs: [Text]) -> List<Example> {
-  var rows = signs.filter_map(sign => first_row_with(sign, readings, column))
+  var rows = signs.filter_map(sign => currency_rules.first_row_with(sign, column.cells, readings))
   for reading in readings {
     if column.cells.find_where(cell => not reading.can_read(cell)) is some(row) {
       rows.push_unique(row)

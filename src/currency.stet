@@ -4,7 +4,7 @@
 pub const signs: List<Text> = ["$", "€", "£", "¥"]
 
 // One of these may stand between a sign and its number: a space, a no-break space or a narrow one.
-const spaces: List<Text> = [" ", "\u{a0}", "\u{202f}"]
+pub const spaces: List<Text> = [" ", "\u{a0}", "\u{202f}"]
 
 // Whether the cell is `bare` with a currency sign added, and perhaps parentheses for its minus.
 pub spec fn is_amount_for(cell: [u8], bare: [u8]) -> Bool {
@@ -15,14 +15,14 @@ pub spec fn is_amount_for(cell: [u8], bare: [u8]) -> Bool {
   }
 }
 
-spec fn adds_sign(amount: [u8], bare: [u8]) -> Bool {
+pub spec fn adds_sign(amount: [u8], bare: [u8]) -> Bool {
   any sign in signs {
     is_joined(amount, bare, sign.bytes, [])
       or any space in spaces { is_joined(amount, bare, sign.bytes, space.bytes) }
   }
 }
 
-spec fn is_joined(amount: [u8], bare: [u8], sign: [u8], gap: [u8]) -> Bool {
+pub spec fn is_joined(amount: [u8], bare: [u8], sign: [u8], gap: [u8]) -> Bool {
   amount == sign + gap + bare
     or amount == bare + gap + sign
     or (bare.size >= 1 and bare[0] is '-' | '+' and amount == bare[..1] + sign + gap + bare[1..])
@@ -45,42 +45,6 @@ pub fn without_sign(cell: Str) -> Text? {
 }
 
 pub fn has_sign(cell: Str) -> Bool { without_sign(cell) is not none }
-
-pub spec fn is_among(sign: Str, cells: [Str]) -> Bool {
-  any cell in cells { cell.contains(sign) }
-}
-
-pub spec fn are_mixed(cells: [Str]) -> Bool {
-  any one in signs {
-    any other in signs {
-      one != other and is_among(one, cells) and is_among(other, cells)
-    }
-  }
-}
-
-// Whether each sign in these cells is among the saved ones. If there are none, any one will do.
-pub spec fn are_expected(cells: [Str], saved: [Text]) -> Bool {
-  if saved.size == 0 { return not are_mixed(cells) }
-  every sign in signs {
-    if is_among(sign, cells) { saved.has(sign) }
-  }
-}
-
-// Whether a column whose amounts have these signs mixes currencies, or changes those of its recipe.
-pub fn is_unexpected(found: [Text], saved: [Text]) -> Bool {
-  claim result
-    == if saved.is_empty() {
-      any one in found {
-        any other in found { one != other }
-      }
-    } else {
-      any sign in found { not saved.has(sign) }
-    }
-
-  has_new_sign(found, if saved.is_empty() { found.first_items(1) } else { saved })
-}
-
-pub fn has_new_sign(found: [Text], saved: [Text]) -> Bool { found.any(sign => not saved.has(sign)) }
 
 fn drop_sign(amount: Str) -> Text? {
   claim if result is some(bare) { adds_sign(amount.bytes, bare.bytes) }
@@ -122,61 +86,4 @@ fn strip_any_suffix(text: Str, suffixes: [Text]) -> Str? {
   }
 
   none
-}
-
-// ## Proofs
-
-pub spec fn digits_of(text: [u8]) -> [u8] { text.filter(c => c.is_digit()) }
-
-pub spec fn shows_debt(text: [u8]) -> Bool { text.has('-') or text.has('(') }
-
-// A sign, its space and parentheses hold no digit, and don't change whether an amount is a debt.
-pub proof fn amount_says_what_its_number_does(cell: [u8], bare: [u8]) {
-  require is_amount_for(cell, bare)
-
-  claim digits_of(cell) == digits_of(bare) and shows_debt(cell) == shows_debt(bare)
-
-  if cell.size >= 2 and cell[0] == '(' and cell[cell.size - 1] == ')' {
-    spec inner = cell[1..cell.size - 1]
-    sign_says_nothing(inner, bare[1..])
-  } else {
-    // With no parentheses, the sign and its space are all that differ.
-    sign_says_nothing(cell, bare)
-  }
-}
-
-spec fn says_nothing(text: [u8]) -> Bool {
-  every c in text { c == '$' or c == ' ' or c >= 0x80 }
-}
-
-proof fn sign_says_nothing(amount: [u8], bare: [u8]) {
-  require adds_sign(amount, bare)
-
-  claim digits_of(amount) == digits_of(bare) and shows_debt(amount) == shows_debt(bare)
-
-  spec is_same = digits_of(amount) == digits_of(bare) and shows_debt(amount) == shows_debt(bare)
-  prove every sign in signs {
-    if is_joined(amount, bare, sign.bytes, []) { is_same }
-  } by {
-    joining_says_nothing(amount, bare, sign.bytes, [])
-  }
-
-  prove every sign in signs {
-    every space in spaces {
-      if is_joined(amount, bare, sign.bytes, space.bytes) { is_same }
-    }
-  } by {
-    joining_says_nothing(amount, bare, sign.bytes, space.bytes)
-  }
-}
-
-proof fn joining_says_nothing(amount: [u8], bare: [u8], sign: [u8], gap: [u8]) {
-  require says_nothing(sign), says_nothing(gap)
-
-  claim if is_joined(amount, bare, sign, gap) {
-    digits_of(amount) == digits_of(bare) and shows_debt(amount) == shows_debt(bare)
-  }
-
-  filter_none(sign, c => c.is_digit())
-  filter_none(gap, c => c.is_digit())  // Nor does the space add a digit.
 }

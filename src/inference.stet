@@ -1,5 +1,6 @@
 // Decides from its cells whether a column has one reading, or needs a question.
 import ./currency
+import ./currency_rules { meets_unexpected_signs, mixes_currencies }
 import ./numbers
 import ./readings { Kind, Reading }
 
@@ -27,11 +28,6 @@ spec fn has_enough_evidence(chosen: Reading, cells: [Str]) -> Bool {
   other = chosen.opposite() else return true
   cells.count(cell => other.read(cell) is none)
     >= cells.count(cell => other.read(cell) is not none and other.read(cell) != chosen.read(cell))
-}
-
-pub spec fn mixes_currencies(reading: Reading, cells: [Str]) -> Bool {
-  opaque
-  reading.kind is :number and currency.are_mixed(cells)
 }
 
 pub fn infer(cells: [Str]) -> Verdict {
@@ -88,7 +84,7 @@ pub fn infer(cells: [Str]) -> Verdict {
   }
 
   if agreed_reading(fitting, cells) is some(chosen) {
-    verdict = weigh_evidence(chosen, cells)
+    verdict = settle_or_ask(chosen, cells)
     if verdict is :open(choices) {
       prove every other in fitting { offers(choices, other, cells) } by {
         same_outcome_is_offered(choices, chosen, other, cells)
@@ -186,10 +182,8 @@ fn weakest_assumption(fitting: [Reading]) -> Reading? {
   fitting.first_where(reading => not (reading.opposite() is some(other) and fitting.has(other)))
 }
 
-// Settles a column on the reading that fits it, unless fewer cells show that order or mark than
-// could be read two ways. Those few may be typos, so the opposite one is then offered too. So is
-// text if the column has two currency signs, since $5 and €5 would both load as 5.
-fn weigh_evidence(chosen: Reading, cells: [Str]) -> Verdict {
+// Settles a column on the reading that fits it, unless its evidence is thin or it mixes currencies.
+fn settle_or_ask(chosen: Reading, cells: [Str]) -> Verdict {
   proved require not is_moot(chosen, cells), chosen.fits(cells)
   claim match result {
     :settled(reading) => reading == chosen
@@ -203,6 +197,7 @@ fn weigh_evidence(chosen: Reading, cells: [Str]) -> Verdict {
       and offers(choices, :text, cells)
   }
 
+  // The few cells that show an order or a mark may be typos, so the opposite one is offered too.
   if chosen.opposite() is some(other) and is_outnumbered(chosen, other, cells) {
     both = Reading.all.filter(reading => reading == chosen or reading == other)
     prove both.has(chosen)
@@ -211,7 +206,8 @@ fn weigh_evidence(chosen: Reading, cells: [Str]) -> Verdict {
     return :open(offered)
   }
 
-  if chosen.meets_unexpected_signs(cells, saved: []) { return :open([chosen, :text]) }
+  // Only text would keep the currencies apart.
+  if meets_unexpected_signs(chosen, cells, saved: []) { return :open([chosen, :text]) }
   :settled(chosen)
 }
 

@@ -1,6 +1,6 @@
 // Builds the recipe that a confirmed table leaves for the next file.
 import ./columns { Decision }
-import ./currency
+import ./currency_rules
 import ./history { History }
 import ./loading
 import ./plans { Plan }
@@ -17,7 +17,7 @@ pub spec fn is_learned(lesson: Lesson, decision: Decision, cells: [Str], before:
 
   // A column of numbers keeps its saved currency signs, unless it has a new one and so has its own.
   has_signs = if confirmed is some(reading) and reading.kind is :number {
-    found = reading.signs_in(cells)
+    found = currency_rules.signs_in(cells, [reading])
     lesson.signs
       == if every sign in found { before.signs.has(sign) } { before.signs } else { found }
   } else {
@@ -48,8 +48,8 @@ pub fn recipe_for(plan: Plan, decisions: [Decision], saved: Recipe?, history: Hi
 fn signs_to_save(decision: Decision, sheet: Sheet, index: Int, saved: [Text]) -> List<Text> {
   reading = decision.reading_to_save() else return []
   if reading.kind is not :number { return [] }
-  found = reading.signs_in(sheet.column(index).cells)
-  if currency.has_new_sign(found, saved) { found } else { saved }
+  found = currency_rules.signs_in(sheet.column(index).cells, [reading])
+  if currency_rules.has_new_sign(found, saved) { found } else { saved }
 }
 
 // Whether the separator is more than a guess from the header. What a recipe knew of its own

@@ -1,6 +1,6 @@
 // Reads numbers as spreadsheets write them. A value stays a string of digits from start to finish,
 // so it can have any length and is never rounded.
-import ./currency { digits_of, shows_debt }
+import ./currency
 
 pub table Mark | symbol: Ascii | group_symbol: Str {
   point        | '.'           | ","
@@ -25,6 +25,10 @@ pub fn is_integer(cell: Str) -> Bool {
   digits = cell.trim_prefix("-")
   is_digits(digits) and not is_zero_padded(digits)
 }
+
+spec fn digits_of(text: [u8]) -> [u8] { text.filter(c => c.is_digit()) }
+
+spec fn shows_debt(text: [u8]) -> Bool { text.has('-') or text.has('(') }
 
 // Whether the value has just the cell's digits, and perhaps the zero of 0.5.
 spec fn has_digits_of(cell: [u8], value: [u8]) -> Bool {
@@ -55,7 +59,7 @@ pub fn read(cell: Str, mark: Mark) -> Text? {
   claim if is_digits(cell) and result is some(value) { value == cell }
 
   if currency.without_sign(cell) is some(bare) {
-    proof currency.amount_says_what_its_number_does(cell.bytes, bare.bytes)
+    proof amount_says_what_its_number_does(cell.bytes, bare.bytes)
     read_bare(bare, mark)
   } else {
     read_bare(cell, mark)
@@ -162,4 +166,55 @@ proof fn groups_show_no_debt(text: [u8], symbol: [u8]) {
     spec rest = text[at + symbol.size..]
     groups_show_no_debt(rest, symbol)
   }
+}
+
+// A sign, its space and parentheses hold no digit, and don't change whether an amount is a debt.
+proof fn amount_says_what_its_number_does(cell: [u8], bare: [u8]) {
+  require currency.is_amount_for(cell, bare)
+
+  claim digits_of(cell) == digits_of(bare) and shows_debt(cell) == shows_debt(bare)
+
+  if cell.size >= 2 and cell[0] == '(' and cell[cell.size - 1] == ')' {
+    spec inner = cell[1..cell.size - 1]
+    sign_says_nothing(inner, bare[1..])
+  } else {
+    // With no parentheses, the sign and its space are all that differ.
+    sign_says_nothing(cell, bare)
+  }
+}
+
+spec fn says_nothing(text: [u8]) -> Bool {
+  every c in text { c == '$' or c == ' ' or c >= 0x80 }
+}
+
+proof fn sign_says_nothing(amount: [u8], bare: [u8]) {
+  require currency.adds_sign(amount, bare)
+
+  claim digits_of(amount) == digits_of(bare) and shows_debt(amount) == shows_debt(bare)
+
+  spec is_same = digits_of(amount) == digits_of(bare) and shows_debt(amount) == shows_debt(bare)
+  prove every sign in currency.signs {
+    if currency.is_joined(amount, bare, sign.bytes, []) { is_same }
+  } by {
+    joining_says_nothing(amount, bare, sign.bytes, [])
+  }
+
+  prove every sign in currency.signs {
+    every space in currency.spaces {
+      if currency.is_joined(amount, bare, sign.bytes, space.bytes) { is_same }
+    }
+  } by {
+    joining_says_nothing(amount, bare, sign.bytes, space.bytes)
+  }
+}
+
+proof fn joining_says_nothing(amount: [u8], bare: [u8], sign: [u8], gap: [u8]) {
+  require says_nothing(sign), says_nothing(gap)
+
+  claim if currency.is_joined(amount, bare, sign, gap) {
+    digits_of(amount) == digits_of(bare) and shows_debt(amount) == shows_debt(bare)
+  }
+
+  filter_none(sign, c => c.is_digit())
+  filter_none(gap, c => c.is_digit())  // Nor does the space add a digit.
 }

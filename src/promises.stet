@@ -1,6 +1,6 @@
 // What a caller can rely on after any dialogue, whatever its table, recipe and answers were. These
 // lemmas join up the claims of the other modules. Nothing here runs.
-import ./currency
+import ./currency_rules
 import ./dates
 import ./dialogue { Dialogue }
 import ./history { answer_for, is_saved_marker, lesson_in_use, recipe_answer, ruling_for }
@@ -312,7 +312,7 @@ pub proof fn currencies_are_not_mixed(dialogue: Dialogue, plan: Plan, column: In
   require saved_for(dialogue, plan.sheet.names[column]).reading is none
   require inference.infer(plan.sheet.column(column).cells) returns _  // as it did for this dialogue
 
-  claim not inference.mixes_currencies(plan.readings[column], plan.sheet.column(column).cells)
+  claim not currency_rules.mixes_currencies(plan.readings[column], plan.sheet.column(column).cells)
 }
 
 // **Nor are they changed.** A saved reading of numbers is only used unasked if each of the column's
@@ -325,5 +325,5 @@ pub proof fn currencies_are_not_changed(dialogue: Dialogue, plan: Plan, column: 
 
   spec cells = plan.sheet.column(column).cells
   spec saved = saved_for(dialogue, plan.sheet.names[column]).signs
-  claim currency.are_expected(cells, saved)
+  claim currency_rules.are_expected(cells, saved)
 }

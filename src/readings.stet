@@ -138,35 +138,6 @@ pub fn Reading.drops_sign(self, cell: Str, sign: Str) -> Bool {
   @kind is :number and cell.contains(sign) and @can_read(cell)
 }
 
-// The currency signs that this drops from these cells, always in the same order.
-pub fn Reading.signs_in(self, cells: [Str]) -> List<Text> {
-  claim every sign: Text {
-    result.has(sign) == (currency.signs.has(sign) and any cell in cells { @drops_sign(cell, sign) })
-  }
-
-  currency.signs.filter(sign => cells.any(cell => @drops_sign(cell, sign)))
-}
-
-// Whether this would load amounts whose signs are mixed, or aren't the saved ones.
-pub fn Reading.meets_unexpected_signs(self, cells: [Str], saved: [Text]) -> Bool {
-  proved require @fits(cells)
-  claim result == (@kind is :number and not currency.are_expected(cells, saved))
-  claim if result {
-    any cell in cells { @read(cell) != cell }
-  }
-
-  found = @signs_in(cells)
-  prove every sign in currency.signs {
-    found.has(sign) == (@kind is :number and currency.is_among(sign, cells))
-  }
-
-  prove if found.size > 0 {
-    currency.signs.has(found[0]) and any cell in cells { @drops_sign(cell, found[0]) }
-  }
-
-  currency.is_unexpected(found, saved)
-}
-
 // Whether the opposite order or mark would load this cell as another value.
 pub fn Reading.opposite_changes(self, cell: Str) -> Bool {
   @opposite() is some(other) and other.read(cell) is some(value) and @read(cell) != value
