@@ -1,5 +1,9 @@
-// Finds the signs that a table no longer comes from the export that its recipe describes. Then even
-// a column that fits the recipe may have changed its meaning, as 03/04/2026 can without showing it.
+// Finds the changes which show that a table no longer comes from the export that its recipe
+// describes. Then even a column that fits the recipe may have changed its meaning, as 03/04/2026
+// can without showing it. Beside a new layout, there are two rules, and both look for a *turned*
+// cell, which only fits the opposite of a saved order or mark:
+// - A *turn* is such a cell in the very column that the order or mark is saved for.
+// - A *contradiction* is one in a neighbor of a column that has only the recipe to go on.
 import ./inference
 import ./readings { Reading }
 import ./recipes { Lesson, Recipe }
@@ -9,7 +13,7 @@ pub type Change =
   | separator(was: Separator, now: Separator)
   | missing_column(name: Text)
   | new_column(name: Text)
-  | reversed(name: Text, line: Int, cell: Text, was: Reading, now: Reading)
+  | turn(name: Text, line: Int, cell: Text, was: Reading, now: Reading)
   | contradiction(name: Text, line: Int, cell: Text, doubted_name: Text, doubted: Reading)
 
 spec fn has_same_layout(recipe: Recipe, sheet: Sheet) -> Bool {
@@ -41,12 +45,12 @@ spec fn only_first_reads(first: Reading, second: Reading, cell: Str) -> Bool {
 }
 
 // Whether one column has turned, while another would go on using a saved order or mark.
-spec fn has_reversal(recipe: Recipe, sheet: Sheet) -> Bool {
-  (any i in 0..sheet.names.size { has_turned(recipe, sheet, i) })
+spec fn has_turn(recipe: Recipe, sheet: Sheet) -> Bool {
+  (any i in 0..sheet.names.size { has_turned_cell(recipe, sheet, i) })
     and any i in 0..sheet.names.size { keeps_order_or_mark(recipe, sheet, i) }
 }
 
-spec fn has_turned(recipe: Recipe, sheet: Sheet, index: Int) -> Bool {
+spec fn has_turned_cell(recipe: Recipe, sheet: Sheet, index: Int) -> Bool {
   0 <= index < sheet.names.size
     and recipe.lesson_for(sheet.names[index]).reading is some(saved)
     and any cell in sheet.column(index).cells { is_turned(cell, saved) }
@@ -112,7 +116,7 @@ pub fn changes(recipe: Recipe, sheet: Sheet) -> List<Change> {
   // neighbor contradicts one.
   claim result.is_empty()
     == (has_same_layout(recipe, sheet)
-      and not has_reversal(recipe, sheet)
+      and not has_turn(recipe, sheet)
       and not has_contradiction(recipe, sheet))
 
   var found = List<Change>()
@@ -138,26 +142,26 @@ pub fn changes(recipe: Recipe, sheet: Sheet) -> List<Change> {
     if not recipe.columns.any(column => column.name == name) { found.push(:new_column(name)) }
   }
 
-  found + reversals(recipe, sheet) + contradictions(recipe, sheet)
+  found + turns(recipe, sheet) + contradictions(recipe, sheet)
 }
 
-// Finds columns with a cell in the opposite date order or decimal mark. Such a column gets its own
-// question anyway, so it's only reported if another would go on using a saved order or mark.
-fn reversals(recipe: Recipe, sheet: Sheet) -> List<Change> {
-  claim result.is_empty() == not has_reversal(recipe, sheet)
+// Finds columns with a turned cell. Such a column gets its own question anyway, so it's only
+// reported if another would go on using a saved order or mark.
+fn turns(recipe: Recipe, sheet: Sheet) -> List<Change> {
+  claim result.is_empty() == not has_turn(recipe, sheet)
 
   var found = List<Change>(), is_any_unquestioned = false
   for index, name in sheet.names {
     invariant is_any_unquestioned == any i in 0..index { keeps_order_or_mark(recipe, sheet, i) }
-    invariant found.is_empty() == every i in 0..index { not has_turned(recipe, sheet, i) }
+    invariant found.is_empty() == every i in 0..index { not has_turned_cell(recipe, sheet, i) }
 
     saved = recipe.lesson_for(name).reading else continue
     opposite = saved.opposite() else continue
     column = sheet.column(index)
     if saved.fits(column.cells) {
       is_any_unquestioned = true
-    } else if column.cells.find_where(cell => contradicts(cell, saved)) is some(row) {
-      found.push(:reversed(name, column.lines[row], column.cells[row], saved, opposite))
+    } else if first_turned_row(column.cells, saved) is some(row) {
+      found.push(:turn(name, column.lines[row], column.cells[row], saved, opposite))
     }
   }
 
@@ -218,7 +222,7 @@ fn neighbors_against(
     if saved is some(own) and own.kind == doubted.kind and own.opposite() is not none { continue }
 
     column = sheet.column(index)
-    row = column.cells.find_where(cell => contradicts(cell, doubted)) else continue
+    row = first_turned_row(column.cells, doubted) else continue
     if saved == :text {
       if outgrown[index] is none {
         outgrown[index] = not inference.leaves_as_written(column.cells)
@@ -233,11 +237,14 @@ fn neighbors_against(
   found
 }
 
-// Whether the cell only fits the opposite order or mark. A date shows its order even if its year is
-// too short for the saved reading, as in 04/25/26.
-fn contradicts(cell: Str, saved: Reading) -> Bool {
-  claim result == is_turned(cell, saved)
-  claim if result { saved.read(cell) is none }
+// A date shows its order even if its year is too short for the saved reading, as in 04/25/26.
+fn first_turned_row(cells: [Str], saved: Reading) -> Int? {
+  claim match result {
+    some(row) => 0 <= row < cells.size and is_turned(cells[row], saved)
+    none => every cell in cells { not is_turned(cell, saved) }
+  }
+
+  claim if result is some(row) { saved.read(cells[row]) is none }
 
   any_year: Reading = match saved {
     :dmy | :dmy_19xx => :dmy_20xx
@@ -245,5 +252,6 @@ fn contradicts(cell: Str, saved: Reading) -> Bool {
     else => saved
   }
 
-  any_year.opposite() is some(other) and other.can_read(cell) and not any_year.can_read(cell)
+  other = try any_year.opposite()
+  cells.find_where(cell => other.can_read(cell) and not any_year.can_read(cell))
 }

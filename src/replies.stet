@@ -163,7 +163,7 @@ fn describe_change(change: Change) -> Text {
     :separator(was, now) => "the separator was {was.name}, and is now {now.name}"
     :missing_column(name) => "column {quote(name)} is missing"
     :new_column(name) => "column {quote(name)} is new"
-    :reversed(name, line, cell, was, now) =>
+    :turn(name, line, cell, was, now) =>
       "column {quote(name)} was {was.name}, but {preview(cell)} on line {line} is {now.name}"
     :contradiction(name, line, cell, doubted_name, doubted) =>
       "column {quote(name)} has {preview(cell)} on line {line}, "
