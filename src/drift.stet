@@ -88,23 +88,20 @@ spec fn is_taken_on_trust(saved: Reading, cells: [Str]) -> Bool {
 // one that's saved as text, until it has outgrown that.
 spec fn speaks_against(saved: Reading, recipe: Recipe, sheet: Sheet, index: Int) -> Bool {
   0 <= index < sheet.names.size
-    and not (recipe.lesson_for(sheet.names[index]).reading is some(own)
-      and ((own.order() is not none and saved.order() is not none)
-        or (own.mark() is not none and saved.mark() is not none)))
+    and not has_own_order_or_mark(recipe.lesson_for(sheet.names[index]), saved)
     and (any cell in sheet.column(index).cells { is_turned(cell, saved) })
     and (recipe.lesson_for(sheet.names[index]).reading != :text
       or (recipe.lesson_for(sheet.names[index]).is_tentative and has_outgrown_text(sheet, index)))
 }
 
-spec fn has_outgrown_text(sheet: Sheet, index: Int) -> Bool {
-  0 <= index < sheet.names.size and not inference.leaves_as_written(sheet.column(index).cells)
+spec fn has_own_order_or_mark(lesson: Lesson, saved: Reading) -> Bool {
+  lesson.reading is some(own)
+    and ((own.order() is not none and saved.order() is not none)
+      or (own.mark() is not none and saved.mark() is not none))
 }
 
-// Whether `outgrown` is right about each column that it has an answer for.
-spec fn is_right_so_far(outgrown: [Bool?], sheet: Sheet) -> Bool {
-  outgrown.size == sheet.names.size and every i in 0..outgrown.size {
-    if outgrown[i] is some(known) { known == has_outgrown_text(sheet, i) }
-  }
+spec fn has_outgrown_text(sheet: Sheet, index: Int) -> Bool {
+  0 <= index < sheet.names.size and not inference.leaves_as_written(sheet.column(index).cells)
 }
 
 spec fn has_contradiction(recipe: Recipe, sheet: Sheet) -> Bool {
@@ -168,73 +165,114 @@ fn turns(recipe: Recipe, sheet: Sheet) -> List<Change> {
   if is_any_unquestioned { found } else { [] }
 }
 
-// Finds neighbors that contradict an order or a mark which has only the recipe to go on. Columns
-// that share a saved reading have the same ones, so the table is searched once for each reading.
+// A column that would go on using its saved order or mark, with no cell of its own to show it.
+data Trusted { name: Text, reading: Reading }
+
+// A neighbor's first turned cell. `against` is the position of the trusted column that it's about.
+data Objection { against: Int, change: Change }
+
+// Finds neighbors that contradict an order or a mark which has only the recipe to go on.
 fn contradictions(recipe: Recipe, sheet: Sheet) -> List<Change> {
   claim result.is_empty() == not has_contradiction(recipe, sheet)
 
-  var found = List<Change>(), searched = List<Reading>()
-  var outgrown: List<Bool?> = List.filled(sheet.names.size, none)
+  trusted = taken_on_trust(recipe, sheet)
+  if trusted.is_empty() { return [] }
+
+  var found = List<Objection>()
+  for index, _ in sheet.names {
+    invariant found.is_empty() == every i in 0..index { not objects(trusted, recipe, sheet, i) }
+
+    found.append(objections(trusted, recipe, sheet, index))
+  }
+
+  prove every i in 0..sheet.names.size {
+    if objects(trusted, recipe, sheet, i) { has_contradiction(recipe, sheet) }
+  }
+
+  prove found.is_empty() == not has_contradiction(recipe, sheet)
+  found.sorted_by(objection => objection.against).map(objection => objection.change)
+}
+
+// Columns that share a saved reading have the same neighbors against them, so only the first is
+// listed.
+fn taken_on_trust(recipe: Recipe, sheet: Sheet) -> List<Trusted> {
+  claim every reading: Reading {
+    (any column in result { column.reading == reading })
+      == any i in 0..sheet.names.size { trusts(reading, recipe, sheet, i) }
+  }
+
+  var trusted = List<Trusted>()
   for index, name in sheet.names {
-    invariant is_right_so_far(outgrown, sheet)
-    invariant found.is_empty() == every i in 0..index { not is_contradicted(recipe, sheet, i) }
-    invariant if found.is_empty() {
-      every saved in searched { not has_neighbor_against(saved, recipe, sheet) }
+    invariant every reading: Reading {
+      (any column in trusted { column.reading == reading })
+        == any i in 0..index { trusts(reading, recipe, sheet, i) }
     }
 
     saved = recipe.lesson_for(name).reading else continue
     opposite = saved.opposite() else continue
-    if searched.has(saved) { continue }
+    if trusted.any(column => column.reading == saved) { continue }
 
     cells = sheet.column(index).cells
     if cells.any(cell => saved.opposite_changes(cell))
         and opposite.fits(cells)
         and saved.fits(cells) {
-      searched.push(saved)
-      found.append(neighbors_against(name, saved, recipe, sheet, edit outgrown))
+      trusted.push(Trusted { name, reading: saved })
     }
+  }
+
+  trusted
+}
+
+// What the column at `index` has against each of the trusted ones.
+fn objections(trusted: [Trusted], recipe: Recipe, sheet: Sheet, index: Int) -> List<Objection> {
+  require 0 <= index < sheet.names.size
+  claim result.is_empty() == not objects(trusted, recipe, sheet, index)
+
+  name = sheet.names[index]
+  own = recipe.lesson_for(name)
+  if trusted.all(doubted => is_excused(own, doubted.reading)) { return [] }
+
+  column = sheet.column(index)
+  var found = List<Objection>()
+  for against, doubted in trusted {
+    invariant found.is_empty() == every i in 0..against {
+      is_excused(own, trusted[i].reading)
+        or every cell in column.cells { not is_turned(cell, trusted[i].reading) }
+    }
+
+    if is_excused(own, doubted.reading) { continue }
+    row = first_turned_row(column.cells, doubted.reading) else continue
+    change = Change.contradiction(
+      name,
+      column.lines[row],
+      column.cells[row],
+      doubted.name,
+      doubted.reading,
+    )
+    found.push(Objection { against, change })
+  }
+
+  // Tentative text only speaks once it's outgrown. Inferring a column is slow, so that's asked
+  // last.
+  if not found.is_empty() and own.reading == :text and inference.leaves_as_written(column.cells) {
+    return []
   }
 
   found
 }
 
-// Inferring a column is slow, so `outgrown` remembers which have been found to outgrow their text.
-fn neighbors_against(
-  doubted_name: Str,
-  doubted: Reading,
-  recipe: Recipe,
-  sheet: Sheet,
-  edit outgrown: List<Bool?>,
-) -> List<Change> {
-  require doubted.opposite() is not none
-  proved require is_right_so_far(outgrown, sheet)
-  claim is_right_so_far(outgrown, sheet)
-  claim result.is_empty() == not has_neighbor_against(doubted, recipe, sheet)
-
-  var found = List<Change>()
-  for index, name in sheet.names {
-    invariant is_right_so_far(outgrown, sheet)
-    invariant found.is_empty()
-      == every i in 0..index { not speaks_against(doubted, recipe, sheet, i) }
-
-    Lesson { reading: saved, is_tentative, .. } = recipe.lesson_for(name)
-    if saved == :text and not is_tentative { continue }
-    if saved is some(own) and own.kind == doubted.kind and own.opposite() is not none { continue }
-
-    column = sheet.column(index)
-    row = first_turned_row(column.cells, doubted) else continue
-    if saved == :text {
-      if outgrown[index] is none {
-        outgrown[index] = not inference.leaves_as_written(column.cells)
-      }
-
-      if outgrown[index] == false { continue }
-    }
-
-    found.push(:contradiction(name, column.lines[row], column.cells[row], doubted_name, doubted))
+// Whether a neighbor's own lesson accounts for any cell that's turned against the doubted reading.
+fn is_excused(own: Lesson, doubted: Reading) -> Bool {
+  claim if has_order_or_mark(doubted) {
+    result
+      == (has_own_order_or_mark(own, doubted) or (own.reading == :text and not own.is_tentative))
   }
 
-  found
+  match own.reading {
+    some(:text) => not own.is_tentative
+    some(reading) => reading.kind == doubted.kind and reading.opposite() is not none
+    none => false
+  }
 }
 
 // A date shows its order even if its year is too short for the saved reading, as in 04/25/26.
@@ -254,4 +292,16 @@ fn first_turned_row(cells: [Str], saved: Reading) -> Int? {
 
   other = try any_year.opposite()
   cells.find_where(cell => other.can_read(cell) and not any_year.can_read(cell))
+}
+
+// ## Proofs
+
+spec fn trusts(reading: Reading, recipe: Recipe, sheet: Sheet, index: Int) -> Bool {
+  0 <= index < sheet.names.size
+    and recipe.lesson_for(sheet.names[index]).reading == reading
+    and is_taken_on_trust(reading, sheet.column(index).cells)
+}
+
+spec fn objects(trusted: [Trusted], recipe: Recipe, sheet: Sheet, index: Int) -> Bool {
+  any doubted in trusted { speaks_against(doubted.reading, recipe, sheet, index) }
 }
