@@ -45,7 +45,16 @@ pub fn signs_in(cells: [Str], readings: [Reading]) -> List<Text> {
 
 // The first amount with this sign that one of the readings would load as a number.
 pub fn first_row_with(sign: Str, cells: [Str], readings: [Reading]) -> Int? {
-  cells.find_where(cell => readings.any(reading => reading.drops_sign(cell, sign)))
+  claim (result is not none) == any cell in cells {
+    any reading in readings { reading.drops_sign(cell, sign) }
+  }
+
+  // Most columns have no amounts, and most cells don't have this sign, so those are ruled out
+  // first.
+  if not readings.any(reading => reading.kind is :number) { return none }
+  cells.find_where(cell => {
+    cell.contains(sign) and readings.any(reading => reading.drops_sign(cell, sign))
+  })
 }
 
 // Whether this reading would load amounts whose signs are mixed, or aren't the saved ones.
@@ -61,9 +70,14 @@ pub fn meets_unexpected_signs(reading: Reading, cells: [Str], saved: [Text]) -> 
     found.has(sign) == (reading.kind is :number and is_among(sign, cells))
   }
 
+  prove every sign in found { currency.signs.has(sign) }
   prove if found.size > 0 {
     currency.signs.has(found[0]) and any cell in cells { reading.drops_sign(cell, found[0]) }
   }
+
+  prove (any one in found {
+    any other in found { one != other }
+  }) == (reading.kind is :number and are_mixed(cells))
 
   is_unexpected(found, saved)
 }
