@@ -52,7 +52,8 @@ pub table Decision.is_tentative(self) -> Bool {
   else => false
 }
 
-// Text fits anything, so if it's tentative it only lasts while inference would change nothing.
+// A saved reading lasts while it fits every cell and currency sign. Text fits anything, so if it's
+// tentative it only lasts while inference would ask nothing and rewrite no cell.
 spec fn is_outgrown(saved: Lesson, cells: [Str]) -> Bool {
   kept = saved.reading else return false
   not kept.fits(cells)
@@ -83,26 +84,10 @@ pub spec fn is_warranted(decision: Decision, cells: [Str], saved: Lesson) -> Boo
 }
 
 pub fn decide(column: Column, saved: Lesson) -> Decision {
-  // **A saved reading** is kept exactly when it fits every cell and currency sign, and is otherwise
-  // questioned. Tentative text is also questioned if inference would ask, or would rewrite a cell.
-  claim if saved.reading is some(reading) {
-    if is_outgrown(saved, column.cells) {
-      result is :asking(_)
-    } else {
-      result == :decided(reading, :recipe(saved.is_tentative))
-    }
-  }
-
+  // **A saved reading** is kept exactly when it isn't outgrown, and is otherwise questioned.
   // Without one, a question is asked exactly when inference leaves the column open.
-  claim if saved.reading is none {
-    match result {
-      :decided(reading, _) => inference.infer(column.cells) == :settled(reading)
-      :asking(_) => inference.infer(column.cells) is :open(_)
-      :waived(_) => false
-    }
-  }
-
   claim is_warranted(result, column.cells, saved)
+  claim result is not :waived(_)
 
   // A question has just the choices that inference found.
   claim if result is :asking(question) {

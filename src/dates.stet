@@ -73,14 +73,7 @@ pub fn read(cell: Str, order: Order?, century: Century?) -> Date? {
     }
   }
 
-  // A known order is followed.
-  claim if result is some(date)
-      and split(cell) is some(:year_last(first, _, _) | :short_year(first, _, _)) {
-    (if order == :day_first { date.day == first })
-      and (if order == :month_first { date.month == first })
-  }
-
-  // Under a known order, every real day is read, and in the century that was given.
+  // A known order is followed: every real day is read in it, and in the century that was given.
   claim if order is some(known) {
     every date: Date {
       (result == date) == (split(cell) is some(written) and means(written, known, century, date))
