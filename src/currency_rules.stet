@@ -25,9 +25,6 @@ pub spec fn are_expected(cells: [Str], saved: [Text]) -> Bool {
 
 // Whether this reading would load amounts in two currencies as plain numbers.
 pub spec fn mixes_currencies(reading: Reading, cells: [Str]) -> Bool {
-  // Inference only passes this fact along. `opaque` tells the prover to leave its nested searches
-  // closed for as long as it can, which keeps those long proofs quick. It changes no meaning.
-  opaque
   reading.kind is :number and are_mixed(cells)
 }
 
