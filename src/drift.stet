@@ -282,7 +282,11 @@ fn first_turned_row(cells: [Str], saved: Reading) -> Int? {
     none => every cell in cells { not is_turned(cell, saved) }
   }
 
-  claim if result is some(row) { saved.read(cells[row]) is none }
+  claim every cell in cells {
+    if is_turned(cell, saved) { saved.read(cell) is none }
+  } by {
+    turned_cell_is_rejected(cell, saved)
+  }
 
   any_year: Reading = match saved {
     :dmy | :dmy_19xx => :dmy_20xx
@@ -295,6 +299,10 @@ fn first_turned_row(cells: [Str], saved: Reading) -> Int? {
 }
 
 // ## Proofs
+
+proof fn turned_cell_is_rejected(cell: Str, saved: Reading) {
+  claim if is_turned(cell, saved) { saved.read(cell) is none }
+}
 
 spec fn trusts(reading: Reading, recipe: Recipe, sheet: Sheet, index: Int) -> Bool {
   0 <= index < sheet.names.size
