@@ -3,16 +3,15 @@ import tasks
 import server/scenarios {
   checkpoint, close, power_loss, send_sigterm, set_disk_fault, start, wait, write_bytes,
 }
+import ./scenes/caller {
+  ambiguous_day, confirm_table, confirmed_records, hang_up, import_table, last_line, lines_with,
+  restart, say, send,
+}
 
 with scenarios
 
-fn with_server(scenario: fn()) {
+pub fn with_server(scenario: fn()) {
   scenarios.run(main, settings: ["--listen", "127.0.0.1:8090"], scenario)
-}
-
-// Sends text on the named connection, which stays open, and returns the reply.
-fn send(connection: Str, text: Str) -> Text {
-  write_bytes(connection, text, 10s).bytes().utf8_lossy()
 }
 
 test "a new server has no recipes" {
@@ -43,8 +42,6 @@ test "a table gets a reading for each column, and a question where one is in dou
     expect send("bo", "IMPORT orders\n{orders}.\n".replace("\n", "\r\n")) == expected
   })
 }
-
-fn last_line(reply: Str) -> Text { reply.lines().last() else "" }
 
 test "questions come one at a time, and can be answered in any order or overruled" {
   with_server(() => {
@@ -133,8 +130,6 @@ test "a table that's refused leaves no import open" {
     expect send("ann", "STATUS\n").starts_with("ERR no-import ")
   })
 }
-
-const ambiguous_day = "IMPORT days\nday,note\n03/04/2026,\n.\n"
 
 fn recipe_of_days(order: Str) -> Text {
   "SEPARATOR comma\nCOLUMN 1 \"day\" {order}\nCOLUMN 2 \"note\" unknown\nOK recipe days\n"
@@ -374,18 +369,6 @@ test "a large import that's waiting goes ahead when another ends, however that e
 
 // ## Thin evidence
 
-// A slash with spaces around it separates the table's lines.
-fn import_table(name: Str, table: Str) -> Text {
-  send("ann", "IMPORT {name}\n{table.replace(" / ", "\n")}\n.\n")
-}
-
-fn confirmed_records() -> List<Text> {
-  send("ann", "CONFIRM\n")
-    .lines()
-    .map(line => copy line)
-    .filter(line => not line.starts_with("OK "))
-}
-
 test "one mistyped amount doesn't choose the mark for its column" {
   with_server(() => {
     reply = import_table("pay", "name;salary / Ann;52,000 / Bo;61,500 / Cy;48,25 / Di;75,000")
@@ -434,11 +417,6 @@ test "an order is inferred if as many dates show it as could be two days" {
     expect reply.contains(`COLUMN 1 "due" dmy (inferred`)
     expect last_line(reply).starts_with("OK ready")
   })
-}
-
-fn confirm_table(name: Str, table: Str) {
-  expect last_line(import_table(name, table)).starts_with("OK ready")
-  expect last_line(send("ann", "CONFIRM\n")).starts_with("OK loaded")
 }
 
 test "a saved order is questioned if a column that was empty shows the opposite one" {
@@ -498,9 +476,7 @@ test "text that nobody chose is questioned once it holds dates, even after a res
   with_server(() => {
     confirm_table("bills", "id;paid / 1;pending")
     confirm_table("bills", "id;paid / 2;2026-04-03")
-    power_loss()
-    start([])
-    hang_up("ann")
+    restart()
     shown =
       "SEPARATOR semicolon\nCOLUMN 1 \"id\" integer\nCOLUMN 2 \"paid\" text\nOK recipe bills\n"
     expect send("ann", "RECIPE bills\n") == shown
@@ -581,13 +557,6 @@ test "keep isn't remembered, so a neighbor questions the recipe until it's given
 
 // ## Markers
 
-// Sends one command, and returns the last line of its reply.
-fn say(command: Str) -> Text { last_line(send("ann", "{command}\n")) }
-
-fn lines_with(word: Str, reply: Str) -> List<Text> {
-  reply.lines().map(line => copy line).filter(line => line.starts_with("{word} "))
-}
-
 // The candidate that a reply asks about, and the numbers of the columns that it names.
 fn asked(reply: Str) -> Text {
   expect last_line(reply) == "ASK missing yes no"
@@ -631,9 +600,7 @@ test "each candidate is asked about once for a column, and the answers outlast a
       "OK recipe crm",
     ]
 
-    power_loss()
-    start([])
-    hang_up("ann")
+    restart()
     expect last_line(import_table("crm", "mrr;id;signed / n/a;010;03/04/2026"))
       .starts_with("OK ready")
     expect confirmed_records() == [`RECORD 2 {"mrr":null,"id":"010","signed":"2026-04-03"}`]
@@ -922,12 +889,6 @@ test "HELP gives the spellings of an amount, and a question's choices don't" {
 
 // ## Several currencies
 
-fn restart() {
-  power_loss()
-  start([])
-  hang_up("ann")
-}
-
 test "a column that mixes currencies is asked about, and so is a later one that adds another" {
   with_server(() => {
     table = "id;total / 1;$12.00 / 2;€12.00 / 3;¥12"
@@ -1150,12 +1111,6 @@ type Action =
   | crash
 
 type Actions = List<Action> where it.size <= 16
-
-// A scene can only close a connection that it has opened.
-fn hang_up(connection: Str) {
-  _ = write_bytes(connection, "", 10ms)
-  close(connection)
-}
 
 // `seen` is the order that was saved when the table arrived.
 data ModelImport { seen: Order?, order: Order? }
