@@ -1,11 +1,12 @@
-// These tests run the real main on a simulated network, disk and clock.
+// These scenes run the real main on a simulated network, disk and clock, and test its protocol. The
+// others are in scenes/, with a file for each topic.
 import tasks
 import server/scenarios {
   checkpoint, close, power_loss, send_sigterm, set_disk_fault, start, wait, write_bytes,
 }
 import ./scenes/caller {
-  ambiguous_day, confirm_table, confirmed_records, hang_up, import_table, last_line, lines_with,
-  restart, say, send,
+  ambiguous_day, confirm_table, confirmed_records, hang_up, import_table, last_line, restart, say,
+  send,
 }
 
 with scenarios
@@ -367,8 +368,6 @@ test "a large import that's waiting goes ahead when another ends, however that e
   })
 }
 
-// ## Thin evidence
-
 test "one mistyped amount doesn't choose the mark for its column" {
   with_server(() => {
     reply = import_table("pay", "name;salary / Ann;52,000 / Bo;61,500 / Cy;48,25 / Di;75,000")
@@ -555,302 +554,6 @@ test "keep isn't remembered, so a neighbor questions the recipe until it's given
   })
 }
 
-// ## Markers
-
-// The candidate that a reply asks about, and the numbers of the columns that it names.
-fn asked(reply: Str) -> Text {
-  expect last_line(reply) == "ASK missing yes no"
-  text = lines_with("QUESTION", reply)[0].split('"').list()[1]
-  "{text} in {lines_with("FOUND", reply).map(line => copy line.words().list()[1]).join(" ")}"
-}
-
-test "each candidate is asked about once for a column, and the answers outlast a restart" {
-  with_server(() => {
-    reply =
-      import_table("crm", "id;signed;mrr / 007;13/04/2026;n/a / 008;NULL;9,90 / 009;NULL;NULL")
-    expect reply.lines()[4..] == [
-      `QUESTION Does "NULL" mean that a value is missing?`,
-      `FOUND 2 "signed": 2 cells, first on line 3`,
-      `FOUND 3 "mrr": 1 cell, first on line 4`,
-      "CHOICE yes: load these cells as null",
-      "CHOICE no: read them like any other cell",
-      `ROW 3 "008;NULL;9,90" yes=null no="NULL"`,
-      `ROW 4 "009;NULL;NULL" yes=null no="NULL"`,
-      "ASK missing yes no",
-    ]
-    expect say("CONFIRM").starts_with("ERR unanswered ")
-    expect say("ANSWER 2 dmy").starts_with("ERR topic ")
-    expect say("ANSWER missing maybe").starts_with("ERR usage ")
-    expect send("ann", "STATUS\n") == reply
-
-    expect asked(send("ann", "ANSWER missing yes\n")) == "n/a in 3"
-    expect say("answer Missing YES").starts_with("OK ready")
-    expect confirmed_records() == [
-      `RECORD 2 {"id":"007","signed":"2026-04-13","mrr":null}`,
-      `RECORD 3 {"id":"008","signed":null,"mrr":"9.90"}`,
-      `RECORD 4 {"id":"009","signed":null,"mrr":null}`,
-    ]
-    expect send("ann", "RECIPE crm\n").lines()[1..] == [
-      `COLUMN 1 "id" text`,
-      `COLUMN 2 "signed" dmy`,
-      `COLUMN 3 "mrr" decimal_comma`,
-      `MISSING 2 yes "NULL"`,
-      `MISSING 3 yes "NULL"`,
-      `MISSING 3 yes "n/a"`,
-      "OK recipe crm",
-    ]
-
-    restart()
-    expect last_line(import_table("crm", "mrr;id;signed / n/a;010;03/04/2026"))
-      .starts_with("OK ready")
-    expect confirmed_records() == [`RECORD 2 {"mrr":null,"id":"010","signed":"2026-04-03"}`]
-    expect send("ann", "RECIPE crm\n").lines()[1..] == [
-      `COLUMN 1 "mrr" decimal_comma`,
-      `COLUMN 2 "id" text`,
-      `COLUMN 3 "signed" dmy`,
-      `MISSING 1 yes "NULL"`,
-      `MISSING 1 yes "n/a"`,
-      `MISSING 3 yes "NULL"`,
-      "OK recipe crm",
-    ]
-    expect asked(import_table("crm", "mrr;id;signed / NULL;NULL;NULL")) == "NULL in 2"
-  })
-}
-
-test "NA can be Namibia in one column and no value in the next, until the recipe is forgotten" {
-  with_server(() => {
-    table = "country;sales / NA;NA / DE;12"
-    records: List<Text> = [
-      `RECORD 2 {"country":"NA","sales":null}`,
-      `RECORD 3 {"country":"DE","sales":"12"}`,
-    ]
-    expect asked(import_table("geo", table)) == "NA in 1 2"
-    expect asked(send("ann", "MISSING 1 no NA\n")) == "NA in 2"
-    _ = say("ANSWER missing yes")
-    expect confirmed_records() == records
-
-    expect last_line(import_table("geo", table)).starts_with("OK ready")
-    expect confirmed_records() == records
-    _ = import_table("geo", table)
-    expect asked(send("ann", "ANSWER recipe forget\n")) == "NA in 1 2"
-  })
-}
-
-test "dates among markers are asked about, and are text again if the markers are overruled" {
-  with_server(() => {
-    expect asked(import_table("churn", "id;left / 1;NULL / 2;NULL / 3;03/05/2026")) == "NULL in 2"
-    expect say("ANSWER missing yes") == "ASK 2 dmy mdy text"
-    expect say("MISSING 2 no NULL").starts_with("OK ready")
-    expect confirmed_records() == [
-      `RECORD 2 {"id":"1","left":"NULL"}`,
-      `RECORD 3 {"id":"2","left":"NULL"}`,
-      `RECORD 4 {"id":"3","left":"03/05/2026"}`,
-    ]
-  })
-}
-
-test "an answer about a candidate can put the recipe in question, and outlasts forgetting it" {
-  with_server(() => {
-    confirm_table("post", "ordered;shipped / 13/04/2026;")
-    expect asked(import_table("post", "ordered;shipped / 03/04/2026;04/25/2026 / -;")) == "- in 1"
-    reply = send("ann", "ANSWER missing yes\n")
-    expect last_line(reply) == "ASK recipe keep forget"
-    expect reply.lines()[1].starts_with(`CHANGE column "shipped" `)
-    expect say("ANSWER recipe forget") == "ASK 1 dmy mdy text"
-  })
-}
-
-test "the separator and the recipe are asked about before any candidate" {
-  with_server(() => {
-    confirm_table("t", "a;b / x;y")
-    expect last_line(import_table("t", "name;fee, EUR / NULL;1,50"))
-      == "ASK separator comma semicolon"
-    expect say("ANSWER missing yes").starts_with("ERR topic ")
-    expect say("ANSWER separator semicolon") == "ASK recipe keep forget"
-    expect say("ANSWER missing yes").starts_with("ERR topic ")
-    expect asked(send("ann", "ANSWER recipe keep\n")) == "NULL in 1"
-  })
-}
-
-test "a date or a number can be a marker, which is then no evidence for an order" {
-  with_server(() => {
-    reply = import_table("terms", "ends;fee / 31/12/9999;-999 / 03/04/2026;-9990")
-    expect reply.contains(`COLUMN 1 "ends" dmy `) and last_line(reply).starts_with("OK ready")
-    question = send("ann", "MISSING 1 yes 31/12/9999\n")
-    expect question.starts_with("QUESTION ") and last_line(question) == "ASK 1 dmy mdy text"
-
-    _ = say("ANSWER 1 mdy")
-    expect send("ann", "MISSING all yes -999\n").lines()[1..] == [
-      `COLUMN 1 "ends" mdy (your answer)`,
-      `COLUMN 2 "fee" integer (inferred)`,
-      `MISSING 1 yes "-999"`,
-      `MISSING 1 yes "31/12/9999"`,
-      `MISSING 2 yes "-999"`,
-      "OK ready: CONFIRM will load 2 and reject 0",
-    ]
-    expect confirmed_records()
-      == [`RECORD 2 {"ends":null,"fee":null}`, `RECORD 3 {"ends":"2026-03-04","fee":"-9990"}`]
-  })
-}
-
-test "a marker matches whole cells exactly, and a command that's refused changes nothing" {
-  with_server(() => {
-    expect last_line(import_table("odd", "a;b / x;not set / NULL / y;Not set"))
-      .starts_with("OK ready")
-    expect say("ANSWER missing yes").starts_with("ERR topic ")
-    expect say("MISSING 3 yes x").starts_with("ERR topic ")
-    expect say("MISSING 2 yes").starts_with("ERR usage ")
-    expect say("MISSING 2 yes {"x".repeat(65)}").starts_with("ERR usage ")
-    expect say("MISSING 2 yes not set").starts_with("OK ready")
-    for n in 1..=9 { expect say("MISSING 2 yes m{n}").starts_with("OK ready") }
-
-    before = send("ann", "STATUS\n")
-    expect say("MISSING all yes x").starts_with("ERR quota ")
-    expect send("ann", "STATUS\n") == before
-    expect confirmed_records() == [
-      `RECORD 2 {"a":"x","b":null}`,
-      `REJECT 3 {"reason":"it has 1 cell, and the header has 2","text":"NULL"}`,
-      `RECORD 4 {"a":"y","b":"Not set"}`,
-    ]
-  })
-}
-
-test "MISSING takes the rest of its line as it's typed, and needs a column" {
-  with_server(() => {
-    expect send("ann", "HELP\n").contains("HELP MISSING ")
-    expect say("MISSING 1 yes x").starts_with("ERR no-import ")
-    _ = import_table("t", "name;fee, EUR / Ann;1,50")
-    expect say("MISSING all yes x").starts_with("ERR topic ")
-
-    _ = say("ANSWER separator semicolon")
-    expect say("MISSING 0 yes x").starts_with("ERR topic ")
-    for rest in ["", "1", "1 x", "1 maybe x", "-1 yes x", "name yes x", "1 yes {"é".repeat(33)}"] {
-      expect say("MISSING {rest}").starts_with("ERR usage ")
-    }
-
-    _ = say("MISSING 1 yes {"é".repeat(32)}")
-    expect lines_with("MISSING", send("ann", " missing  ALL\tYes  yes \t \"no\" \r\n")) == [
-      `MISSING 1 yes "yes \t \"no\""`,
-      "MISSING 1 yes \"{"é".repeat(32)}\"",
-      `MISSING 2 yes "yes \t \"no\""`,
-    ]
-  })
-}
-
-test "a marker is matched unquoted and trimmed, is never the header, and shows in a rejected row" {
-  with_server(() => {
-    _ = import_table("t", `?;n / " ? ";1 / ??;2 / ?;x`)
-    _ = send("ann", "ANSWER 1 text\nANSWER 2 integer\nMISSING 1 yes ?\n")
-    expect confirmed_records() == [
-      `RECORD 2 {"?":null,"n":"1"}`,
-      `RECORD 3 {"?":"??","n":"2"}`,
-      `REJECT 4 {"reason":"column 2 (n) can't be read as integer","text":"?;x"}`,
-    ]
-  })
-}
-
-test "in a table of one column, a marker loads as null and an empty line is rejected" {
-  with_server(() => {
-    expect last_line(import_table("lone", "fee\nNULL\n\n5")) == "ASK missing yes no"
-    _ = say("ANSWER missing yes")
-    expect confirmed_records() == [
-      `RECORD 2 {"fee":null}`,
-      `REJECT 3 {"reason":"the line is empty","text":""}`,
-      `RECORD 4 {"fee":"5"}`,
-    ]
-  })
-}
-
-test "of two callers who confirm at once, one gets a conflict unless their decisions are the same" {
-  (commands, are_same) = each(
-    ("MISSING 1 no NA\nMISSING 1 yes ?\n", true),
-    ("MISSING 1 yes ?\n", false),
-    ("MISSING 1 yes ?\nMISSING 1 yes NA\n", false),
-  )
-  with_server(() => {
-    table = "IMPORT t\na\nx\n.\n"
-    _ = send("bo", "{table}MISSING 1 yes ?\nMISSING 1 no NA\n")
-    _ = send("cy", "{table}{commands}")
-    shown = ["bo", "cy"].map(caller => lines_with("MISSING", send(caller, "STATUS\n")))
-    replies = simulate(only: [], () => tasks.map(["bo", "cy"], caller => send(caller, "CONFIRM\n")))
-
-    winner = replies.find_where(reply => reply.starts_with("RECORD ")) else panic("nobody won")
-    expect replies[1 - winner].starts_with(if are_same { "RECORD " } else { "ERR conflict " })
-    expect lines_with("MISSING", send("ann", "RECIPE t\n")) == shown[winner]
-  })
-}
-
-// ## Currency signs
-
-// Confirms a table of two columns, and lists what's loaded for the second.
-fn confirmed_amounts() -> Text {
-  confirmed_records().map(record => copy record.cut_last(':').1 else "").join(" ").replace("}", "")
-}
-
-test "dollars load as plain numbers, and their recipe keeps the mark" {
-  with_server(() => {
-    reply = import_table(
-      "us",
-      "id;total / 007;$1,234.50 / 008;-$12.00 / 009;($0.99) / 010;$-3.10 / 011;7.25",
-    )
-    expect reply.contains(`COLUMN 2 "total" decimal_point (inferred`)
-    expect last_line(reply).starts_with("OK ready")
-    expect confirmed_amounts() == `"1234.50" "-12.00" "-0.99" "-3.10" "7.25"`
-
-    expect last_line(import_table("us", "id;total / 012;$2,500")).starts_with("OK ready")
-    expect confirmed_records() == [`RECORD 2 {"id":"012","total":"2500"}`]
-  })
-}
-
-test "euros load as plain numbers, with any of the three spaces" {
-  rows = ["1;1.234,50 €", "2;-9,90€", "3;€ 5,00", "4;(2,00 €)"].join("\n")
-  table = "id;total / " + rows.replace(" ", each(" ", "\u{a0}", "\u{202f}"))
-  with_server(() => {
-    reply = import_table("eu", table)
-    expect reply.contains(`COLUMN 2 "total" decimal_comma (inferred`)
-    expect last_line(reply).starts_with("OK ready")
-    expect confirmed_amounts() == `"1234.50" "-9.90" "5.00" "-2.00"`
-  })
-}
-
-test "a pound sign doesn't choose the decimal point" {
-  with_server(() => {
-    expect last_line(import_table("uk", "id;fee / 1;£1,234 / 2;£52,000"))
-      == "ASK 2 decimal_point decimal_comma text"
-    _ = say("ANSWER 2 decimal_point")
-    expect confirmed_amounts() == `"1234" "52000"`
-  })
-}
-
-test "whole amounts aren't taken for identifiers, and aren't integers" {
-  with_server(() => {
-    table = "id;fee / 1;¥1200 / 2;¥80"
-    reply = import_table("jp", table)
-    expect reply.contains(`COLUMN 2 "fee" decimal (inferred)`)
-    expect last_line(reply).starts_with("OK ready")
-    expect confirmed_amounts() == `"1200" "80"`
-
-    _ = import_table("jp", table)
-    expect say("ANSWER 2 integer") == "OK ready: CONFIRM will load 0 and reject 2"
-  })
-}
-
-test "cells that only resemble amounts are text, and are rejected as numbers" {
-  with_server(() => {
-    reply = import_table(
-      "odd",
-      "id;fee / 1;$5.00 / 2;$ / 3;$$5 / 4;$5$ / 5;(-$5) / 6;$007 / 7;(5.00) / 8;$5k / 9;US$5",
-    )
-    expect reply.contains(`COLUMN 2 "fee" text (inferred)`)
-    expect last_line(reply).starts_with("OK ready")
-
-    _ = say("ANSWER 2 decimal_point")
-    records = confirmed_records()
-    expect records.size == 9 and records[0] == `RECORD 2 {"id":"1","fee":"5.00"}`
-    for line in 3..=10 { expect records[line - 2].starts_with("REJECT {line} ") }
-  })
-}
-
 test "an amount outgrows text that nobody chose, and text that's chosen keeps its sign" {
   with_server(() => {
     confirm_table("plans", "id;price / 1;free")
@@ -863,150 +566,6 @@ test "an amount outgrows text that nobody chose, and text that's chosen keeps it
     expect confirmed_records() == [`RECORD 2 {"id":"2","price":"$9.99"}`]
   })
 }
-
-test "a marker matches an amount as it's written" {
-  with_server(() => {
-    expect last_line(import_table("dues", "id;due / 1;$0.00 / 2;0.00 / 3;$4.50"))
-      .starts_with("OK ready")
-    _ = say("MISSING 2 yes $0.00")
-    expect confirmed_amounts() == `null "0.00" "4.50"`
-  })
-}
-
-test "HELP gives the spellings of an amount, and a question's choices don't" {
-  with_server(() => {
-    help = send("ann", "HELP\n")
-    for spelling in ["$, €, £ or ¥", "9,90 €", "-$3.10", "$-3.10", "($3.10)"] {
-      expect help.contains(spelling)
-    }
-
-    expect lines_with("CHOICE", import_table("t", "fee / 1.234")) == [
-      "CHOICE decimal_point: a number with a decimal point, as in 1,234.50; rejects 0",
-      "CHOICE decimal_comma: a number with a decimal comma, as in 1.234,50; rejects 0",
-    ]
-  })
-}
-
-// ## Several currencies
-
-test "a column that mixes currencies is asked about, and so is a later one that adds another" {
-  with_server(() => {
-    table = "id;total / 1;$12.00 / 2;€12.00 / 3;¥12"
-    expect last_line(import_table("mixed", table)) == "ASK 2 decimal_point text"
-    _ = say("ANSWER 2 decimal_point")
-    expect confirmed_amounts() == `"12.00" "12.00" "12"`
-
-    expect last_line(import_table("mixed", "id;total / 4;€5.00")).starts_with("OK ready")
-    expect confirmed_amounts() == `"5.00"`
-    confirm_table("mixed", table)
-
-    expect last_line(import_table("mixed", "id;total / 5;£5.00")) == "ASK 2 decimal_point text"
-    _ = say("ANSWER 2 text")
-    expect confirmed_amounts() == `"£5.00"`
-  })
-}
-
-test "euros aren't read with the mark that dollars taught, even after a restart" {
-  with_server(() => {
-    confirm_table("turns", "id;total / 1;$1,234.50")
-    confirm_table("turns", "id;total / 2;7.25")
-    restart()
-    expect last_line(import_table("turns", "id;total / 3;1.234 € / 4;52.000 €"))
-      == "ASK 2 decimal_point decimal_comma text"
-    _ = say("ANSWER 2 decimal_comma")
-    expect confirmed_amounts() == `"1234" "52000"`
-
-    expect last_line(import_table("turns", "id;total / 5;$1,234"))
-      == "ASK 2 decimal_comma decimal_point text"
-  })
-}
-
-test "a recipe with no signs takes one unasked but not two, and a marker's sign doesn't count" {
-  with_server(() => {
-    confirm_table("plain", "id;total / 1;7.25")
-    expect last_line(import_table("plain", "id;total / 2;$12.00 / 3;€0 / 4;1.50"))
-      == "ASK 2 decimal_point text"
-    expect say("MISSING 2 yes €0").starts_with("OK ready")
-    expect confirmed_amounts() == `"12.00" null "1.50"`
-
-    expect last_line(import_table("plain", "id;total / 5;€3.00")) == "ASK 2 decimal_point text"
-  })
-}
-
-test "of two callers who give a recipe its first sign at once, one is saved and the other is told" {
-  with_server(() => {
-    confirm_table("t", "fee / 7.25")
-    signs: List<Text> = ["$", "€"]
-    for i, sign in signs { _ = send("caller-{i}", "IMPORT t\nfee\n{sign}1.50\n.\n") }
-    replies = simulate(only: [], () => tasks.map_index(2, i => send("caller-{i}", "CONFIRM\n")))
-
-    winner = replies.find_where(reply => reply.starts_with("RECORD ")) else panic("nobody won")
-    expect replies[1 - winner].starts_with("ERR conflict ")
-    expect last_line(import_table("t", "fee / {signs[1 - winner]}1.50"))
-      == "ASK 1 decimal_point text"
-  })
-}
-
-test "keep brings back the signs that forget set aside, and confirming after forget replaces them" {
-  with_server(() => {
-    confirm_table("back", "id;fee / 1;$1.50")
-    expect last_line(import_table("back", "id;fee / 2;€2.50")) == "ASK 2 decimal_point text"
-    expect say("ANSWER recipe forget").starts_with("OK ready")
-    expect say("ANSWER recipe keep") == "ASK 2 decimal_point text"
-    expect say("ANSWER recipe forget").starts_with("OK ready")
-    expect confirmed_records() == [`RECORD 2 {"id":"2","fee":"2.50"}`]
-
-    expect last_line(import_table("back", "id;fee / 3;$3.50")) == "ASK 2 decimal_point text"
-  })
-}
-
-test "a recipe learns the sign of a record that another column rejects" {
-  with_server(() => {
-    expect last_line(import_table("foot", "id;fee / 1;$1.50 / 2;$2.50 / Total;€4.00"))
-      == "ASK 1 integer text"
-    expect say("ANSWER 1 integer") == "ASK 2 decimal_point text"
-    _ = say("ANSWER 2 decimal_point")
-    expect confirmed_records() == [
-      `RECORD 2 {"id":"1","fee":"1.50"}`,
-      `RECORD 3 {"id":"2","fee":"2.50"}`,
-      `REJECT 4 {"reason":"column 1 (id) can't be read as integer","text":"Total;€4.00"}`,
-    ]
-
-    confirm_table("foot", "id;fee / 3;€5.00")
-    expect last_line(import_table("foot", "id;fee / 4;£5.00")) == "ASK 2 decimal_point text"
-  })
-}
-
-test "a sign that a marker hid is asked about once it's uncovered, unless its column is answered" {
-  with_server(() => {
-    expect last_line(import_table("hid", "id;fee / 1;$1.50 / 2;€0")) == "ASK 2 decimal_point text"
-    expect say("MISSING 2 yes €0").starts_with("OK ready")
-    expect say("MISSING 2 no €0") == "ASK 2 decimal_point text"
-
-    _ = import_table("hid", "id;fee / 1;$1.50 / 2;€0")
-    _ = say("MISSING 2 yes €0")
-    _ = say("ANSWER 2 decimal_point")
-    expect say("MISSING 2 no €0").starts_with("OK ready")
-    expect confirmed_amounts() == `"1.50" "0"`
-  })
-}
-
-test "a column with a new sign still keeps its mark when the whole recipe is judged" {
-  with_server(() => {
-    confirm_table("pair", "net;tax / $1.50;2.50")
-    reply = import_table("pair", "net;tax / €1.50;2,50")
-    expect last_line(reply) == "ASK recipe keep forget"
-    expect lines_with("CHANGE", reply)
-      == [`CHANGE column "tax" was decimal_point, but "2,50" on line 2 is decimal_comma`]
-
-    expect say("ANSWER recipe keep") == "ASK 1 decimal_point text"
-    expect say("ANSWER 1 decimal_point") == "ASK 2 decimal_point decimal_comma text"
-    _ = say("ANSWER 2 decimal_comma")
-    expect confirmed_records() == [`RECORD 2 {"net":"1.50","tax":"2.50"}`]
-  })
-}
-
-// ## A separator that nothing has shown
 
 const fees = "fee, EUR / 12,50 / 9,90"
 
@@ -1050,8 +609,6 @@ test "a separator that was chosen outlasts a restart, and forgetting its recipe"
   })
 }
 
-// ## Answers that stand
-
 test "text that was chosen outlasts a question about the recipe, whichever way that's answered" {
   (choice, question, answer, day) = each(
     ("keep", "ASK 1 dmy mdy text", "ANSWER 1 mdy", "2026-04-03"),
@@ -1070,8 +627,6 @@ test "text that was chosen outlasts a question about the recipe, whichever way t
     ]
   })
 }
-
-// ## Spaces around quotes
 
 test "a space before a quote doesn't make up a record from a line of its cell" {
   with_server(() => {
@@ -1097,9 +652,8 @@ test "spaces around quotes are dropped, even in the header, and other stray quot
   })
 }
 
-// ## Shared recipes, against a plain model
-
 type Caller = ann | bo
+
 type Order = dmy | mdy
 
 type Action =
