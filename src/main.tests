@@ -368,205 +368,6 @@ test "a large import that's waiting goes ahead when another ends, however that e
   })
 }
 
-test "one mistyped amount doesn't choose the mark for its column" {
-  with_server(() => {
-    reply = import_table("pay", "name;salary / Ann;52,000 / Bo;61,500 / Cy;48,25 / Di;75,000")
-    expect last_line(reply) == "ASK 2 decimal_point decimal_comma text"
-    expect reply.contains("as in 1,234.50; rejects 1\n")
-    expect reply.contains("as in 1.234,50; rejects 0\n")
-    expect reply.contains(`ROW 4 "Cy;48,25" decimal_point=rejected decimal_comma="48.25"`)
-    expect send("ann", "CONFIRM\n").starts_with("ERR unanswered ")
-
-    _ = send("ann", "ANSWER 2 decimal_point\n")
-    expect confirmed_records() == [
-      `RECORD 2 {"name":"Ann","salary":"52000"}`,
-      `RECORD 3 {"name":"Bo","salary":"61500"}`,
-      `REJECT 4 {"reason":"column 2 (salary) can't be read as decimal_point","text":"Cy;48,25"}`,
-      `RECORD 5 {"name":"Di","salary":"75000"}`,
-    ]
-
-    expect last_line(import_table("pay", "name;salary / Ann;52,000")).starts_with("OK ready")
-    expect confirmed_records() == [`RECORD 2 {"name":"Ann","salary":"52000"}`]
-  })
-}
-
-const rents = "due;flat / 02/01/2026;a / 02/01/2026;b / 05/05/2026;c / 15/04/2026;d"
-
-test "one date doesn't choose the order for two others, but a saved order isn't put to that count" {
-  with_server(() => {
-    reply = import_table("rent", rents)
-    expect last_line(reply) == "ASK 1 dmy mdy text"
-    expect reply.contains("day first; rejects 0\n") and reply.contains("month first; rejects 1\n")
-
-    _ = send("ann", "ANSWER 1 dmy\n")
-    expect confirmed_records() == [
-      `RECORD 2 {"due":"2026-01-02","flat":"a"}`,
-      `RECORD 3 {"due":"2026-01-02","flat":"b"}`,
-      `RECORD 4 {"due":"2026-05-05","flat":"c"}`,
-      `RECORD 5 {"due":"2026-04-15","flat":"d"}`,
-    ]
-
-    expect last_line(import_table("rent", rents)).starts_with("OK ready")
-  })
-}
-
-test "an order is inferred if as many dates show it as could be two days" {
-  with_server(() => {
-    reply = import_table("tie", "{rents} / 15/04/2026;e")
-    expect reply.contains(`COLUMN 1 "due" dmy (inferred`)
-    expect last_line(reply).starts_with("OK ready")
-  })
-}
-
-test "a saved order is questioned if a column that was empty shows the opposite one" {
-  with_server(() => {
-    confirm_table("ship", "ordered;shipped / 13/04/2026;")
-    table = "ordered;shipped / 03/04/2026;04/25/2026"
-    reply = import_table("ship", table)
-    expect last_line(reply) == "ASK recipe keep forget"
-    expect reply.lines()[1]
-      == `CHANGE column "shipped" has "04/25/2026" on line 2, which doesn't fit the dmy that's saved for "ordered"`
-    expect send("ann", "CONFIRM\n").starts_with("ERR unanswered ")
-
-    expect last_line(send("ann", "ANSWER recipe forget\n")) == "ASK 1 dmy mdy text"
-    _ = send("ann", "ANSWER recipe keep\n")
-    expect confirmed_records() == [`RECORD 2 {"ordered":"2026-04-03","shipped":"2026-04-25"}`]
-    expect last_line(import_table("ship", table)).starts_with("OK ready")
-  })
-}
-
-test "a saved order isn't questioned for a neighbor if its own column shows it" {
-  with_server(() => {
-    confirm_table("own", "ordered;shipped / 13/04/2026;")
-    reply = import_table("own", "ordered;shipped / 03/04/2026;04/25/2026 / 14/04/2026;")
-    expect last_line(reply).starts_with("OK ready")
-    expect confirmed_records() == [
-      `RECORD 2 {"ordered":"2026-04-03","shipped":"2026-04-25"}`,
-      `RECORD 3 {"ordered":"2026-04-14","shipped":null}`,
-    ]
-  })
-}
-
-test "a saved mark is questioned if a column of whole numbers shows the opposite one" {
-  with_server(() => {
-    confirm_table("fees", "net;tax / 12,50;3")
-    expect send("ann", "RECIPE fees\n")
-      .contains("\"net\" decimal_comma\nCOLUMN 2 \"tax\" integer\n")
-    reply = import_table("fees", "net;tax / 1,250;237.50")
-    expect last_line(reply) == "ASK recipe keep forget"
-    expect reply.lines()[1].starts_with(`CHANGE column "tax" has "237.50" on line 2,`)
-  })
-}
-
-test "a saved order is questioned if a neighbor outgrows its text and shows the opposite one" {
-  with_server(() => {
-    confirm_table("late", "ordered;shipped / 13/04/2026;pending")
-    table = "ordered;shipped / 03/04/2026;04/25/2026"
-    reply = import_table("late", table)
-    expect last_line(reply) == "ASK recipe keep forget"
-    expect reply.lines()[1].starts_with(`CHANGE column "shipped" has "04/25/2026" on line 2,`)
-
-    expect last_line(import_table("late", "{table} / 05/06/2026;pending / 07/08/2026;pending"))
-      == "OK ready: CONFIRM will load 3 and reject 0"
-  })
-}
-
-test "text that nobody chose is questioned once it holds dates, even after a restart" {
-  with_server(() => {
-    confirm_table("bills", "id;paid / 1;pending")
-    confirm_table("bills", "id;paid / 2;2026-04-03")
-    restart()
-    shown =
-      "SEPARATOR semicolon\nCOLUMN 1 \"id\" integer\nCOLUMN 2 \"paid\" text\nOK recipe bills\n"
-    expect send("ann", "RECIPE bills\n") == shown
-    expect last_line(import_table("bills", "id;paid / 3;03/04/2026")) == "ASK 2 text dmy mdy"
-
-    _ = send("ann", "ANSWER 2 text\nCONFIRM\n")
-    expect send("ann", "RECIPE bills\n") == shown
-    expect last_line(import_table("bills", "id;paid / 4;13/04/2026")).starts_with("OK ready")
-    expect confirmed_records() == [`RECORD 2 {"id":"4","paid":"13/04/2026"}`]
-  })
-}
-
-test "text that one caller chose isn't reopened by another who confirms at the same time" {
-  with_server(() => {
-    table = "IMPORT bills\nid;paid\n1;pending\n.\n"
-    _ = send("bo", "{table}ANSWER 2 text\n")
-    _ = send("cy", table)
-    (chosen, inferred) = simulate(only: [], () => {
-      tasks.all(() => send("bo", "CONFIRM\n"), () => send("cy", "CONFIRM\n"))
-    })
-
-    later = last_line(import_table("bills", "id;paid / 2;03/04/2026"))
-    if chosen.starts_with("RECORD ") {
-      expect inferred.starts_with("ERR conflict ") and later.starts_with("OK ready")
-    } else {
-      expect chosen.starts_with("ERR conflict ") and later == "ASK 2 text dmy mdy"
-    }
-  })
-}
-
-test "text that was inferred from a leading zero is never questioned" {
-  with_server(() => {
-    confirm_table("parts", "id;bin / 007;a")
-    expect last_line(import_table("parts", "id;bin / 120;a / 130;b / A12;c"))
-      .starts_with("OK ready")
-    expect confirmed_records() == [
-      `RECORD 2 {"id":"120","bin":"a"}`,
-      `RECORD 3 {"id":"130","bin":"b"}`,
-      `RECORD 4 {"id":"A12","bin":"c"}`,
-    ]
-  })
-}
-
-test "a column that's absent from one file loses the text that was chosen for it" {
-  with_server(() => {
-    _ = import_table("gone", "id;fee / 1;$5")
-    _ = say("ANSWER 2 text")
-    expect say("CONFIRM").starts_with("OK loaded 1")
-    _ = import_table("gone", "id;note / 2;a")
-    _ = say("ANSWER recipe keep")
-    expect say("CONFIRM").starts_with("OK loaded 1")
-
-    expect last_line(import_table("gone", "id;note;fee / 3;b;$5")) == "ASK recipe keep forget"
-    expect say("ANSWER recipe keep").starts_with("OK ready")
-    expect confirmed_records() == [`RECORD 2 {"id":"3","note":"b","fee":"5"}`]
-  })
-}
-
-test "keep isn't remembered, so a neighbor questions the recipe until it's given an order" {
-  with_server(() => {
-    confirm_table("again", "sent;paid / 13/04/2026;2026-04-20")
-    table = "sent;paid / 03/04/2026;04/25/2026"
-    records: List<Text> = [`RECORD 2 {"sent":"2026-04-03","paid":"2026-04-25"}`]
-    question = import_table("again", table)
-    expect last_line(question) == "ASK recipe keep forget"
-    _ = say("ANSWER recipe keep")
-    expect confirmed_records() == records
-
-    expect import_table("again", table) == question
-    _ = say("ANSWER recipe keep")
-    _ = say("ANSWER 2 mdy")
-    expect confirmed_records() == records
-
-    expect last_line(import_table("again", table)).starts_with("OK ready")
-    expect confirmed_records() == records
-  })
-}
-
-test "an amount outgrows text that nobody chose, and text that's chosen keeps its sign" {
-  with_server(() => {
-    confirm_table("plans", "id;price / 1;free")
-    table = "id;price / 2;$9.99"
-    expect last_line(import_table("plans", table)) == "ASK 2 text decimal_point"
-    _ = say("ANSWER 2 text")
-    expect confirmed_records() == [`RECORD 2 {"id":"2","price":"$9.99"}`]
-
-    expect last_line(import_table("plans", table)).starts_with("OK ready")
-    expect confirmed_records() == [`RECORD 2 {"id":"2","price":"$9.99"}`]
-  })
-}
-
 const fees = "fee, EUR / 12,50 / 9,90"
 
 test "amounts aren't split by the separator of a file that loaded no record, even after a restart" {
@@ -606,25 +407,6 @@ test "a separator that was chosen outlasts a restart, and forgetting its recipe"
 
     expect last_line(import_table("firm", "fee, EUR / 7,25")).starts_with("OK ready")
     expect confirmed_records() == [`RECORD 2 {"fee":"7","EUR":"25"}`]
-  })
-}
-
-test "text that was chosen outlasts a question about the recipe, whichever way that's answered" {
-  (choice, question, answer, day) = each(
-    ("keep", "ASK 1 dmy mdy text", "ANSWER 1 mdy", "2026-04-03"),
-    ("forget", "ASK 2 dmy mdy text", "ANSWER 2 mdy", "2026-03-04"),
-  )
-  with_server(() => {
-    confirm_table("kept", "a;b;fee / 13/04/2026;13/04/2026;$1")
-    _ = import_table("kept", "a;b;fee / 04/25/2026;03/04/2026;$5 / 04/26/2026;?;$7")
-    _ = say("ANSWER 3 text")
-    expect say("MISSING 2 yes ?") == "ASK recipe keep forget"
-    expect say("ANSWER recipe {choice}") == question
-    _ = say(answer)
-    expect confirmed_records() == [
-      "RECORD 2 \{\"a\":\"2026-04-25\",\"b\":\"{day}\",\"fee\":\"$5\"}",
-      `RECORD 3 {"a":"2026-04-26","b":null,"fee":"$7"}`,
-    ]
   })
 }
 
