@@ -15,13 +15,24 @@ fn begin_unmarked(table: Str, saved: Recipe? = none) -> Dialogue {
   dialogue
 }
 
-fn recipe_from(table: Str, answers: [Answer] = []) -> Recipe {
-  var dialogue = begin_unmarked(table)
-  for answer in answers { dialogue = dialogue.after(answer) }
+fn Dialogue.after_command(self, line: Str) -> Dialogue {
+  :answer(answer) = protocol.parse(line) else panic("that's not an answer")
+  @after(answer)
+}
+
+// The recipe that's saved for a table, after a no to each candidate and then these commands.
+fn recipe_from(table: Str, commands: [Str] = [], saved: Recipe? = none) -> Recipe {
+  var dialogue = begin_unmarked(table, saved)
+  for command in commands { dialogue = dialogue.after_command(command) }
   dialogue.recipe() else panic("a question is open")
 }
 
 fn Dialogue.last_line(self) -> Text { replies.status(self).lines().last() else "" }
+
+// The rest of each line of the status that begins with this word.
+fn Dialogue.listed(self, word: Str) -> List<Text> {
+  replies.status(self).lines().filter_map(line => copy try line.strip_prefix("{word} "))
+}
 
 fn Dialogue.first_record(self) -> Text {
   plan = @plan() else panic("a question is open")
@@ -30,10 +41,7 @@ fn Dialogue.first_record(self) -> Text {
 }
 
 fn orders() -> Recipe {
-  recipe_from("id;day;fee\n007;03/04/2026;1,234", [
-    Answer.column(2, :dmy),
-    :column(3, :decimal_comma),
-  ])
+  recipe_from("id;day;fee\n007;03/04/2026;1,234", ["ANSWER 2 dmy", "ANSWER 3 decimal_comma"])
 }
 
 test "a later file that fits the recipe needs no question, even if its columns have moved" {
@@ -78,7 +86,7 @@ test "a column that's empty in one file keeps its reading for the next" {
 }
 
 test "a recipe remembers the answer about the separator" {
-  recipe = recipe_from("fee, EUR\n1,50", [Answer.separator(:tab)])
+  recipe = recipe_from("fee, EUR\n1,50", ["ANSWER separator tab"])
   expect begin("fee, EUR\n2,75", recipe).first_record() == "2.75"
 }
 
@@ -86,16 +94,12 @@ test "a lone column headed fee,EUR is read as two, until the caller says that ta
   table = "fee,EUR\n12,50"
   expect begin(table).first_record() == "12|50"
   expect begin(table).after(:separator(:tab)).first_record() == "12.50"
-  expect begin(table, recipe_from(table, [Answer.separator(:tab)])).first_record() == "12.50"
-}
-
-fn Dialogue.changes(self) -> List<Text> {
-  replies.status(self).lines().filter_map(line => copy try line.strip_prefix("CHANGE "))
+  expect begin(table, recipe_from(table, ["ANSWER separator tab"])).first_record() == "12.50"
 }
 
 test "a table with another layout puts the whole recipe in question" {
   later = begin("id,day,total\n120,01/02/2027,5", orders())
-  expect later.changes() == [
+  expect later.listed("CHANGE") == [
     "the separator was semicolon, and is now comma",
     `column "fee" is missing`,
     `column "total" is new`,
@@ -109,7 +113,7 @@ test "a table with another layout puts the whole recipe in question" {
 
 test "if one column changes its convention, an ambiguous one beside it isn't read the old way unasked" {
   later = begin("id;day;fee\n120;01/02/2027;12.50", orders())
-  expect later.changes()
+  expect later.listed("CHANGE")
     == [`column "fee" was decimal_comma, but "12.50" on line 2 is decimal_point`]
   expect later.after(:recipe(:forget)).last_line() == "ASK 2 dmy mdy text"
   expect later.after(:recipe(:keep)).last_line() == "ASK 3 decimal_comma decimal_point"
@@ -142,7 +146,7 @@ test "if one date column turns to the other order, another isn't read the old wa
   recipe = recipe_from("sent;paid\n13/04/2026;14/04/2026")
   cell = each("04/25/2026", "04/25/26")
   later = begin("sent;paid\n{cell};03/04/2026", recipe)
-  expect later.changes() == ["column \"sent\" was dmy, but \"{cell}\" on line 2 is mdy"]
+  expect later.listed("CHANGE") == ["column \"sent\" was dmy, but \"{cell}\" on line 2 is mdy"]
   expect later.plan() is none
   expect later.after(:recipe(:forget)).after(:column(1, :text)).last_line() == "ASK 2 dmy mdy text"
 }
@@ -191,7 +195,7 @@ test "a neighbor that's saved as text only contradicts an order or a mark once i
   later = "a;b\n{ambiguous};{against}"
   ready = "OK ready: CONFIRM will load 1 and reject 0"
   expect begin(later, recipe_from(first)).last_line() == "ASK recipe keep forget"
-  expect begin(later, recipe_from(first, [Answer.column(2, :text)])).last_line() == ready
+  expect begin(later, recipe_from(first, ["ANSWER 2 text"])).last_line() == ready
   expect begin(later, recipe_from("a;b\n{shown};007")).last_line() == ready
   expect begin("a;b\n{ambiguous};{shown}", recipe_from(first))
     .last_line()
@@ -215,7 +219,7 @@ test "a neighbor only matters to a column that has nothing but the recipe to go 
 test "each neighbor that contradicts a saved order is listed once, by its first such cell" {
   recipe = recipe_from("a;b;c;d\n13/04/2026;13/04/2026;;")
   later = begin("a;b;c;d\n03/04/2026;03/04/2026;x;04/26/26\n;;04/25/2026;04/27/26", recipe)
-  expect later.changes() == [
+  expect later.listed("CHANGE") == [
     `column "c" has "04/25/2026" on line 3, which doesn't fit the dmy that's saved for "a"`,
     `column "d" has "04/26/26" on line 2, which doesn't fit the dmy that's saved for "a"`,
   ]
@@ -224,7 +228,7 @@ test "each neighbor that contradicts a saved order is listed once, by its first 
 test "contradictions are listed by the saved reading that's in doubt, and then by the neighbor" {
   recipe = recipe_from("a;b;c;d;e\n;1,5;13/04/2026;pending;")
   later = begin("a;b;c;d;e\n04/25/2026;1,250;03/04/2026;1,237.50;2.5\n;;;04/26/2026;", recipe)
-  expect later.changes() == [
+  expect later.listed("CHANGE") == [
     `column "d" has "1,237.50" on line 2, which doesn't fit the decimal_comma that's saved for "b"`,
     `column "e" has "2.5" on line 2, which doesn't fit the decimal_comma that's saved for "b"`,
     `column "a" has "04/25/2026" on line 2, which doesn't fit the dmy that's saved for "c"`,
@@ -234,11 +238,11 @@ test "contradictions are listed by the saved reading that's in doubt, and then b
 
 test "amounts count as numbers when a recipe is judged" {
   expect begin("fee\n$5", recipe_from("fee\n5")).last_line() == "ASK 1 integer decimal text"
-  expect begin("a;b\n$2.50;1,250 €", recipe_from("a;b\n1,5 €;2,5 €")).changes()
+  expect begin("a;b\n$2.50;1,250 €", recipe_from("a;b\n1,5 €;2,5 €")).listed("CHANGE")
     == [`column "a" was decimal_comma, but "$2.50" on line 2 is decimal_point`]
 
   neighbor = each("", "3", "free")
-  expect begin("a;b\n1,250 €;($2.50)", recipe_from("a;b\n1,5;{neighbor}")).changes() == [
+  expect begin("a;b\n1,250 €;($2.50)", recipe_from("a;b\n1,5;{neighbor}")).listed("CHANGE") == [
     `column "b" has "($2.50)" on line 2, which doesn't fit the decimal_comma that's saved for "a"`,
   ]
 }
@@ -265,7 +269,7 @@ test "a shorter year in the same order only puts its own column in question" {
 test "a recipe keeps every answer, even text for a column that looks like numbers or is empty" {
   reading = each(Reading.all)
   cell = each("1200", "")
-  recipe = recipe_from("id;note\n{cell};x", [Answer.column(1, reading)])
+  recipe = recipe_from("id;note\n{cell};x", ["ANSWER 1 {reading.name}"])
   expect recipe.columns == [
     RecipeColumn { name: "id", reading },
     RecipeColumn { name: "note", reading: :text, is_tentative: true },
@@ -273,7 +277,7 @@ test "a recipe keeps every answer, even text for a column that looks like number
 }
 
 test "a column that was answered as text stays text in the next file" {
-  recipe = recipe_from("id\n1200", [Answer.column(1, :text)])
+  recipe = recipe_from("id\n1200", ["ANSWER 1 text"])
   expect begin("id\n1 200,5", recipe).first_record() == "1 200,5"
 }
 
@@ -403,20 +407,11 @@ test "a question isn't waived if one record that's loaded depends on it, or its 
 
 // ## Markers
 
-fn Dialogue.after_command(self, line: Str) -> Dialogue {
-  :answer(answer) = protocol.parse(line) else panic("that's not an answer")
-  @after(answer)
-}
-
-fn Dialogue.ruling_lines(self) -> List<Text> {
-  replies.status(self).lines().filter_map(line => copy try line.strip_prefix("MISSING "))
-}
-
 test "the latest decision wins, and a no is only kept for a candidate" {
   marked = begin("a;b\n?;?").after_command("MISSING all yes ?").after_command("MISSING all yes NA")
   changed = marked.after_command("MISSING 1 no ?").after_command("MISSING 2 no NA")
   expect marked.first_record() == "|" and changed.first_record() == "?|"
-  expect changed.ruling_lines() == [`1 yes "NA"`, `2 yes "?"`, `2 no "NA"`]
+  expect changed.listed("MISSING") == [`1 yes "NA"`, `2 yes "?"`, `2 no "NA"`]
 }
 
 test "the quota counts neither the candidates, nor a marker that's repeated or removed" {
@@ -424,8 +419,8 @@ test "the quota counts neither the candidates, nor a marker that's repeated or r
   for n in 1..=10 { full = full.after_command("MISSING 1 yes m{n}") }
   for candidate in markers.candidates { full = full.after_command("MISSING 1 yes {candidate}") }
   expect full.after_command("MISSING 1 yes x") fails TooManyMarkers {}
-  expect full.after_command("MISSING 1 yes m1").ruling_lines() == full.ruling_lines()
-  expect full.after_command("MISSING 1 no x").ruling_lines() == full.ruling_lines()
+  expect full.after_command("MISSING 1 yes m1").listed("MISSING") == full.listed("MISSING")
+  expect full.after_command("MISSING 1 no x").listed("MISSING") == full.listed("MISSING")
   expect full.after_command("MISSING 2 yes y").first_record() == "x|"
   expect full.after_command("MISSING 1 no m1").after_command("MISSING 1 yes x").first_record()
     == "|y"
@@ -454,24 +449,18 @@ test "a waived question stays so after a decision, until its record is no longer
   expect answered.after_command("MISSING 1 yes Total").last_line() == "ASK 2 integer text"
 }
 
-fn recipe_after(table: Str, commands: [Str], saved: Recipe? = none) -> Recipe {
-  var dialogue = begin(table, saved)
-  for command in commands { dialogue = dialogue.after_command(command) }
-  dialogue.recipe() else panic("a question is open")
-}
-
 test "decisions are saved by name, and last through a file that doesn't have their text" {
-  first = recipe_after("a;b\n?;?", ["MISSING 1 yes ?", "MISSING 2 no NA"])
+  first = recipe_from("a;b\n?;?", ["MISSING 1 yes ?", "MISSING 2 no NA"])
   expect first.lesson_for("a").reading is none
 
-  second = recipe_after("b;a\nx;y", [], first)
-  expect begin("b;a\n?;?", second).ruling_lines() == [`1 no "NA"`, `2 yes "?"`]
+  second = recipe_from("b;a\nx;y", [], first)
+  expect begin("b;a\n?;?", second).listed("MISSING") == [`1 no "NA"`, `2 yes "?"`]
   expect begin("b;a\n?;?", second).first_record() == "?|"
   expect begin("c,a\n?,?", second).after(:recipe(:keep)).first_record() == "?|"
 }
 
 test "a saved marker doesn't outgrow a reading, turn a column or contradict a neighbor" {
-  recipe = recipe_after("a;b;c\n13/04/2026;14/04/2026;x", ["MISSING all yes 12/31/9999"])
+  recipe = recipe_from("a;b;c\n13/04/2026;14/04/2026;x", ["MISSING all yes 12/31/9999"])
   later = begin("a;b;c\n03/04/2026;12/31/9999;12/31/9999", recipe)
   expect later.first_record() == "2026-04-03||" and later.recipe() == recipe
 }
@@ -489,7 +478,7 @@ test "a saved order or mark outlasts making a marker of the cell that taught it,
 }
 
 test "forget sets the saved decisions aside, and keep brings back those that weren't overruled" {
-  recipe = recipe_after("a;b;c\nx;y;z", ["MISSING all yes ?"])
+  recipe = recipe_from("a;b;c\nx;y;z", ["MISSING all yes ?"])
   forgotten = begin("a;b;c\n?;?;?", recipe).after_command("MISSING 1 yes ?").after(:recipe(:forget))
   expect forgotten.first_record() == "|?|?"
   expect forgotten.recipe()?.lesson_for("b").rulings == []
@@ -505,13 +494,14 @@ test "saved markers count towards the quota unless they're set aside, and keep c
 
   forgotten = later.after(:recipe(:forget)).after_command("MISSING 1 yes x")
   expect forgotten.after(:recipe(:keep)) fails TooManyMarkers {}
-  expect forgotten.after_command("MISSING 1 no m1").after(:recipe(:keep)).ruling_lines().size == 10
+  expect forgotten.after_command("MISSING 1 no m1").after(:recipe(:keep)).listed("MISSING").size
+    == 10
 }
 
 test "a candidate is asked about under any reading, and the answer is for just the columns named" {
-  recipe = recipe_from("a;b;c\nx;y;z", [Answer.column(1, :text)])
+  recipe = recipe_from("a;b;c\nx;y;z", ["ANSWER 1 text"])
   begun = begin("a;b;c\nNone;None;z", recipe)
-  expect begun.after_command("MISSING 2 no None").after(:missing(true)).ruling_lines()
+  expect begun.after_command("MISSING 2 no None").after(:missing(true)).listed("MISSING")
     == [`1 yes "None"`, `2 no "None"`]
   expect begun.after(:missing(true)).first_record() == "||z"
   expect begun.after(:missing(false)).first_record() == "None|None|z"
@@ -538,7 +528,7 @@ test "a question about currencies names them, and shows a row with each, however
 
 test "a recipe doesn't learn a sign from a cell that its column's reading rejects" {
   rejected = each("9,90 €", "€ to follow")
-  recipe = recipe_from("fee\n$1.50\n{rejected}", [Answer.column(1, :decimal_point)])
+  recipe = recipe_from("fee\n$1.50\n{rejected}", ["ANSWER 1 decimal_point"])
   expect begin("fee\n52.000 €", recipe).last_line() == "ASK 1 decimal_point decimal_comma text"
 }
 
@@ -551,7 +541,7 @@ test "each column has its own signs, which move with it and outlast keeping the 
 
 test "text isn't asked about for its signs, until it has outgrown what was only inferred" {
   table = "fee\n$5\n€5"
-  expect begin(table, recipe_from("fee\n£5", [Answer.column(1, :text)])).first_record() == "$5"
+  expect begin(table, recipe_from("fee\n£5", ["ANSWER 1 text"])).first_record() == "$5"
   expect begin(table, recipe_from("fee\nfree")).last_line() == "ASK 1 text decimal"
 }
 

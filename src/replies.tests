@@ -1,25 +1,32 @@
 // These tests follow whole dialogues, and check the text that the caller gets back.
 import ./samples { Cell, lines_of }
 
+// The topic and the choices that the reply's last line asks about, or none if it says OK.
+fn open_question(current: Dialogue) -> (Text, List<Text>)? {
+  reply = status(current)
+  words = (reply.lines().last() else "").words().map(word => copy word)
+  if words[0] == "OK" { return none }
+
+  expect words[0] == "ASK" and words.size >= 4
+  (words[1], words[2..])
+}
+
 // Answers each question with what `choose` picks, given its topic and its choices. Returns the
 // finished dialogue, and the topics that were asked about.
 fn finish(
   lines: List<Line>,
   saved: Recipe?,
-  choose: fn(Str, [Str]) -> Text,
+  choose: fn(Str, [Text]) -> Text,
 ) -> (Dialogue, List<Text>) {
   var current = Dialogue("test", saved, Frozen.of(lines)), topics = List<Text>()
-  loop {
-    reply = status(current)
-    words = (reply.lines().last() else "").words().list()
-    if words[0] == "OK" { return (current, topics) }
-
-    expect words[0] == "ASK" and words.size >= 4
-    topics.push(words[1])
-    :answer(answer) = protocol.parse("ANSWER {words[1]} {choose(words[1], words[2..])}")
-      else panic("that's an answer")
+  while open_question(current) is some((topic, choices)) {
+    topics.push(topic)
+    :answer(answer) =
+      protocol.parse("ANSWER {topic} {choose(topic, choices)}") else panic("that's an answer")
     current = current.after(answer)
   }
+
+  (current, topics)
 }
 
 fn confirmed_lines(finished: Dialogue) -> List<Text> {
@@ -91,12 +98,10 @@ fn loaded_with_text(take current: Dialogue) -> List<Text> {
 }
 
 fn asked_column(current: Dialogue) -> (Int, List<Reading>)? {
-  reply = status(current)
-  words = (reply.lines().last() else "").words().list()
-  if words[0] != "ASK" { return none }
+  (topic, choices) = try open_question(current)
   (
-    words[1].to_int() else panic("it's about a column"),
-    words[2..].filter_map(name => Reading.from_name(name)),
+    topic.to_int() else panic("it's about a column"),
+    choices.filter_map(name => Reading.from_name(name)),
   )
 }
 
