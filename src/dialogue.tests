@@ -44,6 +44,56 @@ fn orders() -> Recipe {
   recipe_from("id;day;fee\n007;03/04/2026;1,234", ["ANSWER 2 dmy", "ANSWER 3 decimal_comma"])
 }
 
+// ## Judging a column
+
+test "a column is judged by all of its records, however far down the odd ones are" {
+  table = "day\n" + "13/04/2026\n".repeat(1_500) + "04/25/2026\n03/04/2026"
+  expect begin(table).last_line() == "ASK 1 dmy mdy date text"
+  expect begin(table, recipe_from("day\n13/04/2026")).last_line() == "ASK 1 dmy mdy date text"
+}
+
+test "a column is judged by a record that another column rejects, but not by a flawed one" {
+  expect begin("day;fee\n03/04/2026;1\n13/04/2026;x").after(:column(2, :integer)).first_record()
+    == "2026-04-03|1"
+  expect begin("day;fee\n03/04/2026;1\n13/04/2026").last_line() == "ASK 1 dmy mdy text"
+}
+
+const with_totals = "id;count\n1;5\n2;6\nTotal;n/a"
+
+test "a column isn't asked about if its choices only differ on records that are rejected anyway" {
+  answered = begin_unmarked(with_totals).after(:column(1, :integer))
+  expect answered.last_line() == "OK ready: CONFIRM will load 2 and reject 1"
+  expect answered.first_record() == "1|5"
+}
+
+test "a question that was waived comes back with its record, and teaches the recipe nothing" {
+  answered = begin_unmarked(with_totals).after(:column(1, :integer))
+  expect replies.status(answered)
+    .contains(`COLUMN 2 "count" text (its readings only differ on records that are rejected)`)
+  expect answered.after(:column(1, :text)).last_line() == "ASK 2 integer text"
+  expect answered.recipe()?.columns == [
+    RecipeColumn { name: "id", reading: :integer },
+    RecipeColumn {
+      name: "count",
+      reading: none,
+      rulings: [Ruling { text: "n/a", is_marker: false }],
+    },
+  ]
+}
+
+test "a question isn't waived if one record that's loaded depends on it, or its recipe is outgrown" {
+  expect begin_unmarked("{with_totals}\n3;n/a").after(:column(1, :integer)).last_line()
+    == "ASK 2 integer text"
+  expect begin_unmarked("id;day\n1;03/04/2026\nTotal;n/a").after(:column(1, :integer)).last_line()
+    == "ASK 2 dmy mdy text"
+  expect begin_unmarked(with_totals, recipe_from("id;count\n1;5"))
+      .after(:column(1, :integer))
+      .last_line()
+    == "ASK 2 integer text"
+}
+
+// ## What a recipe learns, and how a later file uses it
+
 test "a later file that fits the recipe needs no question, even if its columns have moved" {
   expect begin("id;day;fee\n120;01/02/2027;9.999", orders()).first_record() == "120|2027-02-01|9999"
   moved = begin("fee;id;day\n9,999;120;01/02/2027", orders())
@@ -85,17 +135,92 @@ test "a column that's empty in one file keeps its reading for the next" {
   expect begin("id;day;fee\n1;;", orders()).recipe() == orders()
 }
 
-test "a recipe remembers the answer about the separator" {
-  recipe = recipe_from("fee, EUR\n1,50", ["ANSWER separator tab"])
-  expect begin("fee, EUR\n2,75", recipe).first_record() == "2.75"
+test "a stray word only puts its own column in question" {
+  expect begin_unmarked("id;day;fee\n1;01/02/2027;1,5\n2;;n/a", orders()).last_line()
+    == "ASK 3 decimal_comma text"
 }
 
-test "a lone column headed fee,EUR is read as two, until the caller says that tabs separate it" {
-  table = "fee,EUR\n12,50"
-  expect begin(table).first_record() == "12|50"
-  expect begin(table).after(:separator(:tab)).first_record() == "12.50"
-  expect begin(table, recipe_from(table, ["ANSWER separator tab"])).first_record() == "12.50"
+test "a shorter year in the same order only puts its own column in question" {
+  recipe = recipe_from("sent;paid\n13/04/2026;14/04/2026")
+  expect begin("sent;paid\n25/04/26;03/04/2026", recipe).last_line()
+    == "ASK 1 dmy dmy_20xx dmy_19xx text"
 }
+
+test "a recipe keeps every answer, even text for a column that looks like numbers or is empty" {
+  reading = each(Reading.all)
+  cell = each("1200", "")
+  recipe = recipe_from("id;note\n{cell};x", ["ANSWER 1 {reading.name}"])
+  expect recipe.columns == [
+    RecipeColumn { name: "id", reading },
+    RecipeColumn { name: "note", reading: :text, is_tentative: true },
+  ]
+}
+
+// ## Saved text
+
+test "a column that was answered as text stays text in the next file" {
+  recipe = recipe_from("id\n1200", ["ANSWER 1 text"])
+  expect begin("id\n1 200,5", recipe).first_record() == "1 200,5"
+}
+
+test "outgrown text is the first choice, and the answer is what's saved" {
+  recipe = recipe_from("id;paid\n1;pending")
+  for (cells, question) in [
+    ("1;13/04/2026", "ASK 2 text dmy"),
+    ("1;5\n2;n/a", "ASK 2 text integer"),
+    ("1;52,000\n2;61,500\n3;48,25", "ASK 2 text decimal_point decimal_comma"),
+    ("1;12.50\n2;7", "OK ready: CONFIRM will load 2 and reject 0"),
+  ] {
+    expect begin_unmarked("id;paid\n{cells}", recipe).last_line() == question
+  }
+
+  answered = begin("id;paid\n1;13/04/2026", recipe).after(:column(2, :dmy))
+  expect answered.recipe() == recipe_from("id;paid\n1;13/04/2026")
+}
+
+test "keeping a recipe doesn't choose its text" {
+  recipe = recipe_from("id;paid\n1;pending")
+  kept = begin("id,paid\n2,soon", recipe).after(:recipe(:keep)).recipe()
+  expect begin("id,paid\n3,03/04/2026", kept).last_line() == "ASK 2 text dmy mdy"
+}
+
+test "text that was saved with no word on how it came about is never questioned" {
+  recipe = Recipe { separator: :tab, columns: [RecipeColumn { name: "paid", reading: :text }] }
+
+  later = begin("paid\n03/04/2026", recipe)
+  expect later.first_record() == "03/04/2026"
+  expect later.recipe() == Recipe { ..recipe, is_separator_known: true }
+}
+
+// A later file's column, and whether the caller answers text although nothing is asked.
+data LaterFile { cells: (Cell, Cell, Cell), insists: Bool }
+
+test "a column of text is asked about just when it matters, until its text is chosen" (
+  files: List<LaterFile>,
+) {
+  (first, is_code) =
+    each(("pending;x", false), ("0;x\nn/a;x\nn/a;x", false), ("007;x\nn/a;x", true))
+  var recipe = recipe_from("a;b\n{first}"), is_chosen = false
+  for file in files.first_items(4) {
+    (a, b, c) = file.cells
+    table = "a;b\n{a.written};x\n{b.written};x\n{c.written};x"
+    as_written = begin_unmarked(table).after(:column(1, :text)).plan()?.load()
+    matters = begin_unmarked(table).plan()?.load() != as_written
+
+    var later = begin_unmarked(table, recipe)
+    is_asked = later.last_line().starts_with("ASK 1 text ")
+    expect is_asked == (matters and not is_chosen and not is_code)
+    if is_asked or file.insists {
+      later = later.after(:column(1, :text))
+      is_chosen = true
+    }
+
+    expect later.plan()?.load() == as_written
+    recipe = later.recipe() else panic("a question is open")
+  }
+}
+
+// ## A recipe that's in doubt
 
 test "a table with another layout puts the whole recipe in question" {
   later = begin("id,day,total\n120,01/02/2027,5", orders())
@@ -117,29 +242,6 @@ test "if one column changes its convention, an ambiguous one beside it isn't rea
     == [`column "fee" was decimal_comma, but "12.50" on line 2 is decimal_point`]
   expect later.after(:recipe(:forget)).last_line() == "ASK 2 dmy mdy text"
   expect later.after(:recipe(:keep)).last_line() == "ASK 3 decimal_comma decimal_point"
-}
-
-test "a stray word only puts its own column in question" {
-  expect begin_unmarked("id;day;fee\n1;01/02/2027;1,5\n2;;n/a", orders()).last_line()
-    == "ASK 3 decimal_comma text"
-}
-
-test "a recipe that fits can still be forgotten, if there is one" {
-  table = "id;day;fee\n120;01/02/2027;1,5"
-  expect begin(table, orders()).after(:recipe(:forget)).last_line() == "ASK 2 dmy mdy text"
-  expect begin(table).after(:recipe(:forget)) fails NoSuchTopic {}
-}
-
-test "a column is judged by all of its records, however far down the odd ones are" {
-  table = "day\n" + "13/04/2026\n".repeat(1_500) + "04/25/2026\n03/04/2026"
-  expect begin(table).last_line() == "ASK 1 dmy mdy date text"
-  expect begin(table, recipe_from("day\n13/04/2026")).last_line() == "ASK 1 dmy mdy date text"
-}
-
-test "a column is judged by a record that another column rejects, but not by a flawed one" {
-  expect begin("day;fee\n03/04/2026;1\n13/04/2026;x").after(:column(2, :integer)).first_record()
-    == "2026-04-03|1"
-  expect begin("day;fee\n03/04/2026;1\n13/04/2026").last_line() == "ASK 1 dmy mdy text"
 }
 
 test "if one date column turns to the other order, another isn't read the old way unasked" {
@@ -236,106 +338,12 @@ test "contradictions are listed by the saved reading that's in doubt, and then b
   ]
 }
 
-test "amounts count as numbers when a recipe is judged" {
-  expect begin("fee\n$5", recipe_from("fee\n5")).last_line() == "ASK 1 integer decimal text"
-  expect begin("a;b\n$2.50;1,250 €", recipe_from("a;b\n1,5 €;2,5 €")).listed("CHANGE")
-    == [`column "a" was decimal_comma, but "$2.50" on line 2 is decimal_point`]
+// ## Which answers stand
 
-  neighbor = each("", "3", "free")
-  expect begin("a;b\n1,250 €;($2.50)", recipe_from("a;b\n1,5;{neighbor}")).listed("CHANGE") == [
-    `column "b" has "($2.50)" on line 2, which doesn't fit the decimal_comma that's saved for "a"`,
-  ]
-}
-
-test "a saved mark is used whichever sign an amount has, unless the recipe has another" {
-  (cell, sign, other) = each(("$1,250", "$", "€"), ("1,250 €", "€", "$"))
-  for (first, value, choices) in [
-    ("9,90", "1.250", "decimal_comma decimal_point"),
-    ("9.90", "1250", "decimal_point decimal_comma"),
-  ] {
-    expect begin("fee\n{cell}", recipe_from("fee\n{first}")).first_record() == value
-    expect begin("fee\n{cell}", recipe_from("fee\n{sign}{first}")).first_record() == value
-    expect begin("fee\n{cell}", recipe_from("fee\n{other}{first}")).last_line()
-      == "ASK 1 {choices} text"
-  }
-}
-
-test "a shorter year in the same order only puts its own column in question" {
-  recipe = recipe_from("sent;paid\n13/04/2026;14/04/2026")
-  expect begin("sent;paid\n25/04/26;03/04/2026", recipe).last_line()
-    == "ASK 1 dmy dmy_20xx dmy_19xx text"
-}
-
-test "a recipe keeps every answer, even text for a column that looks like numbers or is empty" {
-  reading = each(Reading.all)
-  cell = each("1200", "")
-  recipe = recipe_from("id;note\n{cell};x", ["ANSWER 1 {reading.name}"])
-  expect recipe.columns == [
-    RecipeColumn { name: "id", reading },
-    RecipeColumn { name: "note", reading: :text, is_tentative: true },
-  ]
-}
-
-test "a column that was answered as text stays text in the next file" {
-  recipe = recipe_from("id\n1200", ["ANSWER 1 text"])
-  expect begin("id\n1 200,5", recipe).first_record() == "1 200,5"
-}
-
-test "outgrown text is the first choice, and the answer is what's saved" {
-  recipe = recipe_from("id;paid\n1;pending")
-  for (cells, question) in [
-    ("1;13/04/2026", "ASK 2 text dmy"),
-    ("1;5\n2;n/a", "ASK 2 text integer"),
-    ("1;52,000\n2;61,500\n3;48,25", "ASK 2 text decimal_point decimal_comma"),
-    ("1;12.50\n2;7", "OK ready: CONFIRM will load 2 and reject 0"),
-  ] {
-    expect begin_unmarked("id;paid\n{cells}", recipe).last_line() == question
-  }
-
-  answered = begin("id;paid\n1;13/04/2026", recipe).after(:column(2, :dmy))
-  expect answered.recipe() == recipe_from("id;paid\n1;13/04/2026")
-}
-
-test "keeping a recipe doesn't choose its text" {
-  recipe = recipe_from("id;paid\n1;pending")
-  kept = begin("id,paid\n2,soon", recipe).after(:recipe(:keep)).recipe()
-  expect begin("id,paid\n3,03/04/2026", kept).last_line() == "ASK 2 text dmy mdy"
-}
-
-test "text that was saved with no word on how it came about is never questioned" {
-  recipe = Recipe { separator: :tab, columns: [RecipeColumn { name: "paid", reading: :text }] }
-
-  later = begin("paid\n03/04/2026", recipe)
-  expect later.first_record() == "03/04/2026"
-  expect later.recipe() == Recipe { ..recipe, is_separator_known: true }
-}
-
-// A later file's column, and whether the caller answers text although nothing is asked.
-data LaterFile { cells: (Cell, Cell, Cell), insists: Bool }
-
-test "a column of text is asked about just when it matters, until its text is chosen" (
-  files: List<LaterFile>,
-) {
-  (first, is_code) =
-    each(("pending;x", false), ("0;x\nn/a;x\nn/a;x", false), ("007;x\nn/a;x", true))
-  var recipe = recipe_from("a;b\n{first}"), is_chosen = false
-  for file in files.first_items(4) {
-    (a, b, c) = file.cells
-    table = "a;b\n{a.written};x\n{b.written};x\n{c.written};x"
-    as_written = begin_unmarked(table).after(:column(1, :text)).plan()?.load()
-    matters = begin_unmarked(table).plan()?.load() != as_written
-
-    var later = begin_unmarked(table, recipe)
-    is_asked = later.last_line().starts_with("ASK 1 text ")
-    expect is_asked == (matters and not is_chosen and not is_code)
-    if is_asked or file.insists {
-      later = later.after(:column(1, :text))
-      is_chosen = true
-    }
-
-    expect later.plan()?.load() == as_written
-    recipe = later.recipe() else panic("a question is open")
-  }
+test "a recipe that fits can still be forgotten, if there is one" {
+  table = "id;day;fee\n120;01/02/2027;1,5"
+  expect begin(table, orders()).after(:recipe(:forget)).last_line() == "ASK 2 dmy mdy text"
+  expect begin(table).after(:recipe(:forget)) fails NoSuchTopic {}
 }
 
 test "an answer about the separator discards the answers about columns, and one about the recipe doesn't" {
@@ -369,40 +377,6 @@ test "a recipe that the caller said to forget isn't brought back by an answer ab
 test "keeping a recipe under one separator doesn't keep it under another" {
   kept = begin("id,day,fee\n120,01/02/2027,5", orders()).after(:recipe(:keep))
   expect kept.after(:separator(:tab)).last_line() == "ASK recipe keep forget"
-}
-
-const with_totals = "id;count\n1;5\n2;6\nTotal;n/a"
-
-test "a column isn't asked about if its choices only differ on records that are rejected anyway" {
-  answered = begin_unmarked(with_totals).after(:column(1, :integer))
-  expect answered.last_line() == "OK ready: CONFIRM will load 2 and reject 1"
-  expect answered.first_record() == "1|5"
-}
-
-test "a question that was waived comes back with its record, and teaches the recipe nothing" {
-  answered = begin_unmarked(with_totals).after(:column(1, :integer))
-  expect replies.status(answered)
-    .contains(`COLUMN 2 "count" text (its readings only differ on records that are rejected)`)
-  expect answered.after(:column(1, :text)).last_line() == "ASK 2 integer text"
-  expect answered.recipe()?.columns == [
-    RecipeColumn { name: "id", reading: :integer },
-    RecipeColumn {
-      name: "count",
-      reading: none,
-      rulings: [Ruling { text: "n/a", is_marker: false }],
-    },
-  ]
-}
-
-test "a question isn't waived if one record that's loaded depends on it, or its recipe is outgrown" {
-  expect begin_unmarked("{with_totals}\n3;n/a").after(:column(1, :integer)).last_line()
-    == "ASK 2 integer text"
-  expect begin_unmarked("id;day\n1;03/04/2026\nTotal;n/a").after(:column(1, :integer)).last_line()
-    == "ASK 2 dmy mdy text"
-  expect begin_unmarked(with_totals, recipe_from("id;count\n1;5"))
-      .after(:column(1, :integer))
-      .last_line()
-    == "ASK 2 integer text"
 }
 
 // ## Markers
@@ -509,7 +483,31 @@ test "a candidate is asked about under any reading, and the answer is for just t
     == "ASK missing yes no"
 }
 
-// ## Several currencies
+// ## Currencies
+
+test "amounts count as numbers when a recipe is judged" {
+  expect begin("fee\n$5", recipe_from("fee\n5")).last_line() == "ASK 1 integer decimal text"
+  expect begin("a;b\n$2.50;1,250 €", recipe_from("a;b\n1,5 €;2,5 €")).listed("CHANGE")
+    == [`column "a" was decimal_comma, but "$2.50" on line 2 is decimal_point`]
+
+  neighbor = each("", "3", "free")
+  expect begin("a;b\n1,250 €;($2.50)", recipe_from("a;b\n1,5;{neighbor}")).listed("CHANGE") == [
+    `column "b" has "($2.50)" on line 2, which doesn't fit the decimal_comma that's saved for "a"`,
+  ]
+}
+
+test "a saved mark is used whichever sign an amount has, unless the recipe has another" {
+  (cell, sign, other) = each(("$1,250", "$", "€"), ("1,250 €", "€", "$"))
+  for (first, value, choices) in [
+    ("9,90", "1.250", "decimal_comma decimal_point"),
+    ("9.90", "1250", "decimal_point decimal_comma"),
+  ] {
+    expect begin("fee\n{cell}", recipe_from("fee\n{first}")).first_record() == value
+    expect begin("fee\n{cell}", recipe_from("fee\n{sign}{first}")).first_record() == value
+    expect begin("fee\n{cell}", recipe_from("fee\n{other}{first}")).last_line()
+      == "ASK 1 {choices} text"
+  }
+}
 
 test "a question about currencies names them, and shows a row with each, however far down it is" {
   table = "fee\n$1\n$2\n$3\n$4\n5 €"
@@ -595,6 +593,18 @@ test "file after file, a column is asked about just when it mixes or changes cur
 }
 
 // ## What a recipe knows of its separator
+
+test "a recipe remembers the answer about the separator" {
+  recipe = recipe_from("fee, EUR\n1,50", ["ANSWER separator tab"])
+  expect begin("fee, EUR\n2,75", recipe).first_record() == "2.75"
+}
+
+test "a lone column headed fee,EUR is read as two, until the caller says that tabs separate it" {
+  table = "fee,EUR\n12,50"
+  expect begin(table).first_record() == "12|50"
+  expect begin(table).after(:separator(:tab)).first_record() == "12.50"
+  expect begin(table, recipe_from(table, ["ANSWER separator tab"])).first_record() == "12.50"
+}
 
 test "a separator that was saved with no word on how it came about is used if a column has a reading" {
   (reading, expected) = each(
