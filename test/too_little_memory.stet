@@ -9,10 +9,10 @@ import ./harness { Table, ask, save_recipes, table_of, try_import, with_server }
 // have a record written out.
 fn shapes() -> List<Table> {
   [
-    table_of(1, 199_999, "x".repeat(80)),
-    table_of(1, 1, "x".repeat(15 << 20)),
-    table_of(10, 50_000, "1234.50"),
-    table_of(1, 1, "\u{1}".repeat(8 << 20)),
+    table_of(1, 199_999, ["x".repeat(80)]),
+    table_of(1, 1, ["x".repeat(15 << 20)]),
+    table_of(10, 50_000, ["1234.50"]),
+    table_of(1, 1, ["\u{1}".repeat(8 << 20)]),
   ]
 }
 
@@ -23,7 +23,7 @@ fn run_short(port: net.Port, tables: [Table]) {
   _ = tasks.map_index(tables.size, i => try_import(port, "together-{i}", tables[i]))
 
   _ = tasks.sleep(200ms)  // for the server to see that those callers have gone
-  if not ask(net.connect("127.0.0.1", port), "RECIPES\n", _ => {}).starts_with("OK ") {
+  if not ask(net.connect("127.0.0.1", port), "RECIPES\n").starts_with("OK ") {
     panic("the server didn't recover")
   }
 }

@@ -5,7 +5,7 @@ import settings
 import tasks
 import ./harness { Table, save_recipes, table_of, try_import, with_server }
 
-fn largest(cell: Str) -> Table { table_of(10, 199_999, cell) }
+fn largest(cell: Str) -> Table { table_of(10, 199_999, [cell]) }
 
 fn crowd_the_server(port: net.Port) {
   tables = [largest("1234.50"), largest("($1.50)")]
