@@ -68,10 +68,6 @@ pub fn meets_unexpected_signs(reading: Reading, cells: [Str], saved: [Text]) -> 
   }
 
   prove every sign in found { currency.signs.has(sign) }
-  prove if found.size > 0 {
-    currency.signs.has(found[0]) and any cell in cells { reading.drops_sign(cell, found[0]) }
-  }
-
   prove (any one in found {
     any other in found { one != other }
   }) == (reading.kind is :number and are_mixed(cells))

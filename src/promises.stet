@@ -66,8 +66,10 @@ pub proof fn null_is_the_callers_word(
           or means_no_value(dialogue, column, sent.names[column], written[column]))
   }
 
-  // Only a marker is emptied before it's read, and no reading empties a cell.
+  // Only a marker is emptied before it's read.
   only_markers_are_emptied(dialogue, plan, sent, row)
+
+  // Then the cell is read under its column's reading, and no reading empties a cell.
   loads_own_cells(dialogue, plan, row)
 }
 
